@@ -1,0 +1,21 @@
+// Helpers that let a test name a roll by the numbers on its dice.
+import ./dice { Roll, Treat }
+import ./position { Move }
+import ./race { Race }
+
+pub fn wiggle(progress: Int, soreness: Int) -> Move { showing(:wiggle, progress, soreness) }
+pub fn apple(progress: Int, soreness: Int) -> Move { showing(:apple, progress, soreness) }
+pub fn toffee(progress: Int, soreness: Int) -> Move { showing(:toffee, progress, soreness) }
+
+fn showing(treat: Treat, progress: Int, soreness: Int) -> Move {
+  progress_face = dice.progress_die(treat).find(progress) else panic("no such progress")
+  soreness_face = dice.soreness_die(treat).find(soreness) else panic("no such soreness")
+  :roll(Roll { treat, progress_face, soreness_face })
+}
+
+// The sibling on the left goes first.
+pub fn race_of(moves: [Move]) -> Race {
+  var played = Race(:left)
+  for move in moves { expect played.play(move) }
+  played
+}

@@ -1,0 +1,6 @@
+// The two siblings are known by where they sit.
+pub type Side = left | right
+
+pub fn Side.other(self) -> Side {
+  if self == :left { :right } else { :left }
+}
