@@ -1,30 +1,26 @@
 import ../rules/cube { Cube }
 import ../rules/tooth { Tooth }
-
-pub const solved = Odds()
-
-pub fn is_near(a: F64, b: F64) -> Bool { (a - b).abs() < 1e-9 }
-
-// This tooth is sure to come out on its next turn, so the sibling to move has just one roll.
-pub const hanging = Tooth { looseness: 23 }
+import ./positions { hanging, is_near }
 
 test "a last roll with two chances in three, worked out by hand" {
+  odds = Odds()
+
   // A toffee's 4, 6, 7 or 8 wins. That's worth a third of the stake, which is then doubled.
   position = Position(Tooth { looseness: 20 }, hanging, :left)
-  expect is_near(solved.chance(position, :left), 2.0 / 3.0)
-  expect is_near(solved.chance(position, :right), 1.0 / 3.0)
-  expect is_near(solved.worth_of_treat(position, :toffee), 1.0 / 3.0)
-  expect is_near(solved.worth_of_treat(position, :apple), -1.0 / 3.0)
-  expect is_near(solved.worth(position, :left), 2.0 / 3.0)
-  expect is_near(solved.worth(position, :right), -2.0 / 3.0)
+  expect is_near(odds.chance(position, :left), 2.0 / 3.0)
+  expect is_near(odds.chance(position, :right), 1.0 / 3.0)
+  expect is_near(odds.worth_of_treat(position, :toffee), 1.0 / 3.0)
+  expect is_near(odds.worth_of_treat(position, :apple), -1.0 / 3.0)
+  expect is_near(odds.worth(position, :left), 2.0 / 3.0)
+  expect is_near(odds.worth(position, :right), -2.0 / 3.0)
 }
 
 test "a sure win is worth one stake, since a double would be conceded" {
-  expect is_near(solved.worth(Position(hanging, hanging, :right), :right), 1.0)
+  expect is_near(Odds().worth(Position(hanging, hanging, :right), :right), 1.0)
 }
 
 test "the head start makes a race almost even" {
-  expect solved.chance(Position.opening(:right), :right).to_fixed(3) == "0.510"
+  expect Odds().chance(Position.opening(:right), :right).to_fixed(3) == "0.510"
 }
 
 type Doublings = Int where 0 <= it <= 6
@@ -40,20 +36,21 @@ fn cube_after(doublings: Doublings, first_to_accept: Side) -> Cube {
 
 // Only the true values can meet this equation everywhere, since every race ends. It goes through
 // the game's own moves, and knows nothing of the solver's stages or grips.
-fn expect_worth_its_best_move(position: Position) {
+fn expect_worth_its_best_move(odds: Odds, position: Position) {
   side = position.turn
   var worths = List<F64>()
   if position.can_roll() {
-    worths = Treat.all.map(treat => solved.worth_of_treat(position, treat))
+    worths = Treat.all.map(treat => odds.worth_of_treat(position, treat))
   }
 
-  if position.allows(:rest) { worths.push(solved.worth(position.after(:rest), side)) }
-  if position.allows(:double) { worths.push(solved.worth(position.after(:double), side)) }
-  expect is_near(solved.worth(position, side), worths.max() else panic("no move"))
+  if position.allows(:rest) { worths.push(odds.worth(position.after(:rest), side)) }
+  if position.allows(:double) { worths.push(odds.worth(position.after(:double), side)) }
+  expect is_near(odds.worth(position, side), worths.max() else panic("no move"))
 }
 
 test "every position is worth what its best move is" {
   set_time_limit(120s)
+  odds = Odds()
   cube = cube_after(each(0..=6), each(Side.left, Side.right))
   var teeth = List<Tooth>()
   for looseness in 0..24 {
@@ -62,7 +59,7 @@ test "every position is worth what its best move is" {
 
   for left in teeth {
     for right in teeth {
-      expect_worth_its_best_move(Position(left, right, :left, cube))
+      expect_worth_its_best_move(odds, Position(left, right, :left, cube))
     }
   }
 }

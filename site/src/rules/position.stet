@@ -84,6 +84,11 @@ pub fn Position.after(self, move: Move) -> Position {
   }
 }
 
+// Returns the position in which a pending offer was made, or this one if there's no such offer.
+pub fn Position.before_offer(self) -> Position {
+  if @phase == :offered { Position { ..self, phase: :playing } } else { self }
+}
+
 fn Position.end_turn(self, tooth: Tooth) -> Position {
   require @phase == :playing
 

@@ -1,0 +1,106 @@
+// Grades one decision. Nothing here is ever told how the dice fell afterward.
+import ../rules/dice { Treat }
+import ../rules/position { Position }
+import ./odds { Odds }
+
+// Values are compared in millionths of the stake, so that a true tie isn't broken by rounding.
+pub const whole_stake = 1_000_000
+pub type Share = Int where -2 * whole_stake <= it <= 2 * whole_stake
+
+// A choice that gives up no more than a hundredth of the stake is too close to call a mistake.
+const slack = 10_000
+
+pub table Verdict | label: Str             | is_mistake: Bool {
+  early           | "Early"                | true
+  just_right      | "Just right"           | false
+  // The mistake behind a late offer was the missed double on the turn before.
+  late            | "Late"                 | false
+  missed          | "Missed double"        | true
+  waited          | "Right to wait"        | false
+  good_accept     | "Right to accept"      | false
+  bad_accept      | "Should have conceded" | true
+  good_concede    | "Right to concede"     | false
+  bad_concede     | "Should have accepted" | true
+  good_treat      | "Good choice"          | false
+  bad_treat       | "Weak choice"          | true
+}
+
+// The cost is how much less the choice wins on average than the best one does.
+pub data Grade { verdict: Verdict, cost: Int }
+  where cost >= 0 and verdict.is_mistake == (cost > slack)
+
+fn compare(chosen: Share, other: Share, good: Verdict, bad: Verdict) -> Grade {
+  require bad.is_mistake and not good.is_mistake
+
+  cost = max(other - chosen, 0)
+  Grade { verdict: if cost > slack { bad } else { good }, cost }
+}
+
+fn share_of(buttons: F64, position: Position) -> Share {
+  millionths = (buttons / F64(position.cube.stake) * F64(whole_stake)).round()
+  millionths.to_int() else panic("a position's worth is always a number")
+}
+
+pub fn treat_share(odds: Odds, position: Position, treat: Treat) -> Share {
+  share_of(odds.worth_of_treat(position, treat), position)
+}
+
+// Where treats win equally many buttons, as they do when a concession is coming anyway, this is
+// the one that's best for the tooth.
+pub fn best_treat(odds: Odds, position: Position) -> Treat {
+  best = Treat.all.max_by(treat => {
+    chances =
+      dice.all_rolls(treat).sum(roll => odds.chance(position.after(:roll(roll)), position.turn))
+    (treat_share(odds, position, treat), chances)
+  })
+
+  best else panic("there are three treats")
+}
+
+pub fn grade_treat(odds: Odds, position: Position, treat: Treat) -> Grade {
+  best = treat_share(odds, position, best_treat(odds, position))
+  compare(treat_share(odds, position, treat), best, :good_treat, :bad_treat)
+}
+
+// What a sibling who may double wins on average by waiting, and by a double that's accepted.
+// One that's conceded wins the whole stake.
+pub data Prospects { waiting: Share, accepted: Share }
+
+// Returns none unless a double could be offered here, or has just been.
+pub fn prospects(odds: Odds, position: Position) -> Prospects? {
+  start = position.before_offer()
+  if not start.allows(:double) { return none }
+  Prospects {
+    waiting: treat_share(odds, start, best_treat(odds, start)),
+    accepted: share_of(odds.worth(start.after(:double).after(:accept), start.turn), start),
+  }
+}
+
+// An offer is judged against the best answer to it, and not the answer that it happened to get.
+pub fn Prospects.doubling(self) -> Share { min(@accepted, whole_stake) }
+
+// An offer is late if it's sound, but the sibling passed up a double on their previous roll.
+pub fn Prospects.grade_offer(self, was_missed: Bool) -> Grade {
+  claim (result.verdict == :early) == (@waiting - min(@accepted, 1_000_000) > 10_000)
+  claim if result.verdict != :early {
+    result.verdict == if was_missed { Verdict.late } else { Verdict.just_right }
+  }
+
+  compare(@doubling(), @waiting, if was_missed { :late } else { :just_right }, :early)
+}
+
+pub fn Prospects.grade_wait(self) -> Grade { compare(@waiting, @doubling(), :waited, :missed) }
+
+pub fn Prospects.grade_accept(self) -> Grade {
+  compare(-@accepted, -whole_stake, :good_accept, :bad_accept)
+}
+
+pub fn Prospects.grade_concede(self) -> Grade {
+  compare(-whole_stake, -@accepted, :good_concede, :bad_concede)
+}
+
+// The coach never scolds a sibling whichever way they choose.
+pub proof fn some_choice_is_right(prospects: Prospects, was_missed: Bool) {
+  claim prospects.grade_offer(was_missed).cost == 0 or prospects.grade_wait().cost == 0
+  claim prospects.grade_accept().cost == 0 or prospects.grade_concede().cost == 0
+}
