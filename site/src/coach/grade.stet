@@ -41,7 +41,11 @@ fn share_of(buttons: F64, position: Position) -> Share {
   millionths.to_int() else panic("a position's worth is always a number")
 }
 
-pub fn treat_share(odds: Odds, position: Position, treat: Treat) -> Share {
+pub fn in_buttons(share: Int, position: Position) -> F64 {
+  F64(share) / F64(whole_stake) * F64(position.cube.stake)
+}
+
+fn treat_share(odds: Odds, position: Position, treat: Treat) -> Share {
   share_of(odds.worth_of_treat(position, treat), position)
 }
 
