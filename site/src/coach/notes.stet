@@ -1,5 +1,5 @@
 // The coach's notes on a race, one for each move.
-import ../rules/dice { Treat }
+import ../rules/dice { Face, Roll, Treat }
 import ../rules/position { Move, Position }
 import ../rules/race { Step }
 import ../rules/side { Side }
@@ -8,6 +8,18 @@ import ./odds { Odds }
 
 // What a sibling decided, which is a move without the fall of its dice.
 pub type Choice = roll(Treat) | rest | double | accept | concede
+
+pub fn Choice.with_dice(self, progress_face: Face, soreness_face: Face) -> Move {
+  claim choice_of(result) == self
+
+  match self {
+    :roll(treat) => :roll(Roll { treat, progress_face, soreness_face })
+    :rest => :rest
+    :double => :double
+    :accept => :accept
+    :concede => :concede
+  }
+}
 
 fn choice_of(move: Move) -> Choice {
   match move {

@@ -1,0 +1,60 @@
+// The siblings that the computer can play. Two of them have habits that a good player can exploit.
+import json { Json }
+import ../rules/dice { Treat }
+import ../rules/position { Position }
+import ./grade
+import ./notes { Choice }
+import ./odds { Odds }
+
+pub table Rival | first_name: Str | age: Int | habit: Str {
+  pip           | "Pip"           | 6        | "Lives on toffee, doubles on a whim, and hates to give up."
+  mabel         | "Mabel"         | 8        | "Never risks an ouch, waits too long, and scares easily."
+  otto          | "Otto"          | 11       | "Has done the sums. All of them. Makes no mistakes."
+}
+
+Rival is Json
+
+pub fn Rival.choose(self, odds: Odds, position: Position) -> Choice {
+  require position.phase != :over
+
+  if position.phase == :offered {
+    return if @accepts(odds, position) { :accept } else { :concede }
+  }
+
+  if position.allows(:rest) { return :rest }
+  if position.allows(:double) and @doubles(odds, position) { return :double }
+  :roll(@pick_treat(odds, position))
+}
+
+fn Rival.doubles(self, odds: Odds, position: Position) -> Bool {
+  chance = odds.chance(position, position.actor())
+  match self {
+    :pip => chance >= 0.56
+    :mabel => chance >= 0.88
+    :otto => grade.prospects(odds, position) is some(prospects) and prospects.grade_wait().cost > 0
+  }
+}
+
+fn Rival.accepts(self, odds: Odds, position: Position) -> Bool {
+  chance = odds.chance(position, position.actor())
+  match self {
+    :pip => chance >= 0.08
+    :mabel => chance >= 0.38
+    :otto =>
+      grade.prospects(odds, position) is some(prospects) and prospects.grade_accept().cost == 0
+  }
+}
+
+fn Rival.pick_treat(self, odds: Odds, position: Position) -> Treat {
+  tooth = position.tooth(position.turn)
+  best = grade.best_treat(odds, position)
+  match self {
+    :pip if tooth.out_chance(best) == 0.0 => :toffee
+    :mabel if tooth.ouch_chance(best) > 0.0 => if tooth.ouch_chance(:apple) > 0.0 {
+      :wiggle
+    } else {
+      :apple
+    }
+    else => best
+  }
+}

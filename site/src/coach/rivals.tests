@@ -1,0 +1,55 @@
+import random
+import ../rules/race { Race }
+import ../rules/side { Side }
+import ./grade { Verdict }
+import ../rules/tooth
+import ./notes { Note }
+import ./positions { hanging }
+
+// The rival plays both sides of 200 races, and every move has to be allowed.
+fn notes_on_games(rival: Rival) -> List<Note> {
+  odds = Odds()
+  var rng = random.new(7), found = List<Note>()
+  for _ in 0..200 {
+    var race = Race(Side.left)
+    while not race.is_over() {
+      expect race.play(rival.choose(odds, race.position).with_dice(rng.below(6), rng.below(6)))
+    }
+
+    found.append(notes.notes_on(odds, race.steps))
+  }
+
+  found
+}
+
+fn count(found: [Note], verdict: Verdict) -> Int {
+  found.count(note => note.doubling?.verdict == verdict)
+}
+
+test "Otto never gives anything away" {
+  found = notes_on_games(:otto)
+  expect found.all(note => (note.doubling?.cost else 0) == 0 and (note.treat?.cost else 0) == 0)
+  expect count(found, :late) == 0
+    and count(found, :good_accept) > 50
+    and count(found, :good_concede) > 50
+}
+
+test "each treat is the best one on a good share of turns" {
+  rolls = notes_on_games(:otto).filter(note => note.choice is :roll(_))
+  for treat in Treat.all {
+    expect rolls.count(note => note.choice == :roll(treat)) > rolls.size / 10
+  }
+}
+
+test "Pip doubles early and accepts too much" {
+  found = notes_on_games(:pip)
+  expect count(found, :early) > 50 and count(found, :bad_accept) > 20
+}
+
+test "Mabel doubles late, concedes too much, and never needs the ice pack" {
+  found = notes_on_games(:mabel)
+  expect count(found, :late) > 50
+  expect found.all(note => note.choice != :rest)
+  twenty = tooth.Tooth { looseness: 20 }
+  expect Rival.mabel.choose(Odds(), Position(twenty, hanging, :left).after(:double)) == :concede
+}
