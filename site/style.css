@@ -1,5 +1,7 @@
 @import "stet/look";
 @import "./styles/page.css";
 @import "./styles/art.css";
+@import "./styles/board.css";
+@import "./styles/treats.css";
 
 @palette { color: #6b46b8; gray: warm }

@@ -1,6 +1,73 @@
-import test_tabs { css, open_tab }
+import test_tabs { css, open_tab, wait }
+import ./opening { open_match }
+import ./rules/moves { apple, toffee }
 
-test "the page shows two siblings, and the sore one has an ice pack" with test_tabs {
-  tab = open_tab("/")
-  expect tab.count(css(".face")) == 2 and tab.count(css(".ice-pack")) == 1
+with test_tabs
+
+test "the board shows each tooth, and the dice that brought it there" {
+  tab = open_match([[toffee(7, 3), apple(4, 1)]])
+  expect tab.texts(css(".lane .count")) == ["7 / 24", "5 / 24"]
+  expect tab.attribute(css(".lane.left .covered"), "style") == "--looseness: 7;"
+  expect tab.texts(css(".soreness")) == ["Soreness 3 of 5", "Soreness 1 of 5"]
+  expect tab.count(css(".left .lit")) == 3
+  expect tab.texts(css(".last-turn .die")) == ["7", "+3", "4", "+1"]
+  expect tab.is_visible("Sam bit an apple: 4 looser, soreness +1.")
+    and tab.is_visible("Juno’s turn")
+}
+
+test "each treat shows its risks for the sibling whose turn it is" {
+  tab = open_match([
+    [toffee(8, 3), apple(2, 0), toffee(8, 0), apple(2, 0), toffee(4, 0), apple(2, 0)],
+  ])
+  expect tab.texts(css(".risks .tag")) == ["Safe", "28% out", "17% ouch", "22% out", "67% ouch"]
+  expect tab.texts(css(".die.ouch")) == ["+2", "+2", "+2", "+3", "+4"]
+}
+
+test "a roll moves the tooth by what its die shows, and a reload doesn't undo it" {
+  tab = open_match([[]])
+  tab.click("Sticky toffee")
+  rolled = tab.texts(css(".last-turn .progress"))
+  tab.reload()
+  expect tab.texts(css(".lane .count")) == ["{rolled[0]} / 24", "1 / 24"]
+  expect tab.has_text(css(".prompt"), "Juno chewed a toffee")
+}
+
+test "a double click doesn't roll for both siblings" {
+  tab = open_match([[]])
+  tab.double_click("Apple")
+  wait(1s)
+  expect tab.is_visible("Sam’s turn")
+  tab.click("Apple")
+  expect tab.is_visible("Juno’s turn")
+}
+
+test "an ouch loses the roll, and the next turn passes by itself" {
+  tab = open_match([[toffee(4, 3), apple(2, 0), toffee(8, 2)]])
+  expect tab.is_visible("Ouch! Juno chewed a toffee, and loses that roll and the next turn.")
+  expect tab.texts(css(".die.lost")) == ["8"] and tab.count(css(".left .ice-pack")) == 1
+  tab.click("Gentle wiggle")
+  wait(1s)
+  expect tab.is_visible("Juno needs the ice pack") and tab.is_disabled("Apple")
+  wait(1s)
+  expect tab.is_visible("Sam’s turn") and tab.texts(css(".left .soreness")) == ["Soreness 0 of 5"]
+  expect tab.texts(css(".left .count")) == ["4 / 24"]
+}
+
+test "the tooth comes out, and the other sibling starts the next race" {
+  tab = open_match([
+    [toffee(8, 0), apple(2, 0), toffee(8, 0), apple(2, 0), toffee(7, 0), apple(2, 0)],
+  ])
+  tab.click("Gentle wiggle")
+  expect tab.is_visible("Juno wins 1 button") and tab.count(css(".left .wobbly.out")) == 1
+  wait(1s)
+  tab.click("Next race")
+  expect tab.is_visible("Race 2 of 3") and tab.is_visible("Sam’s turn")
+  expect tab.texts(css(".winnings")) == ["1 button won", "0 buttons won"]
+}
+
+test "two tabs share one match, and only one of them passes a turn" {
+  tab = open_match([[toffee(4, 3), apple(2, 0), toffee(8, 2), apple(2, 0)]])
+  other = open_tab("/")
+  wait(10s)
+  expect tab.is_visible("Sam’s turn") and other.texts(css(".lane .count")) == ["4 / 24", "5 / 24"]
 }

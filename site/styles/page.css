@@ -12,6 +12,7 @@
   --good-tint: #d9f3e3;
   --outline: 2px solid var(--ink);
   --radius: 12px;
+  --font-size: 15px;
   --font-sans: ui-rounded, "Nunito", "Trebuchet MS", "Liberation Sans", sans-serif;
   --font-heading: "Cooper Black", "Rockwell", Georgia, "DejaVu Serif", serif;
 }
@@ -26,6 +27,7 @@ body {
 }
 
 h1, h2, h3 { font-family: var(--font-heading); font-weight: 700 }
+h1, h2, h3, p, figure, dl, dd { margin: 0 }
 
 .page {
   display: grid;
@@ -36,6 +38,40 @@ h1, h2, h3 { font-family: var(--font-heading); font-weight: 700 }
   padding: 10px clamp(10px, 2vw, 20px) 20px;
   outline: none;
 }
+
+.masthead { display: flex; align-items: center; gap: 2px; min-height: 40px }
+.masthead h1 { margin-inline-end: auto; font-size: clamp(1rem, 3.6vw, 1.5rem) }
+
+.sheet { border: var(--outline); border-radius: 18px; background: var(--sheet) }
+
+button.chunky {
+  height: auto;
+  padding: 10px 22px;
+  border: var(--outline);
+  border-radius: 14px;
+  color: var(--ink);
+  background: var(--sheet);
+  box-shadow: 0 4px 0 var(--ink);
+  font-size: 1.1rem;
+  font-weight: 700;
+  transition: translate .1s, box-shadow .1s, opacity .2s;
+}
+
+button.chunky.gold { background: var(--gold) }
+button.chunky:active { translate: 0 3px; box-shadow: 0 1px 0 var(--ink) }
+
+.tag {
+  padding: 2px 9px;
+  border-radius: 99px;
+  color: var(--tone, var(--soft-ink));
+  background: var(--tone-tint, #f0e9de);
+  font-size: .82rem;
+  font-weight: 700;
+  white-space: nowrap;
+}
+
+.good { --tone: var(--good); --tone-tint: var(--good-tint) }
+.bad { --tone: #b81f45; --tone-tint: var(--sore-tint) }
 
 @media (prefers-reduced-motion: reduce) {
   *, ::before, ::after { animation: none !important; transition: none !important }

@@ -70,7 +70,7 @@ pub proof fn no_hindsight(odds: Odds, one: [Step], another: [Step], at: Size) {
 }
 
 fn note_on(odds: Odds, earlier: [Step], position: Position, choice: Choice) -> Note {
-  turns = earlier.filter(step => step.actor() == position.turn and step.move is :roll(_) | :rest)
+  turns = earlier.filter(step => step.is_turn_of(position.turn))
   was_missed = turns.last() is some(turn) and is_double_due(odds, turn.before)
   Note {
     position,

@@ -7,6 +7,11 @@ pub data Step { before: Position, move: Move }
 pub fn Step.actor(self) -> Side { @before.actor() }
 pub fn Step.after(self) -> Position { @before.after(@move) }
 
+// A turn ends with a roll or a rest, so this is true of one step in each of a sibling's turns.
+pub fn Step.is_turn_of(self, side: Side) -> Bool { @actor() == side and @move is :roll(_) | :rest }
+
+pub fn Step.is_ouch(self) -> Bool { @move is :roll(_) and @after().tooth(@actor()).needs_ice() }
+
 // Finds who last accepted a double from the moves alone, without looking at the cube.
 spec fn last_to_accept(steps: [Step]) -> Side? {
   last = steps.last() else return none

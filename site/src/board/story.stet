@@ -1,0 +1,38 @@
+// Says in words what has just happened, and what happens next.
+import ../record { Setup }
+import ../rules/dice { Treat }
+import ../rules/position { Position }
+import ../rules/race { Race }
+import ../words
+
+table deed(treat: Treat) -> Str {
+  :wiggle => "wiggled gently"
+  :apple  => "bit an apple"
+  :toffee => "chewed a toffee"
+}
+
+pub fn what_happened(race: Race, setup: Setup) -> Text {
+  step = race.steps.last()
+    else return "{setup.name(race.position.turn.other())} goes second, and so starts one step ahead."
+
+  name = setup.name(step.actor())
+  match step.move {
+    :roll(roll) if step.is_ouch() =>
+      "Ouch! {name} {deed(roll.treat)}, and loses that roll and the next turn."
+    :roll(roll) if race.is_over() => "{name} {deed(roll.treat)}, and out it came!"
+    :roll(roll) => "{name} {deed(roll.treat)}: {roll.progress()} looser, soreness {words.signed(roll.soreness())}."
+    :rest => "{name} sat out with the ice pack, and feels fine again."
+    :double => "{name} doubles the stake to {words.buttons(2 * step.before.cube.stake)}!"
+    :accept => "{name} accepts, and now holds the cube."
+    :concede => "{name} concedes."
+  }
+}
+
+pub fn what_is_next(position: Position, setup: Setup) -> Text {
+  name = setup.name(position.actor())
+  match position.phase {
+    :over => "{name} wins {words.buttons(position.cube.stake)}"
+    :offered => "Will {name} accept?"
+    :playing => if position.can_roll() { "{name}’s turn" } else { "{name} needs the ice pack" }
+  }
+}

@@ -1,0 +1,25 @@
+// How the page words numbers and treats.
+import ./rules/dice { Treat }
+
+pub table treat_name(treat: Treat) -> Str {
+  :wiggle => "Gentle wiggle"
+  :apple  => "Apple"
+  :toffee => "Sticky toffee"
+}
+
+// A chance is only shown as 0% or 100% if it's certain.
+pub fn percent(chance: F64) -> Text {
+  if 1e-9 < chance < 0.005 { return "<1%" }
+  if 0.995 <= chance < 1.0 - 1e-9 { return ">99%" }
+  "{(chance * 100.0).to_fixed(0)}%"
+}
+
+expect [0.0, 0.001, 0.666, 0.999, 1.0].map(percent) == ["0%", "<1%", "67%", ">99%", "100%"]
+
+pub fn signed(number: Int) -> Text {
+  if number > 0 { "+{number}" } else if number < 0 { "−{-number}" } else { "0" }
+}
+
+expect [-2, 0, 3].map(signed) == ["−2", "0", "+3"]
+
+pub fn buttons(count: Int) -> Text { count.with_noun("button", "buttons") }

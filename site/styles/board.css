@@ -1,0 +1,75 @@
+/* The siblings, the track and the prompt. */
+.stage { display: grid; grid-template-columns: minmax(0, 1fr) 24% minmax(0, 1fr); overflow: hidden }
+.race-number { color: var(--soft-ink); font-weight: 700; text-align: center }
+
+.sibling { display: flex; align-items: end; gap: 10px; padding: 14px 14px 0; transition: background-color .4s }
+.sibling.right { flex-direction: row-reverse }
+.sibling.active { background-color: var(--side-tint) }
+.sibling .face { flex: 0 1 min(230px, 29vh); min-width: 0 }
+.sibling .facts { flex: 1 0 136px; align-self: center; display: grid; gap: 2px; min-width: 0 }
+.sibling h2 { overflow: hidden; color: var(--side); font-size: 1.5rem; text-overflow: ellipsis; white-space: nowrap }
+.winnings { font-weight: 700 }
+
+.soreness { margin-block: 12px; color: var(--soft-ink); font-size: .85rem }
+.pips { display: flex; gap: 3px; max-width: 136px; margin-top: 2px }
+.pips span { flex: 1; height: 14px; border: var(--outline); border-radius: 7px; background: #fff; transition: background .3s .3s }
+.pips .lit { background: var(--sore) }
+
+.last-turn { --die: 42px; display: flex; align-items: center; gap: 6px; height: var(--die); color: var(--soft-ink) }
+.last-turn .treat-picture { width: calc(var(--die) - 6px) }
+.last-turn .die { border: var(--outline); box-shadow: 0 3px 0 var(--ink); animation: tumble .5s ease-out }
+.last-turn .die.sore { animation-duration: .6s }
+.last-turn .lost { color: var(--soft-ink); background: linear-gradient(135deg, #eee 47%, var(--sore) 0 53%, #eee 0) }
+
+@keyframes tumble {
+  0% { translate: 0 70px; rotate: -400deg; opacity: 0 }
+  60% { translate: 0 -12px; opacity: 1 }
+}
+
+.track { display: grid; grid-template-columns: fit-content(22%) 1fr 3.6em; gap: 12px 22px; padding: 14px 18px }
+.lane { display: grid; grid-column: 1 / -1; grid-template-columns: subgrid; align-items: center }
+.lane strong { overflow: hidden; color: var(--side); text-overflow: ellipsis; white-space: nowrap }
+.lane .count { font-weight: 700; text-align: end; white-space: nowrap }
+
+.squares {
+  height: 22px;
+  border: var(--outline);
+  border-radius: 6px;
+  background: linear-gradient(90deg, #fff 50%, var(--side-tint) 0) 0 0 / calc(200% / var(--goal));
+}
+
+.covered {
+  position: relative;
+  width: calc(100% * var(--looseness) / var(--goal));
+  height: 100%;
+  background: color-mix(in srgb, var(--side) 75%, transparent);
+  transition: width .5s .3s;
+}
+
+.covered svg { position: absolute; top: -8px; right: -17px; width: 34px; max-width: none }
+
+.prompt { display: flex; align-items: center; justify-content: space-between; gap: 8px 16px; min-height: 62px; padding-inline: 4px }
+.prompt h2 { color: var(--side); font-size: 1.45rem }
+.prompt p { font-size: 1rem }
+.answers { display: flex; align-items: center; gap: 10px; color: var(--soft-ink) }
+
+@media (max-width: 860px) {
+  .stage { grid-template-columns: minmax(0, 1fr) 30% minmax(0, 1fr) }
+  .sibling, .sibling.right { flex-direction: column-reverse; align-items: center; gap: 6px; padding: 8px 6px 0 }
+  .sibling .face { flex: none; width: clamp(96px, 22vw, 170px) }
+  .sibling .facts { flex: none; gap: 0; width: min(100%, 136px); text-align: center }
+  .sibling h2 { font-size: 1.1rem }
+  .winnings { font-size: .8rem }
+  .soreness { margin: 0 4px 6px; font-size: .75rem }
+  .pips span { height: 11px }
+  .last-turn { --die: 30px; justify-content: center; font-size: .8rem }
+  .track { gap: 10px 18px; padding: 10px }
+}
+
+@media (max-width: 640px) {
+  .prompt { flex-direction: column; gap: 4px; min-height: 112px; text-align: center }
+  .prompt h2 { font-size: 1.15rem }
+  .prompt p { font-size: .85rem; line-height: 1.2 }
+  .answers { min-height: 46px }
+  .answers button.chunky { padding: 8px 14px; font-size: 1rem }
+}
