@@ -2,6 +2,7 @@
 @import "./styles/page.css";
 @import "./styles/art.css";
 @import "./styles/board.css";
+@import "./styles/stake.css";
 @import "./styles/treats.css";
 
 @palette { color: #6b46b8; gray: warm }

@@ -1,6 +1,7 @@
 import test_tabs { css, open_tab, wait }
 import ./opening { open_match }
 import ./rules/moves { apple, toffee }
+import ./rules/position { Move }
 
 with test_tabs
 
@@ -70,4 +71,41 @@ test "two tabs share one match, and only one of them passes a turn" {
   other = open_tab("/")
   wait(10s)
   expect tab.is_visible("Sam’s turn") and other.texts(css(".lane .count")) == ["4 / 24", "5 / 24"]
+}
+
+test "an accepted double raises the stake and hands over the cube" {
+  tab = open_match([[]])
+  expect tab.is_visible("Either may double") and tab.count(css(".wager")) == 1
+  tab.click("Double to 2")
+  wait(1s)
+  expect tab.is_visible("Will Sam accept?") and tab.is_visible("1 button at stake")
+  expect tab.is_disabled("Apple") and tab.count(css(".wager.proposed")) == 1
+  tab.click("Accept, and play for 2")
+  wait(1s)
+  expect tab.is_visible("2 buttons at stake") and tab.count(css(".wager:not(.proposed)")) == 2
+  expect tab.is_visible("Only Sam may double") and tab.texts(css(".cube.held-right")) == ["2"]
+  expect tab.texts(css(".answers")) == ["Pick a treat. Sam holds the cube."]
+  tab.click("Apple")
+  expect tab.is_visible("Double to 4")
+}
+
+test "conceding pays the stake from before the offer" {
+  tab = open_match([[:double, :accept, apple(2, 0), :double]])
+  tab.click("Concede 2")
+  expect tab.is_visible("Sam wins 2 buttons")
+  expect tab.texts(css(".winnings")) == ["0 buttons won", "2 buttons won"]
+}
+
+test "a double click on Double doesn't answer for the other sibling" {
+  tab = open_match([[]])
+  tab.double_click("Double to 2")
+  wait(1s)
+  expect tab.is_visible("Will Sam accept?")
+}
+
+test "nobody can double at 64 buttons" {
+  turn: List<Move> = [:double, :accept, apple(2, 0)]
+  tab = open_match([turn + turn + turn + turn + turn + turn])
+  expect tab.is_visible("64 buttons at stake") and tab.count(css(".wager")) == 64
+  expect tab.texts(css(".answers")) == ["Pick a treat. The stake can go no higher."]
 }

@@ -1,6 +1,5 @@
 /* The siblings, the track and the prompt. */
 .stage { display: grid; grid-template-columns: minmax(0, 1fr) 24% minmax(0, 1fr); overflow: hidden }
-.race-number { color: var(--soft-ink); font-weight: 700; text-align: center }
 
 .sibling { display: flex; align-items: end; gap: 10px; padding: 14px 14px 0; transition: background-color .4s }
 .sibling.right { flex-direction: row-reverse }

@@ -1,6 +1,8 @@
 // The screen on which a match is played.
 import ../game
+import ./answers { Answers }
 import ./sibling { Sibling }
+import ./stake { Stake }
 import ./story
 import ./track { Track }
 import ./treats { Treats }
@@ -8,7 +10,7 @@ import ./treats { Treats }
 pub view Board() {
   <div class="stage sheet">
     <Sibling side={:left}/>
-    <p class="race-number">"Race {game.played.race_number()} of {game.played.race_count}"</p>
+    <Stake/>
     <Sibling side={:right}/>
   </div>
   <Track/>
@@ -20,10 +22,4 @@ pub view Board() {
     <div class="answers"><Answers/></div>
   </div>
   <Treats/>
-}
-
-view Answers() {
-  if game.played.has_next_race() {
-    <button class="chunky gold" on.click={game.start_next_race()}>"Next race"</button>
-  }
 }

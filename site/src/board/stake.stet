@@ -1,0 +1,68 @@
+// The middle of the table: a saucer with the stake in it, and the cube on its holder's side.
+import ../game
+import ../rules/cube { max_stake }
+import ../rules/position { Position }
+import ../words
+
+// Turning by this many degrees packs buttons evenly, like the seeds of a sunflower.
+const golden_angle = 137.5
+
+pub view Stake() {
+  live cube = game.position.cube
+
+  <section class="stake" aria-label="The stake">
+    <p class="race-number">"Race {game.played.race_number()} of {game.played.race_count}"</p>
+    <svg class="art" viewBox="-120 -68 240 160" aria-hidden="true">
+      <Saucer stake={@cube.stake} proposed={proposed_stake(game.position)}/>
+      <Cube position={game.position}/>
+    </svg>
+    <p class="amount">"{words.buttons(@cube.stake)} at stake"</p>
+    <p class="holder">
+      if @cube.stake == max_stake {
+        "That’s the limit"
+      } else if @cube.owner is some(owner) {
+        "Only {game.name(owner)} may double"
+      } else {
+        "Either may double"
+      }
+    </p>
+  </section>
+}
+
+fn proposed_stake(position: Position) -> Int {
+  if position.phase == :offered { 2 * position.cube.stake } else { position.cube.stake }
+}
+
+// The buttons that an offer would add are drawn in outline.
+view Saucer(stake: Int, proposed: Int) {
+  live radius = min(26.0, 35.0 / F64(proposed).sqrt())
+
+  <circle class="saucer" r="64"/>
+  <circle class="saucer-rim" r="56"/>
+  for i in 0..proposed {
+    distance = if proposed == 1 { 0.0 } else { 1.32 * @radius * (F64(i) + 0.5).sqrt() }
+    <g
+      class="wager dye-{i % 5}"
+      class.proposed={i >= stake}
+      transform="rotate({F64(i) * golden_angle}) translate({distance} 0) scale({@radius / 20.0})"
+    >
+      <circle r="20"/>
+      <circle class="ridge" r="13"/>
+      <path class="holes" d="M-4-4h0M4-4h0M-4 4h0M4 4h0"/>
+    </g>
+  }
+}
+
+view Cube(position: Position) {
+  <g
+    class="cube"
+    class.held-left={position.cube.owner == :left}
+    class.held-right={position.cube.owner == :right}
+    class.offered={position.phase == :offered}
+  >
+    <path class="top" d="M-22-14l8-8h36l-8 8Z"/>
+    <path class="flank" d="M14-14l8-8v36l-8 8Z"/>
+    <rect x="-22" y="-14" width="36" height="36"/>
+    <text x="-4" y="12">{proposed_stake(position)}</text>
+  </g>
+}
