@@ -1,6 +1,7 @@
 @import "stet/look";
 @import "./styles/page.css";
 @import "./styles/art.css";
+@import "./styles/welcome.css";
 @import "./styles/board.css";
 @import "./styles/stake.css";
 @import "./styles/treats.css";

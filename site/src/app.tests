@@ -1,5 +1,6 @@
 import test_tabs { css, open_tab, wait }
 import ./opening { open_match }
+import ./record { Setup }
 import ./rules/moves { apple, toffee }
 import ./rules/position { Move }
 
@@ -108,4 +109,75 @@ test "nobody can double at 64 buttons" {
   tab = open_match([turn + turn + turn + turn + turn + turn])
   expect tab.is_visible("64 buttons at stake") and tab.count(css(".wager")) == 64
   expect tab.texts(css(".answers")) == ["Pick a treat. The stake can go no higher."]
+}
+
+test "a match starts with the chosen names, sibling and length" {
+  tab = open_tab("/")
+  tab.type("Your name", " Ada ")
+  tab.click("Mabel, age 8")
+  tab.click("5 races")
+  tab.click("Start wobbling")
+  expect tab.texts(css(".sibling h2")) == ["Ada", "Mabel"] and tab.is_visible("Race 1 of 5")
+}
+
+test "a match needs two different names" {
+  tab = open_tab("/")
+  tab.type("Your name", "Pip")
+  expect tab.is_disabled("Start wobbling")
+    and tab.is_visible("The two siblings need different names.")
+  tab.click("A real one")
+  expect not tab.is_disabled("Start wobbling")
+  tab.type("Their name", "  ")
+  tab.press_in("Their name", "enter")
+  expect tab.is_disabled("Start wobbling") and tab.is_visible("Each sibling needs a name.")
+}
+
+test "the computer takes its own turn, which nobody can take for it" {
+  tab = open_match([[apple(4, 0)]], setup: Setup { rival: :pip })
+  tab.press_in("Apple", "enter")
+  expect tab.is_visible("Pip’s turn")
+  wait(5s)
+  expect tab.has_text(css(".prompt"), "Pip chewed a toffee") and tab.is_visible("Juno’s turn")
+}
+
+test "the computer answers a double, and waits for the answer to its own" {
+  tab = open_match([[:double]], setup: Setup { rival: :otto })
+  wait(5s)
+  expect tab.is_visible("Only Otto may double")
+  tab.close()
+  behind = open_match([[apple(2, 2), toffee(8, 0), apple(2, 2)]], setup: Setup { rival: :otto })
+  wait(1m)
+  expect behind.is_visible("Will Juno accept?")
+}
+
+test "looking at a new match doesn't change this one until it's started" {
+  tab = open_match([[apple(4, 0)]])
+  tab.click("New match")
+  tab.type("Your name", "Ada")
+  tab.click("Back to the match")
+  expect tab.texts(css(".lane.left strong, .left .count")) == ["Juno", "4 / 24"]
+}
+
+test "a move that the computer was thinking about doesn't land in a new match" {
+  tab = open_match([[apple(4, 0)]], setup: Setup { rival: :pip })
+  tab.click("New match")
+  tab.click("Start wobbling")
+  wait(5s)
+  expect tab.texts(css(".lane .count")) == ["0 / 24", "1 / 24"]
+}
+
+test "a saved match that breaks a rule isn't played" {
+  tab = open_match([[:double, :accept, :double, :accept]])
+  expect tab.is_visible("Start wobbling")
+}
+
+test "a match can be played when nothing can be saved" {
+  tab = open_tab("/")
+  tab.set_storage_full(true)
+  tab.click("A real one")
+  tab.click("Start wobbling")
+  tab.click("Apple")
+  wait(1s)
+  tab.click("Apple")
+  expect tab.count(css(".last-turn .die")) == 4
 }

@@ -2,7 +2,8 @@
 // roll.
 import storage
 import ./coach/notes { Choice }
-import ./record { Record }
+import ./coach/odds { Odds }
+import ./record { Record, Setup }
 import ./rules/dice
 import ./rules/series { Series }
 import ./rules/side { Side }
@@ -10,20 +11,25 @@ import ./rules/side { Side }
 const settling_time = 600ms
 const thinking_time = 1500ms
 
-live saved = storage.slot("match", Record { races: [[]] })
+live saved = storage.slot("match", Record {})
 live replayed = series.replay(@setup.race_count, @saved.value.races)
 
+pub live odds = Odds()
+pub live has_started = not @saved.value.races.is_empty() and @replayed is not none
 pub live setup = @saved.value.setup
 pub live played = @replayed else Series(@setup.race_count)
 pub live position = @played.position()
 
 // A choice is ignored while the last one settles, or a double click would choose for both siblings.
 pub live can_choose = @is_asking and not settle.running
-pub live is_asking = @position.phase != :over and @automatic_choice is none
 
-live automatic_choice: Choice? = if @position.allows(:rest) { :rest } else { none }
+pub live is_asking = @position.phase != :over
+  and not @position.allows(:rest)
+  and @setup.rival_on(@position.actor()) is none
 
 pub fn name(side: Side) -> Text { @setup.name(side) }
+
+pub fn start(setup: Setup) { @saved.set(Record { setup, races: [[]] }) }
 
 pub fn choose(choice: Choice) {
   if @can_choose { play(choice) }
@@ -34,12 +40,13 @@ pub fn start_next_race() {
   save(Record { ..@saved.value, races: @saved.value.races + [[]] })
 }
 
+// This makes the moves that nobody is asked for, which are the rival's and the forced rests.
 task play_automatically {
   restart on @saved.value
 
-  choice = @automatic_choice else return
+  if @is_asking or @position.phase == :over { return }
   await sleep(thinking_time)
-  play(choice)
+  play(@setup.rival_on(@position.actor())?.choose(@odds, @position) else :rest)
 }
 
 fn play(choice: Choice) {

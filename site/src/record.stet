@@ -1,15 +1,36 @@
 // What's saved of a match: who is playing, and their moves. All else is worked out from these.
 import json { Json }
+import ./coach/rivals { Rival }
 import ./rules/position { Move }
 import ./rules/series { RaceCount }
 import ./rules/side { Side }
 
-pub data Setup { left_name: Text = "Juno", right_name: Text = "Sam", race_count: RaceCount = 3 }
-Setup is Json
-
-pub fn Setup.name(self, side: Side) -> Text {
-  if side == :left { @left_name } else { @right_name }
+// With a rival, the computer plays on the right. Without one, two people share the screen.
+pub data Setup {
+  left_name: Text = "Juno",
+  right_name: Text = "Sam",
+  rival: Rival? = none,
+  race_count: RaceCount = 3,
 }
 
-pub data Record { setup: Setup = Setup {}, races: List<List<Move>> = [] }
+Setup is Json
+
+pub fn Setup.rival_on(self, side: Side) -> Rival? {
+  if side == :right { @rival } else { none }
+}
+
+pub fn Setup.name(self, side: Side) -> Text {
+  if @rival_on(side) is some(rival) { return rival.first_name }
+  if side == :left { @left_name.trim() } else { @right_name.trim() }
+}
+
+// Returns why a match can't start with this setup.
+pub fn Setup.problem(self) -> Text? {
+  if Side.all.any(side => @name(side).is_empty()) { return "Each sibling needs a name." }
+  if @name(:left) == @name(:right) { return "The two siblings need different names." }
+  none
+}
+
+// There are no races until a match has been started.
+pub data Record { setup: Setup = Setup { rival: :pip }, races: List<List<Move>> = [] }
 Record is Json

@@ -23,6 +23,8 @@
 .face.hurting .head { animation: wince .12s 6 alternate }
 .face .ice-pack { transform-origin: 192px 170px; animation: pop .3s .4s backwards }
 
+.fairy .wings { fill: #d5f0ff; transform-origin: 60px 92px; animation: flutter .9s ease-in-out infinite alternate }
+
 /* A looser tooth hangs lower, and swings further. */
 .face .wobbly {
   transform-origin: 133px 140px;
@@ -39,5 +41,6 @@
 }
 
 @keyframes fly-out { to { translate: 76px -122px; rotate: 380deg; filter: drop-shadow(0 0 8px var(--gold)) } }
+@keyframes flutter { to { scale: .88 1 } }
 @keyframes wince { from { rotate: -3deg } to { rotate: 3deg } }
 @keyframes pop { from { scale: .3; opacity: 0 } }

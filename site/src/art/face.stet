@@ -1,7 +1,19 @@
 // A sibling's face, which shows how loose and how sore their tooth is.
+import ../coach/rivals { Rival }
+import ../rules/side { Side }
 import ../rules/tooth { Tooth, goal, ouch_level }
 
 pub type Hair = curls | spikes | pigtails | parting | fringe
+
+pub fn hair_of(side: Side, rival: Rival?) -> Hair {
+  if side == :left { return :curls }
+  match rival {
+    some(:pip) => :spikes
+    some(:mabel) => :pigtails
+    some(:otto) => :parting
+    none => :fringe
+  }
+}
 
 pub table Mood | brows: Str {
   keen         | "M70 84q14-10 28-3M142 81q14-7 28 3"

@@ -19,7 +19,7 @@ pub view Sibling(side: Side) {
   >
     <Face
       tooth={@tooth}
-      hair={if side == :left { :curls } else { :fringe }}
+      hair={face.hair_of(side, game.setup.rival)}
       mood={mood_of(game.position, side)}
     />
     <div class="facts">
