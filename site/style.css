@@ -5,5 +5,6 @@
 @import "./styles/board.css";
 @import "./styles/stake.css";
 @import "./styles/treats.css";
+@import "./styles/review.css";
 
 @palette { color: #6b46b8; gray: warm }

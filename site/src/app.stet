@@ -1,5 +1,6 @@
 import ./board/board { Board }
 import ./game
+import ./review/review { Review }
 import ./screens
 import ./welcome { Welcome }
 
@@ -9,6 +10,7 @@ view Page() {
     match screens.current {
       :welcome => <Welcome/>
       :board => <Board/>
+      :review => <Review/>
     }
   </main>
 }
@@ -16,10 +18,10 @@ view Page() {
 view Masthead() {
   <header class="masthead" id="masthead">
     <h1>"Double the Tooth Money"</h1>
-    if screens.current != :welcome {
-      <button class="ghost" on.click={screens.show(:welcome)}>"New match"</button>
-    } else if game.has_started {
+    if screens.current != :board and game.has_started {
       <button class="ghost" on.click={screens.show(:board)}>"Back to the match"</button>
+    } else if screens.current == :board {
+      <button class="ghost" on.click={screens.show(:welcome)}>"New match"</button>
     }
   </header>
 }

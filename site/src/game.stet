@@ -36,7 +36,7 @@ pub fn choose(choice: Choice) {
 }
 
 pub fn start_next_race() {
-  if not @played.has_next_race() or settle.running { return }
+  if not @played.has_next_race() { return }
   save(Record { ..@saved.value, races: @saved.value.races + [[]] })
 }
 

@@ -23,3 +23,11 @@ pub fn signed(number: Int) -> Text {
 expect [-2, 0, 3].map(signed) == ["−2", "0", "+3"]
 
 pub fn buttons(count: Int) -> Text { count.with_noun("button", "buttons") }
+
+// Words a number of buttons that's won or lost on average.
+pub fn average(amount: F64) -> Text {
+  digits = amount.abs().to_fixed(2)
+  if digits == "0.00" { digits } else if amount > 0.0 { "+{digits}" } else { "−{digits}" }
+}
+
+expect [-1.0, -0.001, 0.666].map(average) == ["−1.00", "0.00", "+0.67"]

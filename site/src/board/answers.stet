@@ -1,25 +1,47 @@
 // The buttons beside the prompt, which are for everything but rolling.
+import ../coach/notes { Choice }
 import ../game
 import ../rules/cube { max_stake }
+import ../screens
 
 pub view Answers() {
-  live stake = game.position.cube.stake
+  if game.position.phase == :over {
+    <AfterRace/>
+  } else if game.is_asking {
+    <CubeChoices stake={game.position.cube.stake}/>
+  }
+}
 
+view AfterRace() {
+  <button class="chunky" class.gold={game.played.is_over()} on.click={screens.show(:review)}>
+    "Coach’s review"
+  </button>
   if game.played.has_next_race() {
     <button class="chunky gold" on.click={game.start_next_race()}>"Next race"</button>
   }
-  if not game.is_asking { return }
+}
+
+view CubeChoices(stake: Int) {
   if game.position.phase == :offered {
-    <button class="chunky" on.click={game.choose(:concede)}>"Concede {@stake}"</button>
-    <button class="chunky" on.click={game.choose(:accept)}>
-      "Accept, and play for {2 * @stake}"
-    </button>
+    <ChoiceButton choice={:concede} label="Concede {stake}"/>
+    <ChoiceButton choice={:accept} label="Accept, and play for {2 * stake}"/>
   } else if game.position.allows(:double) {
     <span>"Pick a treat, or first"</span>
-    <button class="chunky gold" on.click={game.choose(:double)}>"Double to {2 * @stake}"</button>
-  } else if @stake == max_stake {
+    <ChoiceButton choice={:double} label="Double to {2 * stake}"/>
+  } else if stake == max_stake {
     <span>"Pick a treat. The stake can go no higher."</span>
   } else {
     <span>"Pick a treat. {game.name(game.position.turn.other())} holds the cube."</span>
   }
+}
+
+view ChoiceButton(choice: Choice, label: Str) {
+  <button
+    class="chunky"
+    class.gold={choice == :double}
+    aria-disabled={not game.can_choose}
+    on.click={game.choose(choice)}
+  >
+    {label}
+  </button>
 }

@@ -103,6 +103,10 @@ pub fn Prospects.grade_concede(self) -> Grade {
   compare(-whole_stake, -@accepted, :good_concede, :bad_concede)
 }
 
+pub fn Prospects.should_accept(self) -> Bool { @grade_accept().cost == 0 }
+
+pub fn Prospects.is_close_answer(self) -> Bool { (@accepted - whole_stake).abs() <= slack }
+
 // The coach never scolds a sibling whichever way they choose.
 pub proof fn some_choice_is_right(prospects: Prospects, was_missed: Bool) {
   claim prospects.grade_offer(was_missed).cost == 0 or prospects.grade_wait().cost == 0

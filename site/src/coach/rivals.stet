@@ -40,8 +40,7 @@ fn Rival.accepts(self, odds: Odds, position: Position) -> Bool {
   match self {
     :pip => chance >= 0.08
     :mabel => chance >= 0.38
-    :otto =>
-      grade.prospects(odds, position) is some(prospects) and prospects.grade_accept().cost == 0
+    :otto => grade.prospects(odds, position) is some(prospects) and prospects.should_accept()
   }
 }
 

@@ -40,11 +40,16 @@ fn Series.start_next_race(edit self) -> Bool {
 
 pub fn Series.position(self) -> Position { @current.position }
 pub fn Series.race_number(self) -> Int { @finished.size + 1 }
-pub fn Series.races(self) -> List<Race> { @finished + [@current] }
 pub fn Series.is_over(self) -> Bool { @current.is_over() and @race_number() == @race_count }
 pub fn Series.has_next_race(self) -> Bool { @current.is_over() and @race_number() < @race_count }
 
-pub fn Series.buttons_won(self, side: Side) -> Int { @races().sum(race => race.buttons_won(side)) }
+pub fn Series.decided_races(self) -> List<Race> {
+  if @current.is_over() { @finished + [@current] } else { @finished }
+}
+
+pub fn Series.buttons_won(self, side: Side) -> Int {
+  @decided_races().sum(race => race.buttons_won(side))
+}
 
 // Returns how many buttons this sibling is ahead by, which is negative if they're behind.
 pub fn Series.lead(self, side: Side) -> Int { @buttons_won(side) - @buttons_won(side.other()) }

@@ -1,0 +1,75 @@
+// A card for each turn in which a double was offered or missed.
+import ../coach/grade { Prospects, Verdict, whole_stake }
+import ../coach/notes { Note }
+import ../coach/turns { Turn }
+import ../game
+import ../rules/position { Position }
+import ../rules/side { Side }
+import ../rules/tooth { goal }
+import ../words
+import ./remarks
+
+pub view Moments(turns: [Turn]) {
+  live moments = turns.filter(turn => turn.timing() is not none)
+
+  if @moments.is_empty() { <p>"Nobody doubled in this race, and nobody needed to."</p> }
+  for i, turn in @moments key i {
+    <article class="moment">
+      <div class="scene">
+        <h3>"{game.name(turn.start.turn)}’s turn {turn.number}"</h3>
+        <Snapshot position={turn.start}/>
+      </div>
+      for j, (note, given) in turn.calls() key j { <Call note={note} verdict={given.verdict}/> }
+    </article>
+  }
+}
+
+view Snapshot(position: Position) {
+  for side in Side.all {
+    tooth = position.tooth(side)
+    <div class="snapshot {side.name}">
+      <p>
+        <strong>{game.name(side)}</strong>" {tooth.looseness} / {goal}, soreness {tooth.soreness}"
+      </p>
+      <div class="bar"><div style.width="{100 * tooth.looseness / goal}%"></div></div>
+    </div>
+  }
+}
+
+view Call(note: Note, verdict: Verdict) {
+  live chance = game.odds.chance(note.position, note.actor())
+
+  prospects = grade.prospects(game.odds, note.position) else return
+
+  <div class="call {remarks.tone(verdict)}">
+    <header>
+      <span class="tag">{verdict.label}</span>
+      <strong>{remarks.title(note, game.setup)}</strong>
+    </header>
+    <p>{remarks.explanation(verdict, prospects, @chance)}</p>
+    <dl class="options">
+      for option in options(note, prospects) {
+        <div class.chosen={option.is_chosen}>
+          <dt>{option.label}</dt>
+          <dd>{words.average(grade.in_buttons(option.share, note.position))}</dd>
+        </div>
+      }
+    </dl>
+  </div>
+}
+
+data Option { key label: Text, share: Int, is_chosen: Bool }
+
+fn options(note: Note, prospects: Prospects) -> List<Option> {
+  if note.position.phase == :offered {
+    return [
+      Option { label: "Accept", share: -prospects.accepted, is_chosen: note.choice == :accept },
+      Option { label: "Concede", share: -whole_stake, is_chosen: note.choice == :concede },
+    ]
+  }
+
+  [
+    Option { label: "Double", share: prospects.doubling(), is_chosen: note.choice == :double },
+    Option { label: "Wait", share: prospects.waiting, is_chosen: note.choice != :double },
+  ]
+}

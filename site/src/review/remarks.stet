@@ -1,0 +1,43 @@
+// What the coach says about a doubling decision.
+import ../coach/grade { Prospects, Verdict }
+import ../coach/notes { Note }
+import ../record { Setup }
+import ../words
+
+pub table tone(verdict: Verdict) -> Literal {
+  :early                                    => "early"
+  :late or :missed                          => "late"
+  :bad_accept or :bad_concede or :bad_treat => "bad"
+  :just_right or :waited or :good_accept or :good_concede or :good_treat => "good"
+}
+
+pub fn title(note: Note, setup: Setup) -> Text {
+  (name, stake) = (setup.name(note.actor()), note.position.cube.stake)
+  match note.choice {
+    :double => "{name} doubled to {2 * stake}"
+    :accept => "{name} accepted"
+    :concede => "{name} conceded {stake}"
+    :roll(_) | :rest => "{name} didn’t double"
+  }
+}
+
+pub fn explanation(verdict: Verdict, prospects: Prospects, chance: F64) -> Text {
+  odds = "With a winning chance of {words.percent(chance)}"
+  match verdict {
+    :early if chance < 0.5 => "{odds}, this only raised the price of a likely loss."
+    :early => "{odds}, the lead wasn’t yet worth handing over the cube."
+    :just_right if prospects.grade_wait().verdict == :waited =>
+      "{odds}, doubling and waiting were about equally good."
+    :just_right if prospects.should_accept() =>
+      "{odds}, it was time to raise the stake, before a good roll scared the other side off."
+    :just_right => "{odds}, it was time to collect, and not allow a free shot at a comeback."
+    :late => "{odds}, this was sound, but it was already due on the turn before."
+    :missed if prospects.should_accept() => "{odds}, this race was worth playing for twice as much."
+    :missed => "{odds}, a double should have ended the race on the spot."
+    :good_accept | :good_concede if prospects.is_close_answer() =>
+      "{odds}, either answer was about as good."
+    :good_accept | :bad_concede => "{odds}, playing on was a better deal than paying up."
+    :good_concede | :bad_accept => "{odds}, paying up was cheaper than playing on."
+    :waited | :good_treat | :bad_treat => ""
+  }
+}

@@ -1,0 +1,49 @@
+// The coach's review. It leaves out a race that's still being played.
+import widgets/tabs
+import ../coach/turns
+import ../game
+import ../rules/race { Race }
+import ../words
+import ./moments { Moments }
+
+pub view Review() {
+  live races = game.played.decided_races()
+
+  // A finished match is read from its start. Between races, the latest one is the news.
+  var selected = if game.played.is_over() { 0 } else { @races.size - 1 }
+
+  <section class="races sheet">
+    <tabs.Tabs
+      id="races"
+      aria-label="Races"
+      items={List.filled_by(@races.size, i => i)}
+      selected={@selected}
+      on.select={@selected = value}
+    >
+      view label(index) { "Race {index + 1}" }
+    </tabs.Tabs>
+    <tabs.Panel id="races" class="race">
+      if @races.get(@selected) is some(race) { <RaceReview race={race} key={@selected}/> }
+    </tabs.Panel>
+  </section>
+}
+
+view RaceReview(race: Race) {
+  live all_turns = turns.turns_of(game.odds, race)
+
+  <h2>{outcome(race)}</h2>
+  <Moments turns={@all_turns}/>
+  <p class="muted">
+    "Each figure is the buttons that a choice wins on average, over every way that the dice could fall, if both play perfectly from there."
+  </p>
+}
+
+fn outcome(race: Race) -> Text {
+  (winner, loser) = (game.name(race.position.turn), game.name(race.position.turn.other()))
+  prize = words.buttons(race.position.cube.stake)
+  if race.was_conceded() {
+    "{loser} conceded {prize} to {winner}"
+  } else {
+    "{winner}’s tooth came out, for {prize}"
+  }
+}
