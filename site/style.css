@@ -6,5 +6,6 @@
 @import "./styles/stake.css";
 @import "./styles/treats.css";
 @import "./styles/review.css";
+@import "./styles/chart.css";
 
 @palette { color: #6b46b8; gray: warm }

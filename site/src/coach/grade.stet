@@ -112,3 +112,17 @@ pub proof fn some_choice_is_right(prospects: Prospects, was_missed: Bool) {
   claim prospects.grade_offer(was_missed).cost == 0 or prospects.grade_wait().cost == 0
   claim prospects.grade_accept().cost == 0 or prospects.grade_concede().cost == 0
 }
+
+pub table Advice | label: Str {
+  barred         | "Can’t double"
+  wait           | "Too early"
+  raise          | "Double, and accept"
+  collect        | "Double, and concede"
+}
+
+// Returns what both siblings should do about the cube in this turn.
+pub fn advice(odds: Odds, position: Position) -> Advice {
+  found = prospects(odds, position) else return :barred
+  if found.grade_offer(false).verdict == :early { return :wait }
+  if found.should_accept() { :raise } else { :collect }
+}

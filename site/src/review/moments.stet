@@ -14,9 +14,13 @@ pub view Moments(turns: [Turn]) {
 
   if @moments.is_empty() { <p>"Nobody doubled in this race, and nobody needed to."</p> }
   for i, turn in @moments key i {
+    timing = turn.timing() else continue
     <article class="moment">
       <div class="scene">
-        <h3>"{game.name(turn.start.turn)}’s turn {turn.number}"</h3>
+        <h3>
+          <span class="pin {remarks.tone(timing)}" class.hollow={timing == :missed}>{i + 1}</span>
+          "{game.name(turn.start.turn)}’s turn {turn.number}"
+        </h3>
         <Snapshot position={turn.start}/>
       </div>
       for j, (note, given) in turn.calls() key j { <Call note={note} verdict={given.verdict}/> }

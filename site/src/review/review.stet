@@ -4,6 +4,7 @@ import ../coach/turns
 import ../game
 import ../rules/race { Race }
 import ../words
+import ./chart { Chart }
 import ./moments { Moments }
 
 pub view Review() {
@@ -32,6 +33,7 @@ view RaceReview(race: Race) {
   live all_turns = turns.turns_of(game.odds, race)
 
   <h2>{outcome(race)}</h2>
+  <Chart turns={@all_turns} ending={race.position}/>
   <Moments turns={@all_turns}/>
   <p class="muted">
     "Each figure is the buttons that a choice wins on average, over every way that the dice could fall, if both play perfectly from there."

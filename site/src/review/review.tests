@@ -61,3 +61,25 @@ test "the review closes if another tab starts a new match" {
   wait(1s)
   expect tab.is_visible("Juno’s turn")
 }
+
+test "the chart follows the chances, and marks the offer where it was made" {
+  tab = open_review([last_roll_double + [toffee(1, 0), wiggle(1, 0)]])
+
+  // There are eight turns and the ending. Sam's chance goes from 49% to a third, and then to 100%.
+  points = tab.attribute(css(".plot polyline"), "points") else ""
+  expect points.starts_with("5.6,49.0 ") and points.ends_with(" 72.2,33.3 83.3,100.0 94.4,100.0")
+  expect tab.attribute(css(".marker.good"), "style") == "left: 72.2%; top: 33.3%;"
+  expect tab.texts(css(".marker .tag")) == ["Just right"]
+  expect tab.attribute(css(".strip.left :last-child"), "aria-label") == "Turn 4: Double, and accept"
+  expect tab.attribute(css(".strip.right :last-child"), "aria-label")
+    == "Turn 4: Double, and concede"
+}
+
+test "the chart's strips show who could double, and its markers match the cards" {
+  tab = open_review([[:double, :accept, apple(2, 0), apple(2, 0), apple(2, 0), :double, :concede]])
+  expect tab.texts(css(".strip.left .wait")) == ["1"]
+    and tab.texts(css(".strip.left .barred")) == ["2"]
+  expect tab.texts(css(".strip.right .wait")) == ["1", "2"]
+  expect tab.texts(css(".marker .pin")) == ["1", "2"]
+    and tab.texts(css(".moment .pin")) == ["1", "2"]
+}

@@ -1,0 +1,94 @@
+// The course of a race. A line follows the winning chances, and a strip for each sibling shows on
+// which turns a double was right. The words are HTML laid over the line, so that they keep their
+// size on a phone.
+import ../coach/grade { Advice }
+import ../coach/turns { Turn }
+import ../game
+import ../rules/position { Position }
+import ../rules/side { Side }
+import ./remarks
+
+pub view Chart(turns: [Turn], ending: Position) {
+  live positions = turns.map(turn => turn.start) + [ending]
+
+  <figure class="chart" style.--columns={@positions.size}>
+    <Strip turns={turns} side={:left}/>
+    <div class="plot">
+      <Line positions={@positions}/>
+      for side in Side.all {
+        <span class="edge {side.name}">"{game.name(side)} is sure to win"</span>
+      }
+      <Markers turns={turns}/>
+    </div>
+    <Strip turns={turns} side={:right}/>
+    <figcaption>
+      <strong>"The coach’s call on each turn:"</strong>
+      for advice in Advice.all {
+        <span><i class="advice {advice.name}"></i>{advice.label}</span>
+      }
+    </figcaption>
+  </figure>
+}
+
+// These are percentages of the plot, from its top left corner.
+fn across(column: Int, columns: Int) -> F64 { 100.0 * (F64(column) + 0.5) / F64(columns) }
+fn down(position: Position) -> F64 { 100.0 * game.odds.chance(position, :right) }
+
+view Line(positions: [Position]) {
+  live points = List
+    .filled_by(positions.size, i => {
+      "{across(i, positions.size).to_fixed(1)},{down(positions[i]).to_fixed(1)}"
+    })
+    .join(" ")
+  live margin = across(0, positions.size)
+
+  <svg
+    viewBox="0 0 100 100"
+    preserveAspectRatio="none"
+    role="img"
+    aria-label="The winning chances, turn by turn"
+  >
+    <linearGradient id="lead" gradientUnits="userSpaceOnUse" x1="0" y1="0" x2="0" y2="100">
+      for side in Side.all { <stop class={side.name} offset="0.5"/> }
+    </linearGradient>
+    <polygon fill="url(#lead)" points="{@margin},50 {@points} {100.0 - @margin},50"/>
+    <path class="guides" d="M0 0H100M0 25H100M0 50H100M0 75H100M0 100H100"/>
+    <polyline points={@points}/>
+  </svg>
+}
+
+// Each marker has the number of its card.
+view Markers(turns: [Turn]) {
+  for i, turn in turns key i {
+    verdict = turn.timing() else continue
+    <div
+      class="marker {remarks.tone(verdict)}"
+      class.high={down(turn.start) < 50.0}
+      style.left="{across(i, turns.size + 1).round_to(1)}%"
+      style.top="{down(turn.start).round_to(1)}%"
+    >
+      <span class="pin" class.hollow={verdict == :missed}>
+        {turns[..i + 1].count(earlier => earlier.timing() is not none)}
+      </span>
+      if verdict != :missed { <span class="tag">{verdict.label}</span> }
+    </div>
+  }
+}
+
+view Strip(turns: [Turn], side: Side) {
+  <div class="strip {side.name}">
+    <strong>"{game.name(side)}’s turns"</strong>
+    for i, turn in turns key i {
+      if turn.start.turn != side { continue }
+      advice = grade.advice(game.odds, turn.start)
+      <span
+        class="advice {advice.name}"
+        style.grid-column={i + 1}
+        role="img"
+        aria-label="Turn {turn.number}: {advice.label}"
+      >
+        {turn.number}
+      </span>
+    }
+  </div>
+}
