@@ -1,5 +1,7 @@
-// How the page words numbers and treats.
+// How the page words numbers, treats and the score.
+import ./record { Setup }
 import ./rules/dice { Treat }
+import ./rules/series { Series }
 
 pub table treat_name(treat: Treat) -> Str {
   :wiggle => "Gentle wiggle"
@@ -31,3 +33,10 @@ pub fn average(amount: F64) -> Text {
 }
 
 expect [-1.0, -0.001, 0.666].map(average) == ["−1.00", "0.00", "+0.67"]
+
+pub fn standing(played: Series, setup: Setup) -> Text {
+  leader = played.leader()
+    else return if played.is_over() { "The match is a draw" } else { "All square so far" }
+  verb = if played.is_over() { "wins the match" } else { "leads" }
+  "{setup.name(leader)} {verb} by {buttons(played.lead(leader))}"
+}

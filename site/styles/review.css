@@ -2,6 +2,33 @@
 .early { --tone: #6b46b8; --tone-tint: #ebe2fd }
 .late { --tone: #8a5d00; --tone-tint: #fff0c2 }
 
+.summary {
+  display: grid;
+  grid-template-columns: 1fr 1fr;
+  gap: 14px;
+  padding: clamp(10px, 2vw, 20px);
+  border: var(--outline);
+  border-radius: 18px;
+  background:
+    radial-gradient(#ffffff50 1px, transparent 2px) 10px 6px / 97px 61px,
+    radial-gradient(#ffcb4770 1.5px, transparent 2.5px) 50px 40px / 151px 113px,
+    linear-gradient(#2c2259, #4a3585);
+}
+
+.summary > header { display: flex; grid-column: 1 / -1; flex-wrap: wrap; align-items: center; justify-content: center; gap: 10px 20px }
+.summary .fairy { width: 124px; padding: 8px 6px 0; border-radius: 50%; background: #fff3cf }
+.verdict { flex: 1 1 280px; color: #fff }
+.verdict h2 { font-size: clamp(1.4rem, 3vw, 2rem) }
+.verdict p { margin-top: 4px; color: #e6dcff; font-size: 1.1rem }
+
+.report { display: grid; grid-template-rows: auto 1fr auto; gap: 8px; padding: 12px 16px }
+.report h3 { color: var(--side); font-size: 1.25rem }
+.report .calls { display: flex; flex-wrap: wrap; align-content: start; gap: 4px }
+.report dl { display: block }
+.report dl div { display: flex; justify-content: space-between; font-variant-numeric: tabular-nums }
+.report dt { color: inherit }
+.report .total { margin-top: 4px; padding-top: 4px; border-top: var(--outline); font-weight: 700 }
+
 .races { padding: 8px clamp(10px, 2vw, 20px) 20px }
 .race { display: grid; grid-template-columns: minmax(0, 1fr); gap: 14px }
 .race h2 { font-size: 1.3rem }
@@ -25,5 +52,5 @@
 .options dd { font-weight: 700 }
 
 @media (max-width: 800px) {
-  .moment { display: flex; flex-direction: column; gap: 10px }
+  .summary, .moment { display: flex; flex-direction: column; gap: 10px }
 }

@@ -17,7 +17,7 @@ pub view Board() {
   <div class="prompt {game.position.actor().name}">
     <div role="status">
       <p>{story.what_happened(game.played.current, game.setup)}</p>
-      <h2>{story.what_is_next(game.position, game.setup)}</h2>
+      <h2>{story.what_is_next(game.played, game.setup)}</h2>
     </div>
     <div class="answers"><Answers/></div>
   </div>

@@ -1,8 +1,8 @@
 // Says in words what has just happened, and what happens next.
 import ../record { Setup }
 import ../rules/dice { Treat }
-import ../rules/position { Position }
 import ../rules/race { Race }
+import ../rules/series { Series }
 import ../words
 
 table deed(treat: Treat) -> Str {
@@ -28,7 +28,9 @@ pub fn what_happened(race: Race, setup: Setup) -> Text {
   }
 }
 
-pub fn what_is_next(position: Position, setup: Setup) -> Text {
+pub fn what_is_next(played: Series, setup: Setup) -> Text {
+  if played.is_over() { return words.standing(played, setup) }
+  position = played.position()
   name = setup.name(position.actor())
   match position.phase {
     :over => "{name} wins {words.buttons(position.cube.stake)}"

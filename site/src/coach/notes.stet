@@ -3,7 +3,7 @@ import ../rules/dice { Face, Roll, Treat }
 import ../rules/position { Move, Position }
 import ../rules/race { Step }
 import ../rules/side { Side }
-import ./grade { Grade }
+import ./grade { Grade, Verdict }
 import ./odds { Odds }
 
 // What a sibling decided, which is a move without the fall of its dice.
@@ -41,6 +41,12 @@ pub data Note {
 }
 
 pub fn Note.actor(self) -> Side { @position.actor() }
+
+// Returns the verdict if this was an offer, an answer or a missed double.
+pub fn Note.call(self) -> Verdict? {
+  verdict = try @doubling?.verdict
+  if verdict == :waited { none } else { verdict }
+}
 
 pub fn notes_on(odds: Odds, steps: [Step]) -> List<Note> {
   claim result.size == steps.size

@@ -1,13 +1,13 @@
 // Splits the result of a match into what the siblings chose and what the dice did.
 import ../rules/race { Race, Step }
 import ../rules/side { Side }
-import ./grade
+import ./grade { Verdict }
 import ./notes
 import ./odds { Odds }
 
-// These are in buttons. A sibling's lead is their luck, less what their own choices cost, plus
-// what the other's choices cost.
-pub data Tally { luck: F64, doubling_cost: F64, treat_cost: F64 }
+// The numbers are in buttons. A sibling's lead is their luck, less what their own choices cost,
+// plus what the other's choices cost.
+pub data Tally { luck: F64, doubling_cost: F64, treat_cost: F64, calls: List<Verdict> }
 
 pub fn Tally.cost(self) -> F64 { @doubling_cost + @treat_cost }
 
@@ -19,6 +19,7 @@ pub fn tally_of(odds: Odds, races: [Race], side: Side) -> Tally {
     luck: races.sum(race => luck_in(odds, race, side)),
     doubling_cost: own.sum(note => grade.in_buttons(note.doubling?.cost else 0, note.position)),
     treat_cost: own.sum(note => grade.in_buttons(note.treat?.cost else 0, note.position)),
+    calls: own.filter_map(note => note.call()),
   }
 }
 

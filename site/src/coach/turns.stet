@@ -1,7 +1,7 @@
 // Groups the coach's notes by turn. A turn may hold an offer and its answer, as well as a roll.
 import ../rules/position { Position }
 import ../rules/race { Race }
-import ./grade { Grade, Verdict }
+import ./grade { Verdict }
 import ./notes { Note }
 import ./odds { Odds }
 
@@ -20,13 +20,5 @@ pub fn turns_of(odds: Odds, race: Race) -> List<Turn> {
   turns
 }
 
-// Returns the offer, the answer or the missed double in this turn, each with its grade.
-pub fn Turn.calls(self) -> List<(Note, Grade)> {
-  @notes.filter_map(note => {
-    found = try note.doubling
-    if found.verdict == :waited { none } else { some((note, found)) }
-  })
-}
-
 // Returns the verdict on the double that was offered or missed in this turn.
-pub fn Turn.timing(self) -> Verdict? { @calls().first().map(call => call.1.verdict) }
+pub fn Turn.timing(self) -> Verdict? { @notes.first()?.call() }

@@ -23,7 +23,9 @@ pub view Moments(turns: [Turn]) {
         </h3>
         <Snapshot position={turn.start}/>
       </div>
-      for j, (note, given) in turn.calls() key j { <Call note={note} verdict={given.verdict}/> }
+      for j, note in turn.notes key j {
+        if note.call() is some(verdict) { <Call note={note} verdict={verdict}/> }
+      }
     </article>
   }
 }

@@ -1,7 +1,8 @@
-// What the coach says about a doubling decision.
+// What the coach says about each doubling decision, and about the match.
 import ../coach/grade { Prospects, Verdict }
 import ../coach/notes { Note }
 import ../record { Setup }
+import ../rules/side { Side }
 import ../words
 
 pub table tone(verdict: Verdict) -> Literal {
@@ -40,4 +41,23 @@ pub fn explanation(verdict: Verdict, prospects: Prospects, chance: F64) -> Text 
     :good_concede | :bad_accept => "{odds}, paying up was cheaper than playing on."
     :waited | :good_treat | :bad_treat => ""
   }
+}
+
+// A gap of fewer buttons than this doesn't make either sibling the better player.
+const even_play = 0.05
+
+// `left_edge` is how many fewer buttons the sibling on the left gave away than the other did.
+pub fn overall(left_edge: F64, leader: Side?, setup: Setup) -> Text {
+  if left_edge.abs() < even_play {
+    return "You chose equally well, so the dice did the talking."
+  }
+
+  better: Side = if left_edge > 0.0 { :left } else { :right }
+  ending = if leader == better {
+    "and has the buttons to show for it."
+  } else {
+    "but the dice had other ideas. Keep choosing like that, and the buttons will come."
+  }
+
+  "{setup.name(better)} made the better choices, {ending}"
 }

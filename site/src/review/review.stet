@@ -6,6 +6,7 @@ import ../rules/race { Race }
 import ../words
 import ./chart { Chart }
 import ./moments { Moments }
+import ./summary { Summary }
 
 pub view Review() {
   live races = game.played.decided_races()
@@ -13,6 +14,7 @@ pub view Review() {
   // A finished match is read from its start. Between races, the latest one is the news.
   var selected = if game.played.is_over() { 0 } else { @races.size - 1 }
 
+  <Summary/>
   <section class="races sheet">
     <tabs.Tabs
       id="races"

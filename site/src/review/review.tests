@@ -83,3 +83,41 @@ test "the chart's strips show who could double, and its markers match the cards"
   expect tab.texts(css(".marker .pin")) == ["1", "2"]
     and tab.texts(css(".moment .pin")) == ["1", "2"]
 }
+
+test "the report cards count each call, and add up to the result" {
+  tab = open_review([[:double, :concede]])
+  expect tab.texts(css(".report.left .tag")) == ["Early ×1"]
+  expect tab.texts(css(".report.right .tag")) == ["Should have accepted ×1"]
+
+  // These four figures come from a solver that was written separately.
+  // Each mistake is the gap between two of them, and the only luck was in going first.
+  expect tab.texts(css(".options dd")) == ["−0.30", "+0.03", "+0.30", "−1.00"]
+  expect tab.texts(css(".report.left dd")) == ["−0.33", "0.00", "+1.30", "+0.03", "+1"]
+  expect tab.texts(css(".report.right dd")) == ["−1.30", "0.00", "+0.33", "−0.03", "−1"]
+  expect tab.is_visible("Juno leads by 1 button")
+  expect tab.is_visible("Juno made the better choices, and has the buttons to show for it.")
+  tab.click("Next race")
+  expect tab.is_visible("Race 2 of 3")
+}
+
+test "the coach praises the better player, even in defeat" {
+  tab = open_review([
+    [:double, :accept, toffee(8, 0), toffee(1, 0), toffee(8, 0), toffee(1, 0), toffee(8, 0)],
+  ])
+  expect tab.is_visible("Juno leads by 2 buttons")
+  expect tab.has_text(css(".verdict"), "Sam made the better choices, but the dice had other ideas.")
+}
+
+test "a finished match names its winner, and offers a rematch" {
+  tab = open_match([
+    late_double,
+    [:double, :accept, apple(2, 0), :double, :accept, apple(2, 0), :double, :concede],
+    late_double,
+  ])
+  expect tab.is_visible("Sam wins the match by 2 buttons") and not tab.is_visible("Next race")
+  tab.click("Coach’s review")
+  expect tab.has_text(css(".report.left"), "Late ×2")
+  tab.click("Rematch")
+  expect tab.is_visible("Race 1 of 3")
+  expect tab.texts(css(".winnings")) == ["0 buttons won", "0 buttons won"]
+}
