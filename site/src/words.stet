@@ -1,6 +1,6 @@
 // How the page words numbers, treats and the score.
 import ./record { Setup }
-import ./rules/dice { Treat }
+import ./rules/dice { Roll, Treat }
 import ./rules/series { Series }
 
 pub table treat_name(treat: Treat) -> Str {
@@ -23,6 +23,10 @@ pub fn signed(number: Int) -> Text {
 }
 
 expect [-2, 0, 3].map(signed) == ["−2", "0", "+3"]
+
+pub fn roll_result(roll: Roll) -> Text {
+  "{roll.progress()} looser, soreness {signed(roll.soreness())}"
+}
 
 pub fn buttons(count: Int) -> Text { count.with_noun("button", "buttons") }
 

@@ -30,7 +30,7 @@
 .report .total { margin-top: 4px; padding-top: 4px; border-top: var(--outline); font-weight: 700 }
 
 .races { padding: 8px clamp(10px, 2vw, 20px) 20px }
-.race { display: grid; grid-template-columns: minmax(0, 1fr); gap: 14px }
+.race { display: grid; grid-template-columns: minmax(0, 1fr); gap: 14px; padding-top: 16px }
 .race h2 { font-size: 1.3rem }
 
 .moment { display: grid; grid-template-columns: 220px 1fr 1fr; gap: 14px; padding-top: 14px; border-top: 2px dotted var(--rule) }
@@ -50,6 +50,10 @@
 .options .chosen { border: 2px solid var(--tone); background: var(--sheet) }
 .options dt { color: inherit }
 .options dd { font-weight: 700 }
+
+.race summary { font: 700 1.1rem var(--font-heading) }
+.log { --background: var(--sheet) }
+.log .tag { display: inline-block; margin-inline-end: 4px }
 
 @media (max-width: 800px) {
   .summary, .moment { display: flex; flex-direction: column; gap: 10px }

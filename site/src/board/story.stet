@@ -20,7 +20,7 @@ pub fn what_happened(race: Race, setup: Setup) -> Text {
     :roll(roll) if step.is_ouch() =>
       "Ouch! {name} {deed(roll.treat)}, and loses that roll and the next turn."
     :roll(roll) if race.is_over() => "{name} {deed(roll.treat)}, and out it came!"
-    :roll(roll) => "{name} {deed(roll.treat)}: {roll.progress()} looser, soreness {words.signed(roll.soreness())}."
+    :roll(roll) => "{name} {deed(roll.treat)}: {words.roll_result(roll)}."
     :rest => "{name} sat out with the ice pack, and feels fine again."
     :double => "{name} doubles the stake to {words.buttons(2 * step.before.cube.stake)}!"
     :accept => "{name} accepts, and now holds the cube."

@@ -42,6 +42,10 @@ pub data Note {
 
 pub fn Note.actor(self) -> Side { @position.actor() }
 
+// These two are in buttons.
+pub fn Note.doubling_cost(self) -> F64 { grade.in_buttons(@doubling?.cost else 0, @position) }
+pub fn Note.treat_cost(self) -> F64 { grade.in_buttons(@treat?.cost else 0, @position) }
+
 // Returns the verdict if this was an offer, an answer or a missed double.
 pub fn Note.call(self) -> Verdict? {
   verdict = try @doubling?.verdict

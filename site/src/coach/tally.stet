@@ -17,8 +17,8 @@ pub fn tally_of(odds: Odds, races: [Race], side: Side) -> Tally {
     .filter(note => note.actor() == side)
   Tally {
     luck: races.sum(race => luck_in(odds, race, side)),
-    doubling_cost: own.sum(note => grade.in_buttons(note.doubling?.cost else 0, note.position)),
-    treat_cost: own.sum(note => grade.in_buttons(note.treat?.cost else 0, note.position)),
+    doubling_cost: own.sum(note => note.doubling_cost()),
+    treat_cost: own.sum(note => note.treat_cost()),
     calls: own.filter_map(note => note.call()),
   }
 }

@@ -5,6 +5,7 @@ import ../game
 import ../rules/race { Race }
 import ../words
 import ./chart { Chart }
+import ./log { MoveLog }
 import ./moments { Moments }
 import ./summary { Summary }
 
@@ -40,6 +41,10 @@ view RaceReview(race: Race) {
   <p class="muted">
     "Each figure is the buttons that a choice wins on average, over every way that the dice could fall, if both play perfectly from there."
   </p>
+  <details>
+    <summary>"Every move"</summary>
+    <MoveLog race={race}/>
+  </details>
 }
 
 fn outcome(race: Race) -> Text {

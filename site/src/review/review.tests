@@ -121,3 +121,16 @@ test "a finished match names its winner, and offers a rematch" {
   expect tab.is_visible("Race 1 of 3")
   expect tab.texts(css(".winnings")) == ["0 buttons won", "0 buttons won"]
 }
+
+test "the log gives each move's chance, cost and luck" {
+  tab = open_review([to_last_roll + [apple(4, 1)]])
+  tab.click("Every move")
+  expect tab.count(css(".log tbody tr")) == 7
+
+  // A double was worth 2/3 of a button, the apple was worth -1/3, and its roll won 1.
+  cells = tab.texts(css(".log tbody tr:last-child > *"))
+  expect cells[..4] == ["7", "Juno", "67%", "Apple: 4 looser, soreness +1"]
+  expect cells[5..] == ["1.00", "+1.33"]
+  expect tab.texts(css(".log tbody tr:last-child .tag"))
+    == ["Missed double", "Sticky toffee was better"]
+}
