@@ -1,4 +1,4 @@
-/* The siblings, the track and the prompt. */
+/* The siblings, the track, the prompt and the coach's tips. */
 .stage { display: grid; grid-template-columns: minmax(0, 1fr) 24% minmax(0, 1fr); overflow: hidden }
 
 .sibling { display: flex; align-items: end; gap: 10px; padding: 14px 14px 0; transition: background-color .4s }
@@ -51,6 +51,13 @@
 .prompt h2 { color: var(--side); font-size: 1.45rem }
 .prompt p { font-size: 1rem }
 .answers { display: flex; align-items: center; gap: 10px; color: var(--soft-ink) }
+
+.tips { display: flex; flex-wrap: wrap; align-items: center; gap: 6px 14px; margin-top: 4px }
+.tips .fairy { width: 56px }
+.tip { flex: 1 1 120px }
+.tip p { width: fit-content; padding: 6px 14px; border: var(--outline); border-radius: 16px 16px 16px 2px; background: #ebe2fd }
+.chances { display: flex; gap: 14px }
+.chances strong { color: var(--side) }
 
 @media (max-width: 860px) {
   .stage { grid-template-columns: minmax(0, 1fr) 30% minmax(0, 1fr) }

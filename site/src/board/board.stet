@@ -4,6 +4,7 @@ import ./answers { Answers }
 import ./sibling { Sibling }
 import ./stake { Stake }
 import ./story
+import ./tips { Tips }
 import ./track { Track }
 import ./treats { Treats }
 
@@ -22,4 +23,5 @@ pub view Board() {
     <div class="answers"><Answers/></div>
   </div>
   <Treats/>
+  <Tips/>
 }

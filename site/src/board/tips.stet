@@ -1,0 +1,64 @@
+// The coach at the side of the table, who only speaks when she's asked.
+import ../art/fairy { Fairy }
+import ../coach/grade
+import ../coach/odds { Odds }
+import ../game
+import ../preferences
+import ../rules/position { Position }
+import ../rules/side { Side }
+import ../words
+
+pub view Tips() {
+  <aside class="tips" aria-label="The coach">
+    <Fairy/>
+    <Tip key={game.played.current.steps.size}/>
+    if preferences.shows_odds { <Chances/> }
+    <label>
+      <input
+        type="checkbox"
+        role="switch"
+        checked={preferences.shows_odds}
+        on.change={preferences.show_odds(checked)}
+      />
+      "Show the odds"
+    </label>
+  </aside>
+}
+
+view Tip() {
+  var was_asked = false
+
+  <div class="tip" aria-live="polite">
+    if @was_asked and game.is_asking {
+      <p>{tip(game.odds, game.position)}</p>
+    } else {
+      <button disabled={not game.is_asking} on.click={@was_asked = true}>"Ask the coach"</button>
+    }
+  </div>
+}
+
+fn tip(odds: Odds, position: Position) -> Text {
+  opening = "Your chance is {words.percent(odds.chance(position, position.actor()))}."
+  prospects = grade.prospects(odds, position)
+  if position.phase == :offered {
+    return if prospects?.should_accept() == true {
+      "{opening} I’d accept."
+    } else {
+      "{opening} I’d concede."
+    }
+  }
+
+  if prospects?.grade_wait().verdict == :missed { return "{opening} I’d double now." }
+  treat = words.treat_name(grade.best_treat(odds, position)).lower_ascii()
+  "{opening} I’d just go for the {treat}."
+}
+
+view Chances() {
+  <p class="chances">
+    for side in Side.all {
+      <strong class={side.name}>
+        "{game.name(side)} {words.percent(game.odds.chance(game.position, side))}"
+      </strong>
+    }
+  </p>
+}

@@ -1,0 +1,26 @@
+import test_tabs { css, wait }
+import ../coach/positions { to_last_roll }
+import ../opening { open_match }
+
+with test_tabs
+
+test "the coach gives one tip each time she's asked" {
+  tab = open_match([to_last_roll])
+  tab.click("Ask the coach")
+  expect tab.texts(css(".tip p")) == ["Your chance is 67%. I’d double now."]
+  tab.click("Double to 2")
+  wait(1s)
+  tab.click("Ask the coach")
+  expect tab.texts(css(".tip p")) == ["Your chance is 33%. I’d accept."]
+  tab.click("Accept, and play for 2")
+  tab.click("Ask the coach")
+  expect tab.texts(css(".tip p")) == ["Your chance is 67%. I’d just go for the sticky toffee."]
+}
+
+test "the odds stay hidden until they're switched on, and then stay on" {
+  tab = open_match([to_last_roll])
+  expect tab.count(css(".chances")) == 0
+  tab.click("Show the odds")
+  tab.reload()
+  expect tab.texts(css(".chances strong")) == ["Juno 67%", "Sam 33%"]
+}
