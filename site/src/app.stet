@@ -1,27 +1,46 @@
+import icons { Icon }
+import widgets/shortcuts
+import widgets/tooltips
 import ./board/board { Board }
 import ./game
+import ./help { Help }
+import ./keys
 import ./review/review { Review }
 import ./screens
 import ./welcome { Welcome }
 
 view Page() {
-  <main class="page">
+  var listener = shortcuts.Listener()
+
+  fn press(event: KeyEvent) {
+    if screens.current != :board { return }
+    if @listener.press(event, keys.commands) is some(action) { keys.run(action) }
+  }
+
+  <main class="page" on.keydown={press(event)}>
     <Masthead/>
     match screens.current {
       :welcome => <Welcome/>
       :board => <Board/>
       :review => <Review/>
     }
+    <tooltips.Tooltips/>
   </main>
 }
 
 view Masthead() {
+  var shows_help = false
+
   <header class="masthead" id="masthead">
     <h1>"Double the Tooth Money"</h1>
-    if screens.current != :board and game.has_started {
-      <button class="ghost" on.click={screens.show(:board)}>"Back to the match"</button>
-    } else if screens.current == :board {
+    if screens.current == :board {
       <button class="ghost" on.click={screens.show(:welcome)}>"New match"</button>
+    } else if game.has_started {
+      <button class="ghost" on.click={screens.show(:board)}>"Back to the match"</button>
     }
+    <button class="ghost icon" aria-label="Rules" data-tip="Rules" on.click={@shows_help = true}>
+      <Icon name={icons.book_open}/>
+    </button>
   </header>
+  if @shows_help { <Help on.close={@shows_help = false}/> }
 }

@@ -1,0 +1,38 @@
+// The rules in full.
+import widgets/dialog
+import widgets/shortcuts
+import ./keys
+import ./rules/cube { max_stake }
+import ./rules/tooth { goal, ouch_level }
+
+pub view Help(on.close) {
+  <dialog.Dialog class="help" aria-label="The rules" on.close={on.close()}>
+    <header>
+      <h2>"The rules"</h2>
+      <button on.click={on.close()}>"Got it"</button>
+    </header>
+    <h3>"The race"</h3>
+    <p>
+      "Each turn, pick a treat and roll its two dice. Green loosens your tooth, and red changes your "
+      "soreness. The first tooth to reach {goal} comes out, and wins the stake. If your soreness "
+      "reaches {ouch_level}, that’s an ouch: the roll doesn’t count, and you spend your next turn "
+      "with the ice pack, which takes all the soreness away."
+    </p>
+    <h3>"Doubling"</h3>
+    <p>
+      "Each race starts at one button. Before you roll, you may offer to double the stake. Your "
+      "sibling can concede, and lose the stake as it stands, or accept and take the cube. Only the "
+      "cube’s holder may double next, up to {max_stake}. The most buttons wins the match."
+    </p>
+    <h3>"The coach"</h3>
+    <p>
+      "She knows the odds of every position, and counts every button alike, whatever the score. "
+      "An offer is " <span class="tag early">"Early"</span> " if waiting was worth more, "
+      <span class="tag late">"Late"</span> " if it was already due on your turn before, and "
+      "otherwise " <span class="tag good">"Just right"</span> ". Her rule of thumb is to double at "
+      "about 70%, and to accept with about one chance in four."
+    </p>
+    <h3>"Keys"</h3>
+    <shortcuts.Sheet commands={keys.commands}/>
+  </dialog.Dialog>
+}

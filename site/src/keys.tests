@@ -1,0 +1,38 @@
+import test_tabs { css, wait }
+import ./opening { open_match }
+
+with test_tabs
+
+test "a race can be played from the keyboard, which can't make a move that's barred" {
+  tab = open_match([[]])
+  for (key, prompt) in [
+    ("c", "Juno’s turn"),
+    ("n", "Juno’s turn"),
+    ("1", "Juno wiggled gently"),
+    ("2", "Sam bit an apple"),
+    ("d", "Will Sam accept?"),
+    ("3", "Will Sam accept?"),
+    ("a", "Sam accepts"),
+    ("d", "Sam accepts"),
+    ("3", "Juno chewed a toffee"),
+    ("d", "Will Juno accept?"),
+    ("c", "Sam wins 2 buttons"),
+    ("n", "Juno goes second"),
+  ] {
+    tab.press(key)
+    wait(1s)
+    expect tab.has_text(css(".prompt"), prompt)
+  }
+}
+
+test "keys make no moves behind the rules or the first screen" {
+  tab = open_match([[]])
+  tab.click("Rules")
+  tab.press("d")
+  tab.click("Got it")
+  tab.click("New match")
+  tab.press("d")
+  wait(1s)
+  tab.click("Back to the match")
+  expect tab.is_visible("Juno’s turn")
+}
