@@ -5,6 +5,7 @@ import ./board/board { Board }
 import ./game
 import ./help { Help }
 import ./keys
+import ./preferences
 import ./review/review { Review }
 import ./screens
 import ./welcome { Welcome }
@@ -38,6 +39,15 @@ view Masthead() {
     } else if game.has_started {
       <button class="ghost" on.click={screens.show(:board)}>"Back to the match"</button>
     }
+    <button
+      class="ghost icon"
+      aria-label="Sound"
+      data-tip="Sound"
+      aria-pressed={preferences.plays_sound}
+      on.click={preferences.toggle_sound()}
+    >
+      <Icon name={if preferences.plays_sound { icons.volume_2 } else { icons.volume_x }}/>
+    </button>
     <button class="ghost icon" aria-label="Rules" data-tip="Rules" on.click={@shows_help = true}>
       <Icon name={icons.book_open}/>
     </button>

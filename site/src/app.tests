@@ -181,3 +181,12 @@ test "a match can be played when nothing can be saved" {
   tab.click("Apple")
   expect tab.count(css(".last-turn .die")) == 4
 }
+
+test "sound is off until it's turned on, and a move still plays with it" {
+  tab = open_match([[]])
+  expect tab.attribute("Sound", "aria-pressed") == "false"
+  tab.click("Sound")
+  tab.reload()
+  tab.click("Apple")
+  expect tab.attribute("Sound", "aria-pressed") == "true" and tab.is_visible("Sam’s turn")
+}

@@ -3,10 +3,13 @@
 import storage
 import ./coach/notes { Choice }
 import ./coach/odds { Odds }
+import ./preferences
 import ./record { Record, Setup }
 import ./rules/dice
+import ./rules/race { Step }
 import ./rules/series { Series }
 import ./rules/side { Side }
+import ./sound
 
 const settling_time = 600ms
 const thinking_time = 1500ms
@@ -52,6 +55,7 @@ task play_automatically {
 fn play(choice: Choice) {
   move = choice.with_dice(Random.below(dice.face_count), Random.below(dice.face_count))
   if not @position.allows(move) { return }
+  if preferences.plays_sound { sound.announce(Step { before: @position, move }) }
   var next = copy @saved.value
   next.races[next.races.size - 1].push(move)
   save(next)
