@@ -14,7 +14,8 @@ view Page() {
   var listener = shortcuts.Listener()
 
   fn press(event: KeyEvent) {
-    if screens.current != :board { return }
+    // A key that's held down would otherwise go on to play the other sibling's turns.
+    if event.repeat or screens.current != :board { return }
     if @listener.press(event, keys.commands) is some(action) { keys.run(action) }
   }
 

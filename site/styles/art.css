@@ -7,6 +7,9 @@
 .face .line { stroke-width: 4 }
 .face .skin { fill: #f0bb8f }
 .face .hair { fill: #6b3f2a }
+.face.spikes .hair { fill: #d9822b }
+.face.pigtails .hair { fill: #a2492a }
+.face.parting .hair { fill: #4b3a3f }
 .face .shirt { fill: var(--side) }
 .face .cheek { fill: #ee3557; stroke: none; transition: r .5s .3s, opacity .5s .3s }
 .face .pupil { translate: calc(var(--facing) * 3px) 0 }

@@ -18,7 +18,7 @@
 .last-turn .treat-picture { width: calc(var(--die) - 6px) }
 .last-turn .die { border: var(--outline); box-shadow: 0 3px 0 var(--ink); animation: tumble .5s ease-out }
 .last-turn .die.sore { animation-duration: .6s }
-.last-turn .lost { color: var(--soft-ink); background: linear-gradient(135deg, #eee 47%, var(--sore) 0 53%, #eee 0) }
+.last-turn .die.lost { color: var(--soft-ink); background: linear-gradient(135deg, #eee 47%, var(--sore) 0 53%, #eee 0) }
 
 @keyframes tumble {
   0% { translate: 0 70px; rotate: -400deg; opacity: 0 }
@@ -54,7 +54,7 @@
 
 .tips { display: flex; flex-wrap: wrap; align-items: center; gap: 6px 14px; margin-top: 4px }
 .tips .fairy { width: 56px }
-.tip { flex: 1 1 120px }
+.tip { flex: 1 1 240px }
 .tip p { width: fit-content; padding: 6px 14px; border: var(--outline); border-radius: 16px 16px 16px 2px; background: #ebe2fd }
 .chances { display: flex; gap: 14px }
 .chances strong { color: var(--side) }

@@ -23,6 +23,9 @@
 }
 
 .pin.hollow { color: var(--tone); background: var(--sheet) }
+.stem { position: absolute; border-left: 2px dotted var(--tone); translate: -1px }
+.stem.left { top: -16px; bottom: calc(100% - var(--y)) }
+.stem.right { top: var(--y); bottom: -16px }
 .marker { position: absolute; translate: -50% -50% }
 .marker .tag { position: absolute; bottom: 28px; left: 50%; border: 1px solid; translate: -50% }
 .marker.high .tag { top: 28px; bottom: auto }

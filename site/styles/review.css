@@ -52,7 +52,8 @@
 .options dd { font-weight: 700 }
 
 .race summary { font: 700 1.1rem var(--font-heading) }
-.log { --background: var(--sheet) }
+.log { margin-bottom: 8px }
+.log tr { --row-background: var(--sheet) }
 .log .tag { display: inline-block; margin-inline-end: 4px }
 
 @media (max-width: 800px) {

@@ -29,7 +29,7 @@ pub view Face(tooth: Tooth, hair: Hair, mood: Mood = :keen) {
   live looseness = F64(tooth.looseness) / F64(goal)
   live soreness = F64(tooth.soreness) / F64(ouch_level)
 
-  <svg class="art face {mood.name}" viewBox="0 0 240 250" aria-hidden="true">
+  <svg class="art face {mood.name} {hair.name}" viewBox="0 0 240 250" aria-hidden="true">
     <path class="shirt" d="M36 254C38 222 70 208 120 208S202 222 204 254Z"/>
     <g class="head">
       <HairBehind hair={hair}/>

@@ -2,6 +2,7 @@
 import ../game
 import ../rules/cube { max_stake }
 import ../rules/position { Position }
+import ../rules/side { Side }
 import ../words
 
 // Turning by this many degrees packs buttons evenly, like the seeds of a sunflower.
@@ -13,12 +14,16 @@ pub view Stake() {
   <section class="stake" aria-label="The stake">
     <p class="race-number">"Race {game.played.race_number()} of {game.played.race_count}"</p>
     <svg class="art" viewBox="-120 -68 240 160" aria-hidden="true">
-      <Saucer stake={@cube.stake} proposed={proposed_stake(game.position)}/>
-      <Cube position={game.position}/>
+      <g class="pot {game.position.turn.name}" class.won={game.position.phase == :over}>
+        <Saucer stake={@cube.stake} proposed={proposed_stake(game.position)}/>
+      </g>
+      if game.position.phase != :over { <Cube position={game.position}/> }
     </svg>
     <p class="amount">"{words.buttons(@cube.stake)} at stake"</p>
     <p class="holder">
-      if @cube.stake == max_stake {
+      if game.position.winner() is some(winner) {
+        "Won by {game.name(winner)}"
+      } else if @cube.stake == max_stake {
         "That’s the limit"
       } else if @cube.owner is some(owner) {
         "Only {game.name(owner)} may double"
@@ -35,7 +40,7 @@ fn proposed_stake(position: Position) -> Int {
 
 // The buttons that an offer would add are drawn in outline.
 view Saucer(stake: Int, proposed: Int) {
-  live radius = min(26.0, 35.0 / F64(proposed).sqrt())
+  live radius = 36.0 / F64(proposed + 1).sqrt()
 
   <circle class="saucer" r="64"/>
   <circle class="saucer-rim" r="56"/>
@@ -53,11 +58,18 @@ view Saucer(stake: Int, proposed: Int) {
   }
 }
 
+// An offer pushes the cube across to the sibling who has to answer it.
 view Cube(position: Position) {
+  live beside: Side? = if position.phase == :offered {
+    position.actor()
+  } else {
+    position.cube.owner
+  }
+
   <g
     class="cube"
-    class.held-left={position.cube.owner == :left}
-    class.held-right={position.cube.owner == :right}
+    class.held-left={@beside == :left}
+    class.held-right={@beside == :right}
     class.offered={position.phase == :offered}
   >
     <path class="top" d="M-22-14l8-8h36l-8 8Z"/>

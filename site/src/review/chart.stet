@@ -57,19 +57,23 @@ view Line(positions: [Position]) {
   </svg>
 }
 
-// Each marker has the number of its card.
+// Each marker has its turn's number, and a stem that leads to that turn in the sibling's strip.
 view Markers(turns: [Turn]) {
   for i, turn in turns key i {
     verdict = turn.timing() else continue
+    (x, y) = (across(i, turns.size + 1).round_to(1), down(turn.start).round_to(1))
+    <div
+      class="stem {remarks.tone(verdict)} {turn.start.turn.name}"
+      style.left="{x}%"
+      style.--y="{y}%"
+    ></div>
     <div
       class="marker {remarks.tone(verdict)}"
-      class.high={down(turn.start) < 50.0}
-      style.left="{across(i, turns.size + 1).round_to(1)}%"
-      style.top="{down(turn.start).round_to(1)}%"
+      class.high={y < 50.0}
+      style.left="{x}%"
+      style.top="{y}%"
     >
-      <span class="pin" class.hollow={verdict == :missed}>
-        {turns[..i + 1].count(earlier => earlier.timing() is not none)}
-      </span>
+      <span class="pin" class.hollow={verdict == :missed}>{turn.number}</span>
       if verdict != :missed { <span class="tag">{verdict.label}</span> }
     </div>
   }

@@ -10,15 +10,17 @@ import ../words
 import ./remarks
 
 pub view Moments(turns: [Turn]) {
-  live moments = turns.filter(turn => turn.timing() is not none)
-
-  if @moments.is_empty() { <p>"Nobody doubled in this race, and nobody needed to."</p> }
-  for i, turn in @moments key i {
+  if turns.all(turn => turn.timing() is none) {
+    <p>"Nobody doubled in this race, and nobody needed to."</p>
+  }
+  for i, turn in turns key i {
     timing = turn.timing() else continue
     <article class="moment">
       <div class="scene">
         <h3>
-          <span class="pin {remarks.tone(timing)}" class.hollow={timing == :missed}>{i + 1}</span>
+          <span class="pin {remarks.tone(timing)}" class.hollow={timing == :missed}>
+            {turn.number}
+          </span>
           "{game.name(turn.start.turn)}’s turn {turn.number}"
         </h3>
         <Snapshot position={turn.start}/>

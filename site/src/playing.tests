@@ -1,0 +1,52 @@
+// Whole sessions, from the first screen to the review.
+import test_tabs { BrowserTab, css, open_tab, wait }
+
+with test_tabs
+
+fn play_to_the_end(tab: BrowserTab) {
+  for _ in 0..300 {
+    if tab.is_visible("Next race") {
+      tab.click("Next race")
+    } else if tab.is_visible("Coach’s review") {
+      return
+    } else {
+      tab.press(if tab.has_text(css(".prompt"), "accept?") { "a" } else { "2" })
+    }
+
+    wait(3s)
+  }
+}
+
+test "a whole match can be played against each computer sibling" {
+  set_time_limit(120s)
+  tab = open_tab("/")
+  tab.click(each("Pip, age 6", "Mabel, age 8", "Otto, age 11"))
+  tab.click("Start wobbling")
+  play_to_the_end(tab)
+  won = tab.texts(css(".winnings")).filter_map(text => text.cut(' ').0.to_int())
+  tab.click("Coach’s review")
+  expect tab.texts(css("[role=tab]")) == ["Race 1", "Race 2", "Race 3"]
+  totals = tab.texts(css(".total dd")).filter_map(text => text.replace("−", "-").to_int())
+  expect totals == [won[0] - won[1], won[1] - won[0]]
+}
+
+test "every screen fits a small phone, even with a wide name" {
+  set_time_limit(120s)
+  tab = open_tab("/")
+  tab.resize(340, 700)
+  tab.type("Your name", "WWWWWWWWWWWW")
+  tab.click("1 race")
+  expect not tab.overflows_horizontally(css("html"))
+  tab.click("Start wobbling")
+  tab.click("Show the odds")
+  expect not tab.overflows_horizontally(css("html"))
+  play_to_the_end(tab)
+  tab.click("Coach’s review")
+  tab.click("Every move")
+  expect not tab.overflows_horizontally(css("html"))
+}
+
+test "clicking at random breaks nothing" {
+  set_time_limit(120s)
+  open_tab("/").run_random_steps(120)
+}
