@@ -27,8 +27,8 @@ pub view Help(on.close) {
     <h3>"The coach"</h3>
     <p>
       "She knows the odds of every position, and counts every button alike, whatever the score. "
-      "An offer is " <span class="tag early">"Early"</span> " if waiting was worth more, "
-      <span class="tag late">"Late"</span> " if it was already due on your turn before, and "
+      "An offer is " <span class="tag early">"Early"</span> " if waiting was clearly better, "
+      <span class="tag late">"Late"</span> " if it was already due one roll earlier, and "
       "otherwise " <span class="tag good">"Just right"</span> ". Her rule of thumb is to double at "
       "about 70%, and to accept with about one chance in four."
     </p>

@@ -39,16 +39,12 @@ view Tip() {
 
 fn tip(odds: Odds, position: Position) -> Text {
   opening = "Your chance is {words.percent(odds.chance(position, position.actor()))}."
-  prospects = grade.prospects(odds, position)
+  advice = grade.advice(odds, position)
   if position.phase == :offered {
-    return if prospects?.should_accept() == true {
-      "{opening} I’d accept."
-    } else {
-      "{opening} I’d concede."
-    }
+    return if advice != :collect { "{opening} I’d accept." } else { "{opening} I’d concede." }
   }
 
-  if prospects?.grade_wait().verdict == :missed { return "{opening} I’d double now." }
+  if advice is :raise | :collect { return "{opening} I’d double now." }
   treat = words.treat_name(grade.best_treat(odds, position)).lower_ascii()
   "{opening} I’d just go for the {treat}."
 }

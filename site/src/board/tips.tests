@@ -1,6 +1,7 @@
 import test_tabs { css, wait }
 import ../coach/positions { to_last_roll }
 import ../opening { open_match }
+import ../rules/moves { toffee }
 
 with test_tabs
 
@@ -23,4 +24,13 @@ test "the odds stay hidden until they're switched on, and then stay on" {
   tab.click("Show the odds")
   tab.reload()
   expect tab.texts(css(".chances strong")) == ["Juno 67%", "Sam 33%"]
+}
+
+test "the coach says to double a huge lead, even one that could wait a turn" {
+  tab = open_match([[toffee(8, 1), toffee(7, 2), toffee(8, 2), toffee(7, 3)]])
+  tab.click("Ask the coach")
+  expect tab.texts(css(".tip p")) == ["Your chance is 94%. I’d double now."]
+  tab.click("Double to 2")
+  tab.click("Ask the coach")
+  expect tab.texts(css(".tip p")) == ["Your chance is 6%. I’d concede."]
 }

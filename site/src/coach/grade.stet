@@ -13,7 +13,7 @@ const slack = 10_000
 pub table Verdict | label: Str             | is_mistake: Bool {
   early           | "Early"                | true
   just_right      | "Just right"           | false
-  // The mistake behind a late offer was the missed double on the turn before.
+  // A late offer is sound in itself. Any cost is charged to the turn that missed the double.
   late            | "Late"                 | false
   missed          | "Missed double"        | true
   waited          | "Right to wait"        | false
@@ -83,14 +83,14 @@ pub fn prospects(odds: Odds, position: Position) -> Prospects? {
 // An offer is judged against the best answer to it, and not the answer that it happened to get.
 pub fn Prospects.doubling(self) -> Share { min(@accepted, whole_stake) }
 
-// An offer is late if it's sound, but the sibling passed up a double on their previous roll.
-pub fn Prospects.grade_offer(self, was_missed: Bool) -> Grade {
+// An offer is late if it's sound, but a double was already due at the sibling's previous roll.
+pub fn Prospects.grade_offer(self, was_due: Bool) -> Grade {
   claim (result.verdict == :early) == (@waiting - min(@accepted, 1_000_000) > 10_000)
   claim if result.verdict != :early {
-    result.verdict == if was_missed { Verdict.late } else { Verdict.just_right }
+    result.verdict == if was_due { Verdict.late } else { Verdict.just_right }
   }
 
-  compare(@doubling(), @waiting, if was_missed { :late } else { :just_right }, :early)
+  compare(@doubling(), @waiting, if was_due { :late } else { :just_right }, :early)
 }
 
 pub fn Prospects.grade_wait(self) -> Grade { compare(@waiting, @doubling(), :waited, :missed) }
@@ -108,8 +108,8 @@ pub fn Prospects.should_accept(self) -> Bool { @grade_accept().cost == 0 }
 pub fn Prospects.is_close_answer(self) -> Bool { (@accepted - whole_stake).abs() <= slack }
 
 // The coach never scolds a sibling whichever way they choose.
-pub proof fn some_choice_is_right(prospects: Prospects, was_missed: Bool) {
-  claim prospects.grade_offer(was_missed).cost == 0 or prospects.grade_wait().cost == 0
+pub proof fn some_choice_is_right(prospects: Prospects, was_due: Bool) {
+  claim prospects.grade_offer(was_due).cost == 0 or prospects.grade_wait().cost == 0
   claim prospects.grade_accept().cost == 0 or prospects.grade_concede().cost == 0
 }
 

@@ -81,26 +81,29 @@ pub proof fn no_hindsight(odds: Odds, one: [Step], another: [Step], at: Size) {
 
 fn note_on(odds: Odds, earlier: [Step], position: Position, choice: Choice) -> Note {
   turns = earlier.filter(step => step.is_turn_of(position.turn))
-  was_missed = turns.last() is some(turn) and is_double_due(odds, turn.before)
+  last_roll = turns.last_where(step => step.move is :roll(_))
+  was_due = last_roll is some(step) and is_double_due(odds, step.before)
   Note {
     position,
     choice,
     turn_number: turns.size + 1,
-    doubling: grade_doubling(odds, position, choice, was_missed),
+    doubling: grade_doubling(odds, position, choice, was_due),
     treat: if choice is :roll(treat) { grade.grade_treat(odds, position, treat) } else { none },
   }
 }
 
-pub fn is_double_due(odds: Odds, position: Position) -> Bool {
-  grade.prospects(odds, position) is some(prospects) and prospects.grade_wait().verdict == :missed
+// A double that should be conceded is due, even if the lead is so safe that waiting costs nothing.
+fn is_double_due(odds: Odds, position: Position) -> Bool {
+  prospects = grade.prospects(odds, position) else return false
+  prospects.grade_wait().verdict == :missed or not prospects.should_accept()
 }
 
-fn grade_doubling(odds: Odds, position: Position, choice: Choice, was_missed: Bool) -> Grade? {
+fn grade_doubling(odds: Odds, position: Position, choice: Choice, was_due: Bool) -> Grade? {
   prospects = try grade.prospects(odds, position)
   match choice {
     :roll(_) => prospects.grade_wait()
     :rest => none
-    :double => prospects.grade_offer(was_missed)
+    :double => prospects.grade_offer(was_due)
     :accept => prospects.grade_accept()
     :concede => prospects.grade_concede()
   }

@@ -39,3 +39,17 @@ test "an offer, its answer and the roll are all one turn, and so is a rest" {
   ])
   expect notes_on(Odds(), race.steps).map(note => note.turn_number) == [1, 1, 2, 2, 2, 2, 3, 3, 4]
 }
+
+test "a double is late even if the lead was so safe that waiting cost nothing" {
+  found =
+    verdicts([toffee(8, 1), toffee(7, 2), toffee(8, 2), toffee(7, 3), wiggle(1, 0), :rest, :double])
+  expect (found[4], found[6]) == (:waited, :late)
+}
+
+test "a turn with the ice pack doesn't excuse a late double" {
+  found = verdicts([
+    toffee(8, 1), wiggle(1, 0), toffee(8, 2), wiggle(1, 0), toffee(1, 4), wiggle(1, 0), :rest,
+    wiggle(1, 0), :double,
+  ])
+  expect found[8] == :late
+}

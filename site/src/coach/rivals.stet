@@ -31,7 +31,8 @@ fn Rival.doubles(self, odds: Odds, position: Position) -> Bool {
   match self {
     :pip => chance >= 0.56
     :mabel => chance >= 0.88
-    :otto => grade.prospects(odds, position) is some(prospects) and prospects.grade_wait().cost > 0
+    :otto =>
+      grade.prospects(odds, position) is some(prospects) and prospects.grade_offer(false).cost == 0
   }
 }
 

@@ -32,7 +32,7 @@ pub fn explanation(verdict: Verdict, prospects: Prospects, chance: F64) -> Text 
     :just_right if prospects.should_accept() =>
       "{odds}, it was time to raise the stake, before a good roll scared the other side off."
     :just_right => "{odds}, it was time to collect, and not allow a free shot at a comeback."
-    :late => "{odds}, this was sound, but it was already due on the turn before."
+    :late => "{odds}, this was sound, but it was already due one roll earlier."
     :missed if prospects.should_accept() => "{odds}, this race was worth playing for twice as much."
     :missed => "{odds}, a double should have ended the race on the spot."
     :good_accept | :good_concede if prospects.is_close_answer() =>
