@@ -55,7 +55,8 @@
 .tips { display: flex; flex-wrap: wrap; align-items: center; gap: 6px 14px; margin-top: 4px }
 .tips .fairy { width: 56px }
 .tip { flex: 1 1 240px }
-.tip p { width: fit-content; padding: 6px 14px; border: var(--outline); border-radius: 16px 16px 16px 2px; background: #ebe2fd }
+.tip p { width: fit-content; padding: 6px 14px; border: var(--outline); border-radius: 16px 16px 16px 2px; background: var(--sheet) }
+.first-word { display: flex; flex-wrap: wrap; gap: 4px 16px }
 .chances { display: flex; gap: 14px }
 .chances strong { color: var(--side) }
 

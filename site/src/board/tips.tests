@@ -34,3 +34,13 @@ test "the coach says to double a huge lead, even one that could wait a turn" {
   tab.click("Ask the coach")
   expect tab.texts(css(".tip p")) == ["Your chance is 6%. I’d concede."]
 }
+
+test "the coach keeps her verdicts to herself until the race is over" {
+  tab = open_match([to_last_roll])
+  tab.click("Double to 2")
+  wait(1s)
+  expect tab.count(css(".first-word")) == 0
+  tab.click("Concede 1")
+  expect tab.texts(css(".first-word > span"))
+    == ["Juno doubled to 2: Just right", "Sam conceded 1: Should have accepted"]
+}
