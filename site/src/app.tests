@@ -190,3 +190,25 @@ test "sound is off until it's turned on, and a move still plays with it" {
   tab.click("Apple")
   expect tab.attribute("Sound", "aria-pressed") == "true" and tab.is_visible("Sam’s turn")
 }
+
+test "the treats show the dice that are rolled, and every face comes up" {
+  tab = open_match([[]])
+  expect tab.texts(css(".treat .progress")).join(" ") == "1 1 1 1 2 2 2 2 3 3 4 5 1 2 4 6 7 8"
+  expect tab.texts(css(".treat .sore")).join(" ")
+    == "−2 −1 −1 −1 0 0 0 0 +1 +1 +1 +2 0 +1 +2 +2 +3 +4"
+
+  opening = tab.stored(:local, "match") else panic("nothing is saved")
+  var rolls = List<List<Text>>()
+  for _ in 0..80 {
+    tab.click("Sticky toffee")
+    rolls.push(tab.texts(css(".last-turn .die")))
+    tab.store(:local, "match", opening)
+    wait(1s)
+  }
+
+  expect Set.of(rolls.map(roll => roll[0])).size == 6
+    and Set.of(rolls.map(roll => roll[1])).size == 5
+
+  // Dice that fell together would give only six of the thirty pairs.
+  expect Set.of(rolls).size > 20
+}

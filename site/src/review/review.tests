@@ -134,3 +134,24 @@ test "the log gives each move's chance, cost and luck" {
   expect tab.texts(css(".log tbody tr:last-child .tag"))
     == ["Missed double", "Sticky toffee was better"]
 }
+
+test "a moment's bars and its place in the strip match its turn" {
+  tab = open_review([late_double])
+  expect tab.attribute(css(".moment:last-of-type .left .bar div"), "style") == "width: 50%;"
+  expect tab.attribute(css(".moment:last-of-type .right .bar div"), "style") == "width: 12%;"
+
+  // The offer came in the fifth of six columns.
+  expect tab.attribute(css(".strip.left :last-child"), "style") == "grid-column: 5;"
+  expect (tab.attribute(css(".marker:last-child"), "style") else "").starts_with("left: 75%;")
+}
+
+test "each sibling's own chances and treats are the ones reported" {
+  tab = open_review([[wiggle(1, 0), :double, :concede]])
+  expect tab.texts(css(".report.left dd"))[1].starts_with("−")
+  expect tab.texts(css(".report.right dd"))[1] == "0.00"
+  tab.close()
+
+  ending = open_review([last_roll_double + [toffee(8, 0)]])
+  ending.click("Every move")
+  expect ending.texts(css(".log tbody tr > :nth-child(3)"))[6..] == ["67%", "33%", "67%"]
+}
