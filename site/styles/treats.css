@@ -49,6 +49,7 @@ button.treat[aria-disabled="true"] { translate: 0 3px; box-shadow: 0 1px 0 var(-
   .risks { grid-area: 2 / 2; flex-wrap: wrap; min-height: 0 }
   .risks .tag { padding: 1px 6px; font-size: .72rem }
   .faces { grid-column: 3; gap: 2px }
+  .faces small { width: 58px }
   .risks + .faces { grid-row: 1 }
 }
 
