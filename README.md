@@ -43,7 +43,7 @@ Each turn, pick a treat and roll its two dice. The first tooth to get 24 loose c
 ## What's only tested
 
 - **The odds.** The page solves the whole game, working back from the finish. A test checks that for every pair of teeth and every cube, the position is worth what its best move is. Others compare endings that were worked out by hand.
-- That the moves which should be allowed are, whether a double was already due, the match's score, and that luck and mistakes add up to it.
+- That turns alternate, that the moves which should be allowed are, whether a double was already due, the match's score, and that luck and mistakes add up to it.
 - The computer siblings' habits.
 - All that the page shows and does. Page tests read back its figures and its chart, play whole matches, and try double clicks, reloads, two tabs, full storage and a small phone. Nothing tests how the sounds sound.
 
