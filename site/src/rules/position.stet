@@ -22,15 +22,26 @@ pub type Position {
   pub readonly cube: Cube,
   pub readonly phase: Phase,
 }
-  claim if @phase == :offered { @cube.is_open_to(@turn) }
+  // An offer is only ever made in place of a roll, by a sibling whom the cube allows to.
+  claim if @phase == :offered { @cube.is_open_to(@turn) and not @tooth(@turn).needs_ice() }
+  // Once a tooth is out, the race is over and that sibling has won it.
+  claim every side: Side {
+    if @tooth(side).is_out() { @winner() == side }
+  }
 
 pub fn Position.opening(first: Side) -> Position {
+  claim result.phase == :playing and result.turn == first and result.cube.stake == 1
+  claim result.tooth(first) == Tooth { looseness: 0, soreness: 0 }
+  claim result.tooth(first.other()) == Tooth { looseness: 1, soreness: 0 }
+
   ahead = Tooth { looseness: head_start }
   (left, right) = if first == :left { (Tooth {}, ahead) } else { (ahead, Tooth {}) }
   Position(left, right, first)
 }
 
 pub fn Position.new(left: Tooth, right: Tooth, turn: Side, cube: Cube = Cube()) -> Position {
+  require not left.is_out() and not right.is_out()
+
   Position { left, right, turn, cube, phase: :playing }
 }
 
@@ -50,6 +61,15 @@ pub fn Position.winner(self) -> Side? {
 pub fn Position.can_roll(self) -> Bool { @phase == :playing and not @tooth(@turn).needs_ice() }
 
 pub fn Position.allows(self, move: Move) -> Bool {
+  // Nothing follows the end of a race, and an offer can get either answer but nothing else.
+  claim if @phase == :over { not result }
+  claim if @phase == :offered { result == (move is :accept | :concede) }
+
+  // Any treat may be rolled, unless the turn has to go to the ice pack.
+  claim if @phase == :playing and move != :double {
+    result == if @tooth(@turn).soreness == 5 { move == :rest } else { move is :roll(_) }
+  }
+
   match move {
     :roll(_) => @can_roll()
     :rest => @phase == :playing and @tooth(@turn).needs_ice()
@@ -75,6 +95,28 @@ pub fn Position.after(self, move: Move) -> Position {
   // Nobody's move touches the other's tooth.
   claim result.tooth(@actor().other()) == @tooth(@actor().other())
 
+  // An offer and its answer leave both teeth as they were, and the roll with whoever offered.
+  claim if move is :double | :accept | :concede {
+    result.left == @left and result.right == @right and result.turn == @turn
+  }
+
+  claim if move == :accept { result.can_roll() and result.actor() != @actor() }
+
+  // A roll moves the roller's tooth by its dice, and the ice pack only takes the soreness away.
+  claim if move is :roll(roll) { result.tooth(@turn) == @tooth(@turn).after(roll) }
+  claim if move == :rest {
+    result.tooth(@turn) == Tooth { looseness: @tooth(@turn).looseness, soreness: 0 }
+  }
+
+  // Either of them passes the turn, unless the tooth gets to 24 and wins.
+  claim if move is :roll(_) | :rest {
+    if result.tooth(@turn).looseness == 24 {
+      result.winner() == @turn
+    } else {
+      result.phase == :playing and result.turn != @turn
+    }
+  }
+
   match move {
     :roll(roll) => @end_turn(@tooth(@turn).after(roll))
     :rest => @end_turn(@tooth(@turn).iced())
@@ -92,15 +134,10 @@ pub fn Position.before_offer(self) -> Position {
 fn Position.end_turn(self, tooth: Tooth) -> Position {
   require @phase == :playing
 
-  moved = if @turn == :left {
-    Position { ..self, left: tooth }
-  } else {
-    Position { ..self, right: tooth }
-  }
-
+  (left, right) = if @turn == :left { (tooth, @right) } else { (@left, tooth) }
   if tooth.is_out() {
-    Position { ..moved, phase: :over }
+    Position { ..self, left, right, phase: :over }
   } else {
-    Position { ..moved, turn: @turn.other() }
+    Position { ..self, left, right, turn: @turn.other() }
   }
 }

@@ -2,5 +2,7 @@
 pub type Side = left | right
 
 pub fn Side.other(self) -> Side {
+  claim result != self
+
   if self == :left { :right } else { :left }
 }

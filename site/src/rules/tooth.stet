@@ -18,6 +18,7 @@ pub fn Tooth.needs_ice(self) -> Bool { @soreness == ouch_level }
 // A roll that ends in an ouch loses its progress.
 pub fn Tooth.after(self, roll: Roll) -> Tooth {
   claim result.needs_ice() == (@soreness + roll.soreness() >= ouch_level)
+  claim result.soreness == (@soreness + roll.soreness()).clamp(0, 5)
   claim if result.needs_ice() {
     result.looseness == @looseness
   } else {
