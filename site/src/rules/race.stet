@@ -2,13 +2,15 @@
 import ./position { Move, Position }
 import ./side { Side }
 
-pub data Step { before: Position, move: Move }
+pub data Step { before: Position, move: Move } where before.allows(move)
 
 pub fn Step.actor(self) -> Side { @before.actor() }
 pub fn Step.after(self) -> Position { @before.after(@move) }
 
-// A turn ends with a roll or a rest, so this is true of one step in each of a sibling's turns.
-pub fn Step.is_turn_of(self, side: Side) -> Bool { @actor() == side and @move is :roll(_) | :rest }
+pub fn Step.ends_turn(self) -> Bool { @move is :roll(_) | :rest }
+
+// This is true of one step in each of a sibling's turns.
+pub fn Step.is_turn_of(self, side: Side) -> Bool { @actor() == side and @ends_turn() }
 
 pub fn Step.is_ouch(self) -> Bool { @move is :roll(_) and @after().tooth(@actor()).needs_ice() }
 
@@ -22,7 +24,31 @@ spec fn two_to_the(power: Int) -> Int {
   if power <= 0 { 1 } else { 2 * two_to_the(power - 1) }
 }
 
-pub type Race { pub readonly steps: List<Step>, pub readonly position: Position }
+// Each step starts from where the one before it left the race.
+pub spec fn are_linked(steps: [Step]) -> Bool {
+  every i in 1..steps.size { steps[i].before == steps[i - 1].after() }
+}
+
+pub type Race {
+  pub readonly first: Side,
+  pub readonly steps: List<Step>,
+  pub readonly position: Position,
+}
+  // The steps lead from the opening to the position, without a gap.
+  claim (@steps.first()?.before else @position) == Position.opening(@first)
+  claim are_linked(@steps)
+  claim if @steps.last() is some(last) { @position == last.after() }
+  // The siblings take turns. Leaving out offers and answers, every second move is the first's.
+  claim every i, turn in @steps.filter(step => step.ends_turn()) {
+    (turn.actor() == @first) == (i % 2 == 0)
+  }
+  claim if @position.phase != :over {
+    (@position.turn == @first) == (@steps.count(step => step.ends_turn()) % 2 == 0)
+  }
+  // Nothing follows a concession.
+  claim every step in @steps {
+    if step.move == :concede { @position == step.after() }
+  }
   // The stake is one button, doubled once for each offer that was accepted.
   claim @position.cube.stake == two_to_the(@steps.count(step => step.move == :accept))
   // Only the sibling who last accepted a double has ever offered the next.
@@ -33,11 +59,26 @@ pub type Race { pub readonly steps: List<Step>, pub readonly position: Position 
   }
   claim @position.cube.owner == last_to_accept(@steps)
 
-pub fn Race.new(first: Side) -> Race { Race { steps: [], position: Position.opening(first) } }
+// A sibling who is about to roll may double just if the stake is under 64, and either they were the
+// last to accept or nobody has accepted yet.
+pub proof fn who_may_double(race: Race) {
+  spec mover = race.position.turn
+  claim race.position.allows(:double)
+    == (race.position.phase == :playing
+      and race.position.tooth(mover).soreness < 5
+      and race.position.cube.stake < 64
+      and (last_to_accept(race.steps) else mover) == mover)
+}
+
+pub fn Race.new(first: Side) -> Race {
+  claim result.first == first and result.steps.is_empty()
+
+  Race { first, steps: [], position: Position.opening(first) }
+}
 
 // Returns false, and changes nothing, if the move isn't allowed now.
 pub fn Race.play(edit self, move: Move) -> Bool {
-  claim result == (old @position).allows(move)
+  claim result == (old @position).allows(move) and @first == old @first
   claim if result {
     @position == (old @position).after(move)
       and @steps == old @steps + [Step { before: old @position, move }]
@@ -51,9 +92,33 @@ pub fn Race.play(edit self, move: Move) -> Bool {
   true
 }
 
-pub fn Race.is_over(self) -> Bool { @position.phase == :over }
-pub fn Race.was_conceded(self) -> Bool { @steps.last()?.move == :concede }
+// Finds the winner from the teeth and the moves alone, without looking at the phase or the turn.
+spec fn has_won(race: Race, side: Side) -> Bool {
+  race.position.tooth(side).looseness == 24
+    or any step in race.steps { step.move == :concede and step.actor() != side }
+}
+
+pub proof fn only_one_wins(race: Race) {
+  claim not (has_won(race, :left) and has_won(race, :right))
+}
+
+pub fn Race.is_over(self) -> Bool {
+  // A race ends when a tooth comes out or somebody concedes, and in no other way.
+  claim result == (has_won(self, :left) or has_won(self, :right))
+
+  @position.phase == :over
+}
+
+pub fn Race.was_conceded(self) -> Bool {
+  claim result == (@is_over() and Side.all.all(side => @position.tooth(side).looseness < 24))
+
+  @steps.last()?.move == :concede
+}
 
 pub fn Race.buttons_won(self, side: Side) -> Int {
+  // The winner gets just the stake that was agreed, and the other sibling gets nothing.
+  claim result
+    == if has_won(self, side) { two_to_the(@steps.count(step => step.move == :accept)) } else { 0 }
+
   if @position.winner() == side { @position.cube.stake } else { 0 }
 }
