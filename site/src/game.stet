@@ -40,7 +40,7 @@ pub fn choose(choice: Choice) {
 
 pub fn start_next_race() {
   if not @played.has_next_race() { return }
-  save(Record { ..@saved.value, races: @saved.value.races + [[]] })
+  save(@saved.value.with_next_race())
 }
 
 // This makes the moves that nobody is asked for, which are the rival's and the forced rests.
@@ -56,9 +56,7 @@ fn play(choice: Choice) {
   move = choice.with_dice(Random.below(dice.face_count), Random.below(dice.face_count))
   if not @position.allows(move) { return }
   if preferences.plays_sound { sound.announce(Step { before: @position, move }) }
-  var next = copy @saved.value
-  next.races[next.races.size - 1].push(move)
-  save(next)
+  save(@saved.value.with_move(move))
 }
 
 // If another tab has moved in the meantime, its move stands and this one is dropped.

@@ -1,7 +1,7 @@
 // What's saved of a match: who is playing, and their moves. All else is worked out from these.
 import json { Json }
 import ./coach/rivals { Rival }
-import ./rules/position { Move }
+import ./rules/position { Move, Position }
 import ./rules/series { RaceCount }
 import ./rules/side { Side }
 
@@ -34,3 +34,36 @@ pub fn Setup.problem(self) -> Text? {
 // There are no races until a match has been started.
 pub data Record { setup: Setup = Setup { rival: :pip }, races: List<List<Move>> = [] }
 Record is Json
+
+// The page saves a move with this, so it never saves a match that it would then refuse or alter.
+pub fn Record.with_move(self, move: Move) -> Record {
+  require not @races.is_empty()
+
+  claim result.setup == @setup and result.races.size == @races.size
+  claim result.races[..@races.size - 1] == @races[..@races.size - 1]
+  claim result.races[@races.size - 1] == @races[@races.size - 1] + [move]
+  claim if series.replay(@setup.race_count, @races) is some(was) and was.position().allows(move) {
+    series.replay(@setup.race_count, result.races) is some(now)
+      and now.position() == was.position().after(move)
+  }
+
+  var next = copy self
+  next.races[next.races.size - 1].push(move)
+  next
+}
+
+pub fn Record.with_next_race(self) -> Record {
+  claim result.setup == @setup and result.races == @races + [[]]
+  claim if series.replay(@setup.race_count, @races) is some(was) and was.has_next_race() {
+    series.replay(@setup.race_count, result.races) is some(now)
+      and now.position() == Position.opening(was.current.first.other())
+  }
+
+  next = Record { ..self, races: @races + [[]] }
+  proof series.may_start_a_race(@setup.race_count, @races, next.races)
+  next
+}
+
+pub proof fn reads_back(record: Record) {
+  claim json.try_decode<Record>(json.encode(record)) == record
+}

@@ -46,6 +46,7 @@ pub fn Series.new(race_count: RaceCount) -> Series {
 pub fn replay(race_count: RaceCount, races: [List<Move>]) -> Series? {
   // A legal match is always taken back, with just the moves that were saved.
   claim (result is not none) == is_legal(race_count, races)
+  claim if races.is_empty() { result == Series(race_count) }
   claim if result is some(series) and races.last() is some(latest) {
     series.race_count == race_count
       and series.finished.size == races.size - 1
@@ -75,6 +76,15 @@ pub fn replay(race_count: RaceCount, races: [List<Move>]) -> Series? {
   }
 
   series
+}
+
+pub proof fn may_start_a_race(race_count: RaceCount, races: [List<Move>], longer: [List<Move>]) {
+  require longer == races + [[]]
+  claim if replay(race_count, races) is some(series) and series.has_next_race() {
+    races.size > 0 and is_legal(race_count, longer)
+  }
+
+  prove reached(first_in(races.size), longer[races.size]) is not none
 }
 
 proof fn illegal_stays_illegal(first: Side, moves: [Move], count: Size) {
