@@ -36,9 +36,12 @@ fn compare(chosen: Share, other: Share, good: Verdict, bad: Verdict) -> Grade {
   Grade { verdict: if cost > slack { bad } else { good }, cost }
 }
 
-fn share_of(buttons: F64, position: Position) -> Share {
-  millionths = (buttons / F64(position.cube.stake) * F64(whole_stake)).round()
-  millionths.to_int() else panic("a position's worth is always a number")
+fn in_millionths(share: F64) -> Share {
+  require share.abs() <= 2.0
+  claim never panics
+  claim (F64(result) - share * 1e6).abs() <= 0.501
+
+  (share * F64(whole_stake)).round().to_int() else panic("a position's worth is always a number")
 }
 
 pub fn in_buttons(share: Int, position: Position) -> F64 {
@@ -46,12 +49,15 @@ pub fn in_buttons(share: Int, position: Position) -> F64 {
 }
 
 fn treat_share(odds: Odds, position: Position, treat: Treat) -> Share {
-  share_of(odds.worth_of_treat(position, treat), position)
+  in_millionths(odds.share_of_treat(position, treat))
 }
 
 // Where treats win equally many buttons, as they do when a concession is coming anyway, this is
 // the one that's best for the tooth.
 pub fn best_treat(odds: Odds, position: Position) -> Treat {
+  require position.can_roll()
+  claim never panics
+
   best = Treat.all.max_by(treat => {
     chances =
       dice.all_rolls(treat).sum(roll => odds.chance(position.after(:roll(roll)), position.turn))
@@ -72,11 +78,13 @@ pub data Prospects { waiting: Share, accepted: Share }
 
 // Returns none unless a double could be offered here, or has just been.
 pub fn prospects(odds: Odds, position: Position) -> Prospects? {
+  claim never panics
+
   start = position.before_offer()
   if not start.allows(:double) { return none }
   Prospects {
     waiting: treat_share(odds, start, best_treat(odds, start)),
-    accepted: share_of(odds.worth(start.after(:double).after(:accept), start.turn), start),
+    accepted: in_millionths(2.0 * odds.share(start.after(:double).after(:accept), start.turn)),
   }
 }
 

@@ -53,6 +53,7 @@ pub fn Note.call(self) -> Verdict? {
 }
 
 pub fn notes_on(odds: Odds, steps: [Step]) -> List<Note> {
+  claim never panics
   claim result.size == steps.size
   claim every i in 0..steps.size {
     result[i] == note_on(odds, steps[..i], steps[i].before, choice_of(steps[i].move))
@@ -80,6 +81,10 @@ pub proof fn no_hindsight(odds: Odds, one: [Step], another: [Step], at: Size) {
 }
 
 fn note_on(odds: Odds, earlier: [Step], position: Position, choice: Choice) -> Note {
+  require position.allows(choice.with_dice(0, 0))
+  claim never panics
+  claim terminates
+
   turns = earlier.filter(step => step.is_turn_of(position.turn))
   last_roll = turns.last_where(step => step.move is :roll(_))
   was_due = last_roll is some(step) and is_double_due(odds, step.before)

@@ -48,18 +48,43 @@ fn expect_worth_its_best_move(odds: Odds, position: Position) {
   expect is_near(odds.worth(position, side), worths.max() else panic("no move"))
 }
 
-test "every position is worth what its best move is" {
-  set_time_limit(120s)
-  odds = Odds()
-  cube = cube_after(each(0..=6), each(Side.left, Side.right))
+fn all_teeth() -> List<Tooth> {
   var teeth = List<Tooth>()
   for looseness in 0..24 {
     for soreness in 0..=5 { teeth.push(Tooth { looseness, soreness }) }
   }
 
+  teeth
+}
+
+test "every position is worth what its best move is" {
+  set_time_limit(120s)
+  odds = Odds()
+  cube = cube_after(each(0..=6), each(Side.left, Side.right))
+  teeth = all_teeth()
   for left in teeth {
     for right in teeth {
       expect_worth_its_best_move(odds, Position(left, right, :left, cube))
+    }
+  }
+}
+
+test "every winning chance is what the best treat, or the ice pack, leads to on average" {
+  set_time_limit(120s)
+  odds = Odds()
+  teeth = all_teeth()
+  for left in teeth {
+    for right in teeth {
+      position = Position(left, right, :left)
+      chances: List<F64> = if left.needs_ice() {
+        [odds.chance(position.after(:rest), :left)]
+      } else {
+        Treat.all.map(treat => {
+          dice.all_rolls(treat).sum(roll => odds.chance(position.after(:roll(roll)), :left)) / 36.0
+        })
+      }
+
+      expect is_near(odds.chance(position, :left), chances.max() else panic("no move"))
     }
   }
 }

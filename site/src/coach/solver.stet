@@ -37,21 +37,31 @@ fn grip_of(cube: Cube, side: Side) -> Int {
   if cube.owner == side { doublings(cube.stake) } else { -doublings(cube.stake) }
 }
 
-// Each value is the share of the stake, from -1 to 1, that the sibling to move wins on average.
-pub type Solution { values: List<F64> }
+// The share of the stake that the sibling to move wins on average.
+pub type Value = F64 where -1.0 <= it <= 1.0
+
+pub type Solution { values: List<Value> }
+  claim @values.size == grip_count * stage_count * stage_count
 
 fn index_of(mine: Int, theirs: Int, grip: Int) -> Int {
   ((grip + max_grip) * stage_count + mine) * stage_count + theirs
 }
 
 // Returns the share of the stake that `side`, whose turn is starting, wins on average.
-pub fn Solution.share(self, mine: Tooth, theirs: Tooth, cube: Cube, side: Side) -> F64 {
+pub fn Solution.share(self, mine: Tooth, theirs: Tooth, cube: Cube, side: Side) -> Value {
+  require not mine.is_out() and not theirs.is_out()
+  claim never panics
+
   @values[index_of(stage_of(mine), stage_of(theirs), grip_of(cube, side))]
 }
 
 // Returns the chance that the tooth whose turn is starting comes out first, if nobody concedes.
 // That's the race at the highest stake, where no double is left to offer.
 pub fn Solution.first_out_chance(self, mine: Tooth, theirs: Tooth) -> F64 {
+  require not mine.is_out() and not theirs.is_out()
+  claim never panics
+  claim 0.0 <= result <= 1.0
+
   (@values[index_of(stage_of(mine), stage_of(theirs), max_grip)] + 1.0) / 2.0
 }
 
@@ -102,7 +112,8 @@ fn Solution.solve_pair(edit self, mine: Int, theirs: Int, spreads: [Spread]) {
       best = max(best, min(if_accepted, 1.0))
     }
 
-    @values[index_of(mine, theirs, grip)] = best
+    // Rounding can carry a sure win just past the whole stake.
+    @values[index_of(mine, theirs, grip)] = min(best, 1.0)
   }
 }
 

@@ -29,6 +29,12 @@ pub fn Roll.soreness(self) -> Int { soreness_die(@treat)[@soreness_face] }
 
 // Returns the 36 ways that a treat's dice can fall, which are equally likely.
 pub fn all_rolls(treat: Treat) -> List<Roll> {
+  claim never panics
+  claim result.size == 36
+  claim every i, roll in result {
+    roll.treat == treat and roll.progress_face == i / 6 and roll.soreness_face == i % 6
+  }
+
   var rolls = List<Roll>()
   for progress_face in 0..face_count {
     for soreness_face in 0..face_count { rolls.push(Roll { treat, progress_face, soreness_face }) }
