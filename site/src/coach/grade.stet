@@ -49,7 +49,17 @@ pub fn in_buttons(share: Int, position: Position) -> F64 {
 }
 
 fn treat_share(odds: Odds, position: Position, treat: Treat) -> Share {
+  require position.can_roll()
+  claim never panics
+
   in_millionths(odds.share_of_treat(position, treat))
+}
+
+spec fn best_share(odds: Odds, position: Position) -> Int {
+  max(
+    treat_share(odds, position, :wiggle),
+    max(treat_share(odds, position, :apple), treat_share(odds, position, :toffee)),
+  )
 }
 
 // Where treats win equally many buttons, as they do when a concession is coming anyway, this is
@@ -57,17 +67,21 @@ fn treat_share(odds: Odds, position: Position, treat: Treat) -> Share {
 pub fn best_treat(odds: Odds, position: Position) -> Treat {
   require position.can_roll()
   claim never panics
+  claim treat_share(odds, position, result) == best_share(odds, position)
 
-  best = Treat.all.max_by(treat => {
-    chances =
-      dice.all_rolls(treat).sum(roll => odds.chance(position.after(:roll(roll)), position.turn))
-    (treat_share(odds, position, treat), chances)
+  shares = Treat.all.map(treat => treat_share(odds, position, treat))
+  tied = Treat.all.filter(treat => shares[Int(treat)] == shares.max())
+  best = tied.max_by(treat => {
+    dice.all_rolls(treat).sum(roll => odds.chance(position.after(:roll(roll)), position.turn))
   })
 
   best else panic("there are three treats")
 }
 
 pub fn grade_treat(odds: Odds, position: Position, treat: Treat) -> Grade {
+  claim result.cost == best_share(odds, position) - treat_share(odds, position, treat)
+  claim result.verdict == if result.cost > 10_000 { Verdict.bad_treat } else { Verdict.good_treat }
+
   best = treat_share(odds, position, best_treat(odds, position))
   compare(treat_share(odds, position, treat), best, :good_treat, :bad_treat)
 }
@@ -79,6 +93,16 @@ pub data Prospects { waiting: Share, accepted: Share }
 // Returns none unless a double could be offered here, or has just been.
 pub fn prospects(odds: Odds, position: Position) -> Prospects? {
   claim never panics
+  claim (result is not none) == (position.phase == :offered or position.allows(:double))
+
+  // An offer and its answer are weighed by the same figures, which are those of whoever offers.
+  claim if result is some(found) {
+    turn_start =
+      Position(position.tooth(:left), position.tooth(:right), position.turn, position.cube)
+    doubled = turn_start.after(:double).after(:accept)
+    found.waiting == best_share(odds, turn_start)
+      and found.accepted == in_millionths(2.0 * odds.share(doubled, position.turn))
+  }
 
   start = position.before_offer()
   if not start.allows(:double) { return none }
@@ -93,6 +117,7 @@ pub fn Prospects.doubling(self) -> Share { min(@accepted, whole_stake) }
 
 // An offer is late if it's sound, but a double was already due at the sibling's previous roll.
 pub fn Prospects.grade_offer(self, was_due: Bool) -> Grade {
+  claim result.cost == max(@waiting - min(@accepted, 1_000_000), 0)
   claim (result.verdict == :early) == (@waiting - min(@accepted, 1_000_000) > 10_000)
   claim if result.verdict != :early {
     result.verdict == if was_due { Verdict.late } else { Verdict.just_right }
@@ -101,13 +126,34 @@ pub fn Prospects.grade_offer(self, was_due: Bool) -> Grade {
   compare(@doubling(), @waiting, if was_due { :late } else { :just_right }, :early)
 }
 
-pub fn Prospects.grade_wait(self) -> Grade { compare(@waiting, @doubling(), :waited, :missed) }
+// A double is missed if it beats waiting by over a hundredth of the stake, however it's answered.
+pub fn Prospects.grade_wait(self) -> Grade {
+  claim result.cost == max(min(@accepted, 1_000_000) - @waiting, 0)
+  claim result.verdict
+    == if @accepted - @waiting > 10_000 and 1_000_000 - @waiting > 10_000 {
+      Verdict.missed
+    } else {
+      Verdict.waited
+    }
 
+  compare(@waiting, @doubling(), :waited, :missed)
+}
+
+// Accepting is a mistake if it loses over a hundredth more than the stake that conceding would.
 pub fn Prospects.grade_accept(self) -> Grade {
+  claim result.cost == max(@accepted - 1_000_000, 0)
+  claim result.verdict
+    == if @accepted > 1_010_000 { Verdict.bad_accept } else { Verdict.good_accept }
+
   compare(-@accepted, -whole_stake, :good_accept, :bad_accept)
 }
 
+// Conceding is a mistake if playing on would have saved over a hundredth of the stake.
 pub fn Prospects.grade_concede(self) -> Grade {
+  claim result.cost == max(1_000_000 - @accepted, 0)
+  claim result.verdict
+    == if @accepted < 990_000 { Verdict.bad_concede } else { Verdict.good_concede }
+
   compare(-whole_stake, -@accepted, :good_concede, :bad_concede)
 }
 
@@ -133,4 +179,18 @@ pub fn advice(odds: Odds, position: Position) -> Advice {
   found = prospects(odds, position) else return :barred
   if found.grade_offer(false).verdict == :early { return :wait }
   if found.should_accept() { :raise } else { :collect }
+}
+
+// Nobody is faulted for doing what the coach advised, and she only says "can't" if that's so.
+pub proof fn advice_is_safe(odds: Odds, position: Position, was_due: Bool) {
+  claim (advice(odds, position) == :barred)
+    == (position.phase != :offered and not position.allows(:double))
+  claim if prospects(odds, position) is some(found) {
+    match advice(odds, position) {
+      :barred => false
+      :wait => found.grade_wait().cost == 0 and found.grade_offer(was_due).verdict == :early
+      :raise => found.grade_offer(was_due).verdict != :early and found.grade_accept().cost == 0
+      :collect => found.grade_offer(was_due).verdict != :early and found.grade_concede().cost == 0
+    }
+  }
 }
