@@ -52,9 +52,29 @@ pub fn Note.call(self) -> Verdict? {
   if verdict == :waited { none } else { verdict }
 }
 
+// Every offer, answer and treat has a grade of its own kind. So does a roll that passed up a
+// double.
+pub spec fn is_note_on(note: Note, step: Step) -> Bool {
+  note.position == step.before
+    and note.choice == choice_of(step.move)
+    and (note.treat is not none) == (step.move is :roll(_))
+    and match step.move {
+      :double => note.call() is some(:early | :late | :just_right)
+      :accept => note.call() is some(:good_accept | :bad_accept)
+      :concede => note.call() is some(:good_concede | :bad_concede)
+      :roll(_) if step.before.allows(:double) => note.doubling?.verdict is some(:missed | :waited)
+      :roll(_) | :rest => note.doubling is none
+    }
+}
+
 pub fn notes_on(odds: Odds, steps: [Step]) -> List<Note> {
   claim never panics
   claim result.size == steps.size
+  claim every i in 0..steps.size { is_note_on(result[i], steps[i]) }
+  claim every i in 0..steps.size {
+    result[i].turn_number == 1 + steps[..i].count(step => step.is_turn_of(steps[i].before.turn))
+  }
+
   claim every i in 0..steps.size {
     result[i] == note_on(odds, steps[..i], steps[i].before, choice_of(steps[i].move))
   }
@@ -80,18 +100,71 @@ pub proof fn no_hindsight(odds: Odds, one: [Step], another: [Step], at: Size) {
   }
 }
 
+// Each decision is graded as the choice that it was, by the odds where it was made.
+pub proof fn graded_where_it_stood(odds: Odds, steps: [Step], at: Size) {
+  require at < steps.size
+
+  spec before = steps[at].before
+  claim if notes_on(odds, steps) returns found
+      and grade.prospects(odds, before) is some(prospects) {
+    found[at].doubling == match steps[at].move {
+      :double => prospects.grade_offer(found[at].call() == :late)
+      :accept => prospects.grade_accept()
+      :concede => prospects.grade_concede()
+      :roll(_) | :rest => prospects.grade_wait()
+    }
+  }
+
+  claim if notes_on(odds, steps) returns found and steps[at].move is :roll(roll) {
+    found[at].treat == grade.grade_treat(odds, before, roll.treat)
+  }
+}
+
+spec fn is_roll_by(step: Step, side: Side) -> Bool {
+  step.move is :roll(_) and step.actor() == side
+}
+
+// An offer that isn't early is late just if, at the same sibling's previous roll, waiting gave up
+// over a hundredth of the stake or the other should have conceded.
+pub proof fn late_means_due_at_previous_roll(
+  odds: Odds,
+  steps: [Step],
+  previous: Size,
+  offer: Size,
+) {
+  require previous < offer < steps.size and steps[offer].move == :double
+  require is_roll_by(steps[previous], steps[offer].actor())
+  require every i in previous + 1..offer { not is_roll_by(steps[i], steps[offer].actor()) }
+
+  claim if notes_on(odds, steps) returns found and found[offer].call() != :early {
+    (found[offer].call() == :late)
+      == (grade.prospects(odds, steps[previous].before) is some(then)
+        and (then.accepted > 1_000_000 or then.accepted - then.waiting > 10_000))
+  }
+}
+
+// Nobody is called late who hasn't yet had a roll at which they could have doubled.
+pub proof fn late_needs_an_earlier_chance(odds: Odds, steps: [Step], at: Size) {
+  require at < steps.size
+
+  claim if notes_on(odds, steps) returns found and found[at].call() == :late {
+    any step in steps[..at] {
+      is_roll_by(step, steps[at].actor()) and step.before.allows(:double)
+    }
+  }
+}
+
 fn note_on(odds: Odds, earlier: [Step], position: Position, choice: Choice) -> Note {
   require position.allows(choice.with_dice(0, 0))
   claim never panics
   claim terminates
 
-  turns = earlier.filter(step => step.is_turn_of(position.turn))
-  last_roll = turns.last_where(step => step.move is :roll(_))
+  last_roll = earlier.last_where(step => step.is_turn_of(position.turn) and step.move != :rest)
   was_due = last_roll is some(step) and is_double_due(odds, step.before)
   Note {
     position,
     choice,
-    turn_number: turns.size + 1,
+    turn_number: earlier.count(step => step.is_turn_of(position.turn)) + 1,
     doubling: grade_doubling(odds, position, choice, was_due),
     treat: if choice is :roll(treat) { grade.grade_treat(odds, position, treat) } else { none },
   }
