@@ -52,6 +52,10 @@ pub fn Note.call(self) -> Verdict? {
   if verdict == :waited { none } else { verdict }
 }
 
+pub spec fn Note.is_on_timing(self) -> Bool {
+  @call() is some(:early | :late | :just_right | :missed)
+}
+
 // Every offer, answer and treat has a grade of its own kind. So does a roll that passed up a
 // double.
 pub spec fn is_note_on(note: Note, step: Step) -> Bool {

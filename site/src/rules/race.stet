@@ -59,6 +59,18 @@ pub type Race {
   }
   claim @position.cube.owner == last_to_accept(@steps)
 
+// Counting the turns that have ended tells whose turn a step is in, and how many they've had.
+pub proof fn whose_turn(race: Race, at: Size) {
+  require at < race.steps.size
+
+  spec ended = race.steps[..at].count(step => step.ends_turn())
+  claim (race.steps[at].before.turn == race.first) == (ended % 2 == 0)
+  claim race.steps[..at].count(step => step.is_turn_of(race.first)) == (ended + 1) / 2
+  claim race.steps[..at].count(step => step.is_turn_of(race.first.other())) == ended / 2
+
+  if at > 0 { whose_turn(race, at - 1) }
+}
+
 // A sibling who is about to roll may double just if the stake is under 64, and either they were the
 // last to accept or nobody has accepted yet.
 pub proof fn who_may_double(race: Race) {
