@@ -1,6 +1,7 @@
 // The course of a race. A line follows the winning chances, and a strip for each sibling shows on
 // which turns a double was right. The words are HTML laid over the line, so that they keep their
 // size on a phone.
+import ../coach/calls { Highlight }
 import ../coach/grade { Advice }
 import ../coach/turns { Turn }
 import ../game
@@ -8,7 +9,7 @@ import ../rules/position { Position }
 import ../rules/side { Side }
 import ./remarks
 
-pub view Chart(turns: [Turn], ending: Position) {
+pub view Chart(turns: [Turn], highlights: [Highlight], ending: Position) {
   live positions = turns.map(turn => turn.start) + [ending]
 
   <figure class="chart" style.--columns={@positions.size}>
@@ -18,7 +19,7 @@ pub view Chart(turns: [Turn], ending: Position) {
       for side in Side.all {
         <span class="edge {side.name}">"{game.name(side)} is sure to win"</span>
       }
-      <Markers turns={turns}/>
+      <Markers highlights={highlights} columns={@positions.size}/>
     </div>
     <Strip turns={turns} side={:right}/>
     <figcaption>
@@ -58,10 +59,10 @@ view Line(positions: [Position]) {
 }
 
 // Each marker has its turn's number, and a stem that leads to that turn in the sibling's strip.
-view Markers(turns: [Turn]) {
-  for i, turn in turns key i {
-    verdict = turn.timing() else continue
-    (x, y) = (across(i, turns.size + 1).round_to(1), down(turn.start).round_to(1))
+view Markers(highlights: [Highlight], columns: Int) {
+  for highlight in highlights {
+    (turn, verdict) = (highlight.turn, highlight.timing)
+    (x, y) = (across(highlight.column, columns).round_to(1), down(turn.start).round_to(1))
     <div
       class="stem {remarks.tone(verdict)} {turn.start.turn.name}"
       style.left="{x}%"

@@ -1,7 +1,7 @@
 // A card for each turn in which a double was offered or missed.
+import ../coach/calls { Highlight }
 import ../coach/grade { Prospects, Verdict, whole_stake }
 import ../coach/notes { Note }
-import ../coach/turns { Turn }
 import ../game
 import ../rules/position { Position }
 import ../rules/side { Side }
@@ -9,12 +9,12 @@ import ../rules/tooth { goal }
 import ../words
 import ./remarks
 
-pub view Moments(turns: [Turn]) {
-  if turns.all(turn => turn.timing() is none) {
+pub view Moments(highlights: [Highlight]) {
+  if highlights.is_empty() {
     <p>"Nobody doubled in this race, and nobody needed to."</p>
   }
-  for i, turn in turns key i {
-    timing = turn.timing() else continue
+  for highlight in highlights {
+    (turn, timing) = (highlight.turn, highlight.timing)
     <article class="moment">
       <div class="scene">
         <h3>
@@ -25,9 +25,7 @@ pub view Moments(turns: [Turn]) {
         </h3>
         <Snapshot position={turn.start}/>
       </div>
-      for j, note in turn.notes key j {
-        if note.call() is some(verdict) { <Call note={note} verdict={verdict}/> }
-      }
+      for i, call in highlight.calls key i { <Call note={call.note} verdict={call.verdict}/> }
     </article>
   }
 }

@@ -1,5 +1,6 @@
 // The coach's review. It leaves out a race that's still being played.
 import widgets/tabs
+import ../coach/calls
 import ../coach/turns
 import ../game
 import ../rules/race { Race }
@@ -34,10 +35,11 @@ pub view Review() {
 
 view RaceReview(race: Race) {
   live all_turns = turns.turns_of(game.odds, race)
+  live highlights = calls.highlights_in(@all_turns)
 
   <h2>{outcome(race)}</h2>
-  <Chart turns={@all_turns} ending={race.position}/>
-  <Moments turns={@all_turns}/>
+  <Chart turns={@all_turns} highlights={@highlights} ending={race.position}/>
+  <Moments highlights={@highlights}/>
   <p class="muted">
     "Each figure is the buttons that a choice wins on average, over every way that the dice could fall, if both play perfectly from there."
   </p>

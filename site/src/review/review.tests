@@ -155,3 +155,11 @@ test "each sibling's own chances and treats are the ones reported" {
   ending.click("Every move")
   expect ending.texts(css(".log tbody tr > :nth-child(3)"))[6..] == ["67%", "33%", "67%"]
 }
+
+test "a race with nothing to call has no cards, markers or counts" {
+  // Neither sibling ever starts a turn in the lead.
+  tab = open_review([List.filled(5, toffee(8, 0))])
+  expect tab.is_visible("Nobody doubled in this race, and nobody needed to.")
+  expect tab.count(css(".moment, .marker")) == 0
+  expect tab.texts(css(".report .tag")) == List.filled(2, "No doubles to offer or answer")
+}

@@ -1,0 +1,112 @@
+// Picks out what the review shows: the calls on offers, answers and missed doubles.
+import ../rules/race { Race }
+import ./grade { Verdict }
+import ./notes { Note }
+import ./odds { Odds }
+import ./turns { Turn }
+
+pub data Call { note: Note, verdict: Verdict } where note.call() == verdict
+
+pub fn calls_in(found: [Note]) -> List<Call> {
+  claim result.map(call => call.note) == found.filter(note => note.call() is not none)
+
+  var calls = List<Call>()
+  for note in found {
+    if note.call() is some(verdict) { calls.push(Call { note, verdict }) }
+  }
+
+  calls
+}
+
+// A turn in which a double was offered or missed. Each has one card, and one marker in the chart.
+pub data Highlight { key column: Int, turn: Turn, timing: Verdict, calls: List<Call> }
+
+pub fn highlights_in(all_turns: [Turn]) -> List<Highlight> {
+  claim every highlight in result {
+    all_turns.get(highlight.column) == highlight.turn and is_whole(highlight)
+  }
+
+  claim result.map(highlight => highlight.turn)
+    == all_turns.filter(turn => turn.timing() is not none)
+  claim every i in 1..result.size { result[i - 1].column < result[i].column }
+
+  var highlights = List<Highlight>()
+  for column, turn in all_turns {
+    timing = turn.timing() else continue
+    highlights.push(Highlight { column, turn, timing, calls: calls_in(turn.notes) })
+  }
+
+  highlights
+}
+
+spec fn is_whole(highlight: Highlight) -> Bool {
+  highlight.turn.timing() == highlight.timing
+    and highlight.calls.map(call => call.note)
+      == highlight.turn.notes.filter(note => note.call() is not none)
+}
+
+// The cards hold each of the race's calls once, in order.
+spec fn cards_are_complete(highlights: [Highlight], all_notes: [Note]) -> Bool {
+  highlights.flat_map(highlight => highlight.calls.map(call => call.note))
+    == all_notes.filter(note => note.call() is not none)
+}
+
+// Each offer and each missed double has one marker, in order.
+spec fn markers_are_complete(highlights: [Highlight], all_notes: [Note]) -> Bool {
+  highlights.map(highlight => highlight.turn.notes.first())
+    == all_notes.filter(note => note.is_on_timing()).map(note => some(note))
+}
+
+// The timing is that of the sibling whose turn it is, and each call was made in that very turn.
+spec fn is_rightly_labeled(highlight: Highlight) -> Bool {
+  turn = highlight.turn
+  turn.notes.first()?.actor() == turn.start.turn and every call in highlight.calls {
+    call.note.position.turn == turn.start.turn and call.note.turn_number == turn.number
+  }
+}
+
+pub proof fn each_call_shows_once(odds: Odds, race: Race) {
+  claim if notes.notes_on(odds, race.steps) returns all_notes
+      and turns.turns_of(odds, race) returns all_turns
+      and highlights_in(all_turns) returns highlights {
+    cards_are_complete(highlights, all_notes)
+      and markers_are_complete(highlights, all_notes)
+      and every highlight in highlights { is_rightly_labeled(highlight) }
+  }
+
+  if turns.turns_of(odds, race) returns all_turns and highlights_in(all_turns) returns highlights {
+    nothing_is_left_out(all_turns, highlights)
+  }
+}
+
+proof fn nothing_is_left_out(all_turns: [Turn], highlights: [Highlight]) {
+  require every turn in all_turns { turns.has_one_timing(turn) }
+  require highlights.map(highlight => highlight.turn)
+    == all_turns.filter(turn => turn.timing() is not none)
+  require every highlight in highlights { is_whole(highlight) }
+  claim cards_are_complete(highlights, all_turns.flat_map(turn => turn.notes))
+  claim markers_are_complete(highlights, all_turns.flat_map(turn => turn.notes))
+
+  if all_turns.last() is some(last) {
+    rest = all_turns[..all_turns.size - 1]
+    calls_of_one_turn(last)
+    prove all_turns.flat_map(turn => turn.notes) == rest.flat_map(turn => turn.notes) + last.notes
+    filter_join(rest.flat_map(turn => turn.notes), last.notes, note => note.is_on_timing())
+    if last.timing() is none {
+      nothing_is_left_out(rest, highlights)
+    } else {
+      prove highlights.size > 0 and highlights[highlights.size - 1].turn == last
+      nothing_is_left_out(rest, highlights[..highlights.size - 1])
+    }
+  }
+}
+
+proof fn calls_of_one_turn(turn: Turn) {
+  require turns.has_one_timing(turn)
+  claim if turn.timing() is none {
+    turn.notes.filter(note => note.call() is not none).is_empty()
+      and turn.notes.filter(note => note.is_on_timing()).is_empty()
+  } else {
+    turn.notes.filter(note => note.is_on_timing()) == [turn.notes[0]]
+  }
+}
