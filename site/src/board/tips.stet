@@ -1,7 +1,7 @@
 // The coach at the side of the table, who only speaks during a race if she's asked.
 import ../art/fairy { Fairy }
+import ../coach/calls
 import ../coach/grade
-import ../coach/notes
 import ../coach/odds { Odds }
 import ../game
 import ../preferences
@@ -43,20 +43,16 @@ view Tip() {
 
 // As soon as a race ends, the coach gives her verdict on its last offer and the answer to it.
 view FirstWord() {
-  live all_notes = notes.notes_on(game.odds, game.played.current.steps)
+  live exchange = calls.last_exchange(game.odds, game.played.current)
 
   <p class="first-word">
-    if @all_notes.find_last_where(note => note.choice == :double) is some(offer) {
-      for i, note in @all_notes[offer..offer + 2] key i {
-        verdict = note.call() else continue
-        <span>
-          "{remarks.title(note, game.setup)}: "
-          <span class="tag {remarks.tone(verdict)}">{verdict.label}</span>
-        </span>
-      }
-    } else {
-      "Nobody doubled. My review says whether anyone should have."
+    for i, call in @exchange key i {
+      <span>
+        "{remarks.title(call.note, game.setup)}: "
+        <span class="tag {remarks.tone(call.verdict)}">{call.verdict.label}</span>
+      </span>
     }
+    if @exchange.is_empty() { "Nobody doubled. My review says whether anyone should have." }
   </p>
 }
 

@@ -2,6 +2,7 @@ import test_tabs { css, wait }
 import ../coach/positions { to_last_roll }
 import ../opening { open_match }
 import ../rules/moves { toffee }
+import ../rules/position { Move }
 
 with test_tabs
 
@@ -43,4 +44,19 @@ test "the coach keeps her verdicts to herself until the race is over" {
   tab.click("Concede 1")
   expect tab.texts(css(".first-word > span"))
     == ["Juno doubled to 2: Just right", "Sam conceded 1: Should have accepted"]
+}
+
+test "the coach's first word is on the last offer, if there was one" {
+  tab = open_match([
+    [Move.double, Move.accept]
+      + to_last_roll[..5]
+      + [Move.double, Move.accept, toffee(1, 0), toffee(8, 0)],
+  ])
+  expect tab.texts(css(".first-word > span")).map(text => Text(text.cut(':').0))
+    == ["Sam doubled to 4", "Juno accepted"]
+  tab.close()
+
+  quiet = open_match([to_last_roll + [toffee(8, 0)]])
+  expect quiet.texts(css(".first-word"))
+    == ["Nobody doubled. My review says whether anyone should have."]
 }

@@ -18,6 +18,29 @@ pub fn calls_in(found: [Note]) -> List<Call> {
   calls
 }
 
+// Returns the calls on a finished race's last offer and on its answer, or nothing if nobody
+// doubled.
+pub fn last_exchange(odds: Odds, race: Race) -> List<Call> {
+  claim never panics
+  claim if race.is_over()
+      and race.steps.find_last_where(step => step.move == :double) is some(offer) {
+    result.size == 2
+      and result[0].note == notes.notes_on(odds, race.steps)[offer]
+      and result[1].note == notes.notes_on(odds, race.steps)[offer + 1]
+      and result[1].note.choice is :accept | :concede
+  } else {
+    result.is_empty()
+  }
+
+  if not race.is_over() { return [] }
+  offer = race.steps.find_last_where(step => step.move == :double) else return []
+  prove offer + 1 < race.steps.size and race.steps[offer + 1].move is :accept | :concede
+  all_notes = notes.notes_on(odds, race.steps)
+  prove all_notes[offer..offer + 2] == [all_notes[offer], all_notes[offer + 1]]
+  prove all_notes[offer].call() is not none and all_notes[offer + 1].call() is not none
+  calls_in(all_notes[offer..offer + 2])
+}
+
 // A turn in which a double was offered or missed. Each has one card, and one marker in the chart.
 pub data Highlight { key column: Int, turn: Turn, timing: Verdict, calls: List<Call> }
 

@@ -1,6 +1,5 @@
 // The top of the review: the result, and how much of it was earned.
 import ../art/fairy { Fairy }
-import ../coach/grade { Verdict }
 import ../coach/tally { Tally }
 import ../game
 import ../rules/side { Side }
@@ -41,11 +40,8 @@ view ReportCard(side: Side, own: Tally, theirs: Tally) {
   <article class="report sheet {side.name}">
     <h3>{game.name(side)}</h3>
     <p class="calls">
-      for verdict in Verdict.all {
-        count = own.calls.count(call => call == verdict)
-        if count > 0 {
-          <span class="tag {remarks.tone(verdict)}">"{verdict.label} ×{count}"</span>
-        }
+      for row in own.calls {
+        <span class="tag {remarks.tone(row.verdict)}">"{row.verdict.label} ×{row.count}"</span>
       }
       if own.calls.is_empty() { <span class="tag">"No doubles to offer or answer"</span> }
     </p>
