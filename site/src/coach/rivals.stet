@@ -17,6 +17,10 @@ Rival is Json
 pub fn Rival.choose(self, odds: Odds, position: Position) -> Choice {
   require position.phase != :over
 
+  // The page drops a move that isn't allowed, and the match would then be stuck.
+  claim position.allows(result.with_dice(0, 0))
+  claim never panics
+
   if position.phase == :offered {
     return if @accepts(odds, position) { :accept } else { :concede }
   }
@@ -24,6 +28,25 @@ pub fn Rival.choose(self, odds: Odds, position: Position) -> Choice {
   if position.allows(:rest) { return :rest }
   if position.allows(:double) and @doubles(odds, position) { return :double }
   :roll(@pick_treat(odds, position))
+}
+
+// Whatever Otto chooses, the coach finds that it gave nothing away.
+pub proof fn otto_is_perfect(odds: Odds, position: Position) {
+  require position.phase != :over
+
+  claim if Rival.otto.choose(odds, position) returns choice
+      and grade.prospects(odds, position) is some(prospects) {
+    match choice {
+      :double => prospects.grade_offer(false).cost == 0
+      :accept => prospects.grade_accept().cost == 0
+      :concede => prospects.grade_concede().cost == 0
+      :roll(_) | :rest => prospects.grade_wait().cost == 0
+    }
+  }
+
+  claim if Rival.otto.choose(odds, position) returns choice and choice is :roll(treat) {
+    grade.grade_treat(odds, position, treat).cost == 0
+  }
 }
 
 fn Rival.doubles(self, odds: Odds, position: Position) -> Bool {
