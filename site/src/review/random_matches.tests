@@ -1,0 +1,129 @@
+// Plays matches at random, and reads each whole review back. The proofs stop at the lists that the
+// views loop over, so this works out who did what, and in which turn, without those lists.
+import random
+import test_tabs { BrowserTab, css }
+import ../coach/grade { Verdict }
+import ../coach/notes { Choice }
+import ../coach/odds { Odds }
+import ../opening { open_match }
+import ../rules/dice { Treat }
+import ../rules/position { Move }
+import ../rules/race { Race }
+import ../rules/side { Side }
+
+with test_tabs
+
+const names = ["Juno", "Sam"]
+
+// Doubles are rare enough that some are missed, and most are accepted so that some are redoubled.
+fn random_race(seed: Int, first: Side) -> Race {
+  var rng = random.new(u64(seed)), race = Race(first)
+  while not race.is_over() {
+    choice: Choice = if race.position.phase == :offered {
+      if rng.below(4) == 0 { :concede } else { :accept }
+    } else if race.position.allows(:rest) {
+      :rest
+    } else if race.position.allows(:double) and rng.below(5) == 0 {
+      :double
+    } else {
+      :roll(Treat.all[rng.below(3)])
+    }
+
+    expect race.play(choice.with_dice(rng.below(6), rng.below(6)))
+  }
+
+  race
+}
+
+// A seat is 0 on the left and 1 on the right. A column counts both siblings' turns from 0.
+data Expected { seat: Int, column: Int, deed: Text, verdict: Verdict, is_answer: Bool }
+
+fn expected_calls(odds: Odds, race: Race) -> List<Expected> {
+  found = notes.notes_on(odds, race.steps)
+  var expected = List<Expected>(), column = 0, stake = 1
+  for i, step in race.steps {
+    is_answer = step.move is :accept | :concede
+    seat = (Int(race.first) + column + if is_answer { 1 } else { 0 }) % 2
+    deed: Text = match step.move {
+      :double => "doubled to {2 * stake}"
+      :accept => "accepted"
+      :concede => "conceded {stake}"
+      :roll(_) | :rest => "didn’t double"
+    }
+
+    if found[i].doubling is some(given) and given.verdict != :waited {
+      expected.push(Expected { seat, column, deed, verdict: given.verdict, is_answer })
+    }
+
+    if step.move == :accept { stake *= 2 }
+    if step.move is :roll(_) | :rest { column += 1 }
+  }
+
+  expected
+}
+
+fn expect_cards_and_markers(tab: BrowserTab, expected: [Expected]) {
+  timings = expected.filter(call => not call.is_answer)
+  expect tab.texts(css(".call strong")) == expected.map(call => "{names[call.seat]} {call.deed}")
+  expect tab.texts(css(".call .tag")) == expected.map(call => Text(call.verdict.label))
+  expect tab.texts(css(".moment h3")).map(heading => heading.replace(" ", ""))
+    == timings.map(call => "{call.column / 2 + 1}{names[call.seat]}’sturn{call.column / 2 + 1}")
+
+  expect tab.texts(css(".marker .pin")) == timings.map(call => "{call.column / 2 + 1}")
+  expect tab.texts(css(".marker .tag"))
+    == timings.filter(call => call.verdict != :missed).map(call => Text(call.verdict.label))
+  for seat, side in ["left", "right"] {
+    expect tab.texts(css(".stem.{side} + .marker .pin"))
+      == timings.filter(call => call.seat == seat).map(call => "{call.column / 2 + 1}")
+  }
+}
+
+fn expect_report_card(tab: BrowserTab, side: Side, expected: [Expected], lead: Int) {
+  counts = Verdict.all.filter_map(verdict => {
+    count = expected.count(call => call.seat == Int(side) and call.verdict == verdict)
+    if count > 0 { "{verdict.label} ×{count}" } else { none }
+  })
+
+  expect tab.texts(css(".report.{side.name} .tag")) == counts
+
+  // Each of the four lines is rounded to a hundredth.
+  figures =
+    tab.texts(css(".report.{side.name} dd")).filter_map(text => text.replace("−", "-").to_float())
+  expect figures.size == 5 and figures[4] == F64(lead)
+  expect (figures[..4].sum() - F64(lead)).abs() <= 0.021
+}
+
+const match_count = 16
+
+fn random_match(seed: Int) -> List<Race> {
+  List.filled_by(3, i => random_race(3 * seed + i, if i == 1 { :right } else { :left }))
+}
+
+test "a review shows each call once, for the right sibling and turn" {
+  set_time_limit(120s)
+  odds = Odds()
+  races = random_match(each(0..match_count))
+  tab = open_match(races.map(race => race.steps.map(step => step.move)))
+  tab.click("Coach’s review")
+  for i, race in races {
+    tab.click("Race {i + 1}")
+    expect_cards_and_markers(tab, expected_calls(odds, race))
+  }
+
+  expected = races.flat_map(race => expected_calls(odds, race))
+  lead = races.sum(race => race.buttons_won(:left) - race.buttons_won(:right))
+  expect_report_card(tab, :left, expected, lead)
+  expect_report_card(tab, :right, expected, -lead)
+}
+
+test "those matches give each sibling every kind of call" {
+  odds = Odds()
+  var expected = List<Expected>()
+  for seed in 0..match_count {
+    for race in random_match(seed) { expected.append(expected_calls(odds, race)) }
+  }
+
+  for seat in 0..2 {
+    expect Set.of(expected.filter(call => call.seat == seat).map(call => call.verdict)).size == 8
+  }
+}
