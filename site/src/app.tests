@@ -1,6 +1,7 @@
+import json
 import test_tabs { css, open_tab, wait }
 import ./opening { open_match }
-import ./record { Setup }
+import ./record { Record, Setup }
 import ./rules/moves { apple, toffee }
 import ./rules/position { Move }
 
@@ -23,6 +24,11 @@ test "each treat shows its risks for the sibling whose turn it is" {
   ])
   expect tab.texts(css(".risks .tag")) == ["Safe", "28% out", "17% ouch", "22% out", "67% ouch"]
   expect tab.texts(css(".die.ouch")) == ["+2", "+2", "+2", "+3", "+4"]
+}
+
+test "the risks are the other tooth's once the turn has passed" {
+  tab = open_match([[toffee(8, 4)]])
+  expect tab.texts(css(".risks .tag")) == ["Safe", "Safe", "Safe"]
 }
 
 test "a roll moves the tooth by what its die shows, and a reload doesn't undo it" {
@@ -74,6 +80,38 @@ test "two tabs share one match, and only one of them passes a turn" {
   expect tab.is_visible("Sam’s turn") and other.texts(css(".lane .count")) == ["4 / 24", "5 / 24"]
 }
 
+test "if two tabs move at once, the first move stands and the second is dropped" {
+  tab = open_match([[]])
+  first = json.encode(Record { setup: Setup {}, races: [[toffee(7, 3)]] })
+  tab.store(:local, "match", first, is_heard: false)
+  expect tab.is_visible("Juno’s turn")
+  tab.click("Double to 2")
+  wait(1s)
+  expect tab.stored(:local, "match") == first
+  expect tab.is_visible("Sam’s turn") and tab.texts(css(".lane .count")) == ["7 / 24", "1 / 24"]
+}
+
+test "a reload in the middle of a redouble keeps the score, the stake and the offer" {
+  tab = open_match([[:double, :concede], [:double, :accept, apple(4, 1)]])
+  tab.click("Double to 4")
+  tab.reload()
+  expect tab.is_visible("Race 2 of 3") and tab.is_visible("2 buttons at stake")
+  expect tab.texts(css(".winnings")) == ["1 button won", "0 buttons won"]
+  expect tab.is_visible("Juno doubles the stake to 4 buttons!")
+    and tab.is_visible("Will Sam accept?")
+  expect tab.texts(css(".cube.offered.held-right")) == ["4"]
+}
+
+test "a match that ends level is a draw" {
+  tab = open_match([
+    [:double, :concede],
+    [apple(2, 0), :double, :accept, apple(2, 0), :double, :concede],
+    [:double, :concede],
+  ])
+  expect tab.texts(css(".winnings")) == ["2 buttons won", "2 buttons won"]
+  expect tab.is_visible("The match is a draw")
+}
+
 test "an accepted double raises the stake and hands over the cube" {
   tab = open_match([[]])
   expect tab.is_visible("Either may double") and tab.count(css(".wager")) == 1
@@ -93,7 +131,7 @@ test "an accepted double raises the stake and hands over the cube" {
 test "conceding pays the stake from before the offer" {
   tab = open_match([[:double, :accept, apple(2, 0), :double]])
   tab.click("Concede 2")
-  expect tab.is_visible("Sam wins 2 buttons")
+  expect tab.is_visible("Sam wins 2 buttons") and tab.is_visible("Won by Sam")
   expect tab.texts(css(".winnings")) == ["0 buttons won", "2 buttons won"]
 }
 
@@ -169,6 +207,14 @@ test "a move that the computer was thinking about doesn't land in a new match" {
 test "a saved match that breaks a rule isn't played" {
   tab = open_match([[:double, :accept, :double, :accept]])
   expect tab.is_visible("Start wobbling")
+}
+
+test "a new match can be started over one that can't be read" {
+  tab = open_match([[]])
+  tab.store(:local, "match", each("", "\{", `{"setup":{"race_count":0},"races":[[]]}`))
+  tab.reload()
+  tab.click("Start wobbling")
+  expect tab.is_visible("Race 1 of 3") and tab.is_visible("Juno’s turn")
 }
 
 test "a match can be played when nothing can be saved" {

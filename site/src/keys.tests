@@ -36,3 +36,19 @@ test "keys make no moves behind the rules or the first screen" {
   tab.click("Back to the match")
   expect tab.is_visible("Juno’s turn")
 }
+
+test "asking for a race after the last one doesn't lose the match" {
+  tab = open_match(List.filled(3, [:double, :concede]))
+  tab.press("n")
+  wait(1s)
+  expect tab.is_visible("Juno wins the match by 1 button")
+}
+
+test "a key that's held down doesn't roll for the other sibling" {
+  tab = open_match([[]])
+  tab.key_down("2")
+  wait(1s)
+  tab.key_repeat("2")
+  wait(1s)
+  expect tab.is_visible("Sam’s turn")
+}

@@ -60,3 +60,9 @@ test "the coach's first word is on the last offer, if there was one" {
   expect quiet.texts(css(".first-word"))
     == ["Nobody doubled. My review says whether anyone should have."]
 }
+
+test "the coach doesn't advise a double that she'd call early" {
+  tab = open_match([[]])
+  tab.click("Ask the coach")
+  expect tab.has_text(css(".tip p"), "Your chance is 51%. I’d just go for the")
+}
