@@ -1,5 +1,5 @@
 import ../rules/tooth { Tooth }
-import ./positions { hanging }
+import ./positions { hanging, is_near }
 
 // The sibling on the left has one roll in which to win.
 fn last_roll(looseness: tooth.Looseness) -> Position {
@@ -49,4 +49,16 @@ test "a treat is graded against the best one" {
   expect best_treat(odds, last_roll(20)) == :toffee and best_treat(odds, last_roll(22)) == :apple
   expect grade_treat(odds, last_roll(20), :toffee) == Grade { verdict: :good_treat, cost: 0 }
   expect grade_treat(odds, last_roll(20), :apple) == Grade { verdict: :bad_treat, cost: 666_666 }
+}
+
+test "where every treat wins the whole stake, the best one is the best for the tooth" {
+  odds = Odds()
+  position = Position(Tooth { looseness: 16 }, Tooth { looseness: 1 }, :left)
+  expect Treat.all.all(treat => treat_share(odds, position, treat) == whole_stake)
+  keeps_the_chance = Treat.all.filter(treat => {
+    total = dice.all_rolls(treat).sum(roll => odds.chance(position.after(:roll(roll)), :left))
+    is_near(total / 36.0, odds.chance(position, :left))
+  })
+
+  expect keeps_the_chance == [best_treat(odds, position)]
 }

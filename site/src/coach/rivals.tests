@@ -53,3 +53,9 @@ test "Mabel doubles late, concedes too much, and never needs the ice pack" {
   twenty = tooth.Tooth { looseness: 20 }
   expect Rival.mabel.choose(Odds(), Position(twenty, hanging, :left).after(:double)) == :concede
 }
+
+test "Mabel accepts an even race, and even Pip concedes a lost one" {
+  odds = Odds()
+  expect Rival.mabel.choose(odds, Position.opening(:left).after(:double)) == :accept
+  expect Rival.pip.choose(odds, Position(hanging, hanging, :left).after(:double)) == :concede
+}

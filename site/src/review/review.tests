@@ -51,6 +51,7 @@ test "each race has its own early, missed and late doubles" {
   expect tab.texts(css(".call .tag")) == ["Missed double", "Late", "Right to concede"]
   expect tab.texts(css(".call strong"))
     == ["Juno didn’t double", "Juno doubled to 2", "Sam conceded 1"]
+  expect tab.texts(css(".chosen dt")) == ["Wait", "Double", "Concede"]
 }
 
 test "the review closes if another tab starts a new match" {
@@ -117,6 +118,7 @@ test "a finished match names its winner, and offers a rematch" {
   expect tab.is_visible("Sam wins the match by 2 buttons") and not tab.is_visible("Next race")
   tab.click("Coach’s review")
   expect tab.has_text(css(".report.left"), "Late ×2")
+  expect tab.texts(css("[role=tab][aria-selected=true]")) == ["Race 1"]
   tab.click("Rematch")
   expect tab.is_visible("Race 1 of 3")
   expect tab.texts(css(".winnings")) == ["0 buttons won", "0 buttons won"]
@@ -133,6 +135,26 @@ test "the log gives each move's chance, cost and luck" {
   expect cells[5..] == ["1.00", "+1.33"]
   expect tab.texts(css(".log tbody tr:last-child .tag"))
     == ["Missed double", "Sticky toffee was better"]
+}
+
+test "the log names who made each move, and gives them its luck" {
+  tab = open_review([
+    [toffee(1, 4), toffee(8, 0), toffee(8, 1), :double, :accept, toffee(8, 0), :rest, toffee(8, 0)],
+  ])
+  tab.click("Every move")
+  expect tab.texts(css(".log tbody tr > :nth-child(2)"))
+    == ["Juno", "Sam", "Juno", "Sam", "Juno", "Sam", "Juno", "Sam"]
+  expect tab.texts(css(".log tbody tr > :nth-child(4)"))[2..7] == [
+    "Sticky toffee: ouch!",
+    "Double to 2",
+    "Accept",
+    "Sticky toffee: 8 looser, soreness 0",
+    "Ice pack",
+  ]
+
+  // Juno's first roll was the worst that a toffee has, and Sam's was the best.
+  luck = tab.texts(css(".log tbody tr > :nth-child(7)"))
+  expect luck[0].starts_with("−") and luck[1].starts_with("+") and luck[3..5] == ["0.00", "0.00"]
 }
 
 test "a moment's bars and its place in the strip match its turn" {
