@@ -48,6 +48,11 @@ pub fn Note.treat_cost(self) -> F64 { grade.in_buttons(@treat?.cost else 0, @pos
 
 // Returns the verdict if this was an offer, an answer or a missed double.
 pub fn Note.call(self) -> Verdict? {
+  // The claims on what's shown go by this, so it may hide nothing but a sound wait.
+  claim every given: Verdict {
+    (result == given) == (@doubling?.verdict == given and given != :waited)
+  }
+
   verdict = try @doubling?.verdict
   if verdict == :waited { none } else { verdict }
 }
@@ -60,6 +65,7 @@ pub spec fn Note.is_on_timing(self) -> Bool {
 // double.
 pub spec fn is_note_on(note: Note, step: Step) -> Bool {
   note.position == step.before
+    and note.actor() == step.actor()
     and note.choice == choice_of(step.move)
     and (note.treat is not none) == (step.move is :roll(_))
     and match step.move {
