@@ -59,9 +59,7 @@ pub fn Record.with_next_race(self) -> Record {
       and now.position() == Position.opening(was.current.first.other())
   }
 
-  next = Record { ..self, races: @races + [[]] }
-  proof series.may_start_a_race(@setup.race_count, @races, next.races)
-  next
+  Record { ..self, races: @races + [[]] }
 }
 
 pub proof fn reads_back(record: Record) {

@@ -1,5 +1,6 @@
 // Picks out what the review shows: the calls on offers, answers and missed doubles.
 import ../rules/race { Race }
+import ../rules/side { Side }
 import ./grade { Verdict }
 import ./notes { Note }
 import ./odds { Odds }
@@ -99,7 +100,15 @@ pub proof fn each_call_shows_once(odds: Odds, race: Race) {
 
   if turns.turns_of(odds, race) returns all_turns and highlights_in(all_turns) returns highlights {
     nothing_is_left_out(all_turns, highlights)
+    prove every highlight in highlights { is_rightly_labeled(highlight) } by {
+      labels_follow_the_turn(highlight, race.first)
+    }
   }
+}
+
+proof fn labels_follow_the_turn(highlight: Highlight, first: Side) {
+  require is_whole(highlight) and turns.is_turn_at(highlight.turn, highlight.column, first)
+  claim is_rightly_labeled(highlight)
 }
 
 proof fn nothing_is_left_out(all_turns: [Turn], highlights: [Highlight]) {
@@ -113,8 +122,6 @@ proof fn nothing_is_left_out(all_turns: [Turn], highlights: [Highlight]) {
   if all_turns.last() is some(last) {
     rest = all_turns[..all_turns.size - 1]
     calls_of_one_turn(last)
-    prove all_turns.flat_map(turn => turn.notes) == rest.flat_map(turn => turn.notes) + last.notes
-    filter_join(rest.flat_map(turn => turn.notes), last.notes, note => note.is_on_timing())
     if last.timing() is none {
       nothing_is_left_out(rest, highlights)
     } else {

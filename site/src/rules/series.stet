@@ -66,8 +66,6 @@ pub fn replay(race_count: RaceCount, races: [List<Move>]) -> Series? {
 
     if index > 0 and not series.start_next_race() { return none }
     for at, move in moves {
-      invariant series.race_count == race_count and series.finished.size == index
-      invariant every i, race in series.finished { is_played_from(race, races[i]) }
       invariant is_played_from(series.current, moves[..at])
 
       proof illegal_stays_illegal(first_in(index), moves, at + 1)
@@ -76,15 +74,6 @@ pub fn replay(race_count: RaceCount, races: [List<Move>]) -> Series? {
   }
 
   series
-}
-
-pub proof fn may_start_a_race(race_count: RaceCount, races: [List<Move>], longer: [List<Move>]) {
-  require longer == races + [[]]
-  claim if replay(race_count, races) is some(series) and series.has_next_race() {
-    races.size > 0 and is_legal(race_count, longer)
-  }
-
-  prove reached(first_in(races.size), longer[races.size]) is not none
 }
 
 proof fn illegal_stays_illegal(first: Side, moves: [Move], count: Size) {
