@@ -33,22 +33,42 @@ Each turn, pick a treat and roll its two dice. The first tooth to get 24 loose c
 
 ## What's proved
 
+**The race**
 - The stake is always a power of two: one button, doubled once for each offer that was accepted in the race.
-- Once a double has been accepted, the next offer in that race only ever comes from whoever accepted last.
-- Only accepting changes the stake. Nobody answers their own offer, wins by conceding, or moves the other's tooth.
-- A move that's refused changes nothing, and a roll never tightens a tooth.
-- The coach has no hindsight. If two races are the same up to a decision, it gets the same grade in both, however its dice or any later ones fell. This covers the grades that she gives, and doesn't prove that she always gives one.
-- Given what doubling and waiting are worth, she calls an offer early just as described above. She never faults both doubling and waiting, or both accepting and conceding.
+- Once a double has been accepted, the next offer in that race only ever comes from whoever accepted last. They may make it before any of their rolls, until the stake is 64. Before that, either sibling may.
+- Turns alternate. Any treat may be rolled unless the ice pack is due, and an offer may get either answer but nothing else.
+- An offer and its answer leave both teeth as they were, and the roll with whoever offered. Only accepting changes the stake.
+- Nobody answers their own offer, wins by conceding, or moves the other's tooth. A roll moves a tooth by its dice and never tightens it, and a move that's refused changes nothing.
+- A race ends just when a tooth comes out or somebody concedes. It pays its stake, to its winner alone.
+
+**The match**
+- The siblings take turns to go first, the score is the sum of the races, and the most buttons wins.
+- A saved match is taken back, move for move, if it's legal, and refused if it isn't. Adding an allowed move or the next race keeps it legal, and its JSON reads back the same.
+- The computer always chooses a move that's allowed, and none of Otto's gives anything away by the coach's figures.
+
+**The coach.** These hold for whatever odds the solver finds. That those are the true odds is only tested.
+- Every offer is called early, late or just right. Every answer and every treat gets a grade, and so does every roll that passed up a double. No race makes the grading panic.
+- She has no hindsight. If two races are the same up to a decision, it gets the same grade in both, however its dice or any later ones fell.
+- An offer is early or late just as described above, and "late" goes by that same sibling's previous roll. A wait, an answer or a treat is a mistake just if another choice was better by over a hundredth of the stake.
+- She never faults both doubling and waiting, both accepting and conceding, or the choice that she advises. Her odds favor neither seat.
+- The lists behind the review hold each call once, for the right sibling and turn. The cards have every offer, answer and missed double, and the chart's markers have every offer and missed double. A report card counts just its own sibling's calls, and her first word is on the last offer and its answer.
+
+The proofs stop at those lists and at the saved record. None covers a view, a handler or the browser's storage.
+
+## What's checked as it runs
+
+The solver's values are each within one stake, which is checked as it stores them. It takes no input, so any test that solves the game tries them all.
 
 ## What's only tested
 
-- **The odds.** The page solves the whole game, working back from the finish. A test checks that for every pair of teeth and every cube, the position is worth what its best move is. Others compare endings that were worked out by hand.
-- That turns alternate, that the moves which should be allowed are, whether a double was already due, the match's score, and that luck and mistakes add up to it.
-- The computer siblings' habits.
-- All that the page shows and does. Page tests read back its figures and its chart, play whole matches, and try double clicks, reloads, two tabs, full storage and a small phone. Nothing tests how the sounds sound.
+- **The odds.** The page solves the whole game, working back from the finish. For every pair of teeth, tests check that the winning chance is what the best treat leads to, and that with every cube the position is worth what its best move is. Others compare endings that were worked out by hand.
+- The numbers on the dice, and that the page rolls every face.
+- What the mistakes come to in buttons, the luck, and that those add up to the score.
+- Pip's and Mabel's habits, and which treat the coach names when several win equally many buttons.
+- **All that the page shows and does,** including the wording of a tip and the list of every move. Page tests read back its figures and its chart, and every card, marker and count in the reviews of 16 random matches. They play whole matches, and try double clicks, held keys, reloads, two tabs moving at once, full or unreadable storage and a small phone. Nothing tests how the sounds sound.
 
 ## The code
 
-site/src/rules has the game, and site/src/coach the solver, the grades and the computer siblings. Neither has any vars or views. site/src/game.stet holds the match, board/ and review/ are the main screens, and art/ has the drawings.
+site/src/rules has the game, and site/src/coach the solver, the grades, the lists that the review shows and the computer siblings. Neither has any vars or views. site/src/game.stet holds the match, board/ and review/ are the main screens, and art/ has the drawings.
 
 The page uses Stet's look, icons, dialog, tabs, tooltips, shortcuts and data table. It leaves out toasts, since the news of each move has a fixed place above the treats. The chart is drawn by hand, as this copy of Stet has no part for charts.
