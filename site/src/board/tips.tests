@@ -1,7 +1,7 @@
 import test_tabs { css, wait }
 import ../coach/positions { to_last_roll }
 import ../opening { open_match }
-import ../rules/moves { toffee }
+import ../rules/moves { apple, toffee }
 import ../rules/position { Move }
 
 with test_tabs
@@ -65,4 +65,23 @@ test "the coach doesn't advise a double that she'd call early" {
   tab = open_match([[]])
   tab.click("Ask the coach")
   expect tab.has_text(css(".tip p"), "Your chance is 51%. I’d just go for the")
+}
+
+test "the coach doesn't advise a double that's a shade worse than waiting" {
+  tab = open_match([[toffee(6, 1), apple(4, 2)]])
+  tab.click("Ask the coach")
+  tip = tab.texts(css(".tip p"))
+  tab.click("Double to 2")
+  wait(1s)
+  tab.click("Concede 1")
+  wait(1s)
+  tab.click("Coach’s review")
+
+  // It's too close to call early, but the report card does charge for it.
+  expect tab.texts(css(".call:nth-child(2) dd")) == ["+0.55", "+0.56"]
+  expect tab.texts(css(".report.left .tag")) == ["Just right ×1"]
+  expect tab.texts(css(".report.left dd"))[0] == "−0.01"
+  expect tip == ["Your chance is 68%. I’d just go for the gentle wiggle."]
+  expect tab.attribute(css(".strip.left :last-child"), "aria-label")
+    == "Turn 2: Wait, but it’s close"
 }
