@@ -181,7 +181,7 @@ pub fn advice(odds: Odds, position: Position) -> Advice {
   if found.should_accept() { :raise } else { :collect }
 }
 
-// Nobody is faulted for doing what the coach advised, and she only says "can't" if that's so.
+// Doing what the coach advised costs nothing, and she only says "can't" if that's so.
 pub proof fn advice_is_safe(odds: Odds, position: Position, was_due: Bool) {
   claim (advice(odds, position) == :barred)
     == (position.phase != :offered and not position.allows(:double))
@@ -189,8 +189,8 @@ pub proof fn advice_is_safe(odds: Odds, position: Position, was_due: Bool) {
     match advice(odds, position) {
       :barred => false
       :wait => found.grade_wait().cost == 0 and found.grade_offer(was_due).verdict == :early
-      :raise => found.grade_offer(was_due).verdict != :early and found.grade_accept().cost == 0
-      :collect => found.grade_offer(was_due).verdict != :early and found.grade_concede().cost == 0
+      :raise => found.grade_offer(was_due).cost == 0 and found.grade_accept().cost == 0
+      :collect => found.grade_offer(was_due).cost == 0 and found.grade_concede().cost == 0
     }
   }
 }
