@@ -38,6 +38,7 @@
 .advice { border: 1.5px solid transparent; border-radius: 6px }
 .advice.barred { border: 1.5px dashed #c9bda9; color: var(--soft-ink) }
 .advice.wait { background: #dfd2fa }
+.advice.close { background: linear-gradient(135deg, #dfd2fa 50%, #8fe0b5 0) border-box }
 .advice.raise { background: #8fe0b5 }
 .advice.collect { color: #fff; background: var(--good) }
 

@@ -1,8 +1,8 @@
 // The coach at the side of the table, who only speaks during a race if she's asked.
 import ../art/fairy { Fairy }
 import ../coach/calls
-import ../coach/grade
 import ../coach/odds { Odds }
+import ../coach/rivals { Rival }
 import ../game
 import ../preferences
 import ../review/remarks
@@ -56,16 +56,17 @@ view FirstWord() {
   </p>
 }
 
+// The coach advises what Otto would do, since that's proved to give nothing away.
 fn tip(odds: Odds, position: Position) -> Text {
-  opening = "Your chance is {words.percent(odds.chance(position, position.actor()))}."
-  advice = grade.advice(odds, position)
-  if position.phase == :offered {
-    return if advice != :collect { "{opening} I’d accept." } else { "{opening} I’d concede." }
+  deed: Text = match Rival.otto.choose(odds, position) {
+    :roll(treat) => "just go for the {words.treat_name(treat).lower_ascii()}"
+    :double => "double now"
+    :accept => "accept"
+    :concede => "concede"
+    :rest => panic("nobody is asked about the ice pack")
   }
 
-  if advice is :raise | :collect { return "{opening} I’d double now." }
-  treat = words.treat_name(grade.best_treat(odds, position)).lower_ascii()
-  "{opening} I’d just go for the {treat}."
+  "Your chance is {words.percent(odds.chance(position, position.actor()))}. I’d {deed}."
 }
 
 view Chances() {

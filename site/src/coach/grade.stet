@@ -170,6 +170,7 @@ pub proof fn some_choice_is_right(prospects: Prospects, was_due: Bool) {
 pub table Advice | label: Str {
   barred         | "Can’t double"
   wait           | "Too early"
+  close          | "Wait, but it’s close"
   raise          | "Double, and accept"
   collect        | "Double, and concede"
 }
@@ -177,7 +178,9 @@ pub table Advice | label: Str {
 // Returns what both siblings should do about the cube in this turn.
 pub fn advice(odds: Odds, position: Position) -> Advice {
   found = prospects(odds, position) else return :barred
-  if found.grade_offer(false).verdict == :early { return :wait }
+  offer = found.grade_offer(false)
+  if offer.verdict == :early { return :wait }
+  if offer.cost > 0 { return :close }
   if found.should_accept() { :raise } else { :collect }
 }
 
@@ -189,6 +192,7 @@ pub proof fn advice_is_safe(odds: Odds, position: Position, was_due: Bool) {
     match advice(odds, position) {
       :barred => false
       :wait => found.grade_wait().cost == 0 and found.grade_offer(was_due).verdict == :early
+      :close => found.grade_wait().cost == 0 and found.grade_offer(was_due).verdict != :early
       :raise => found.grade_offer(was_due).cost == 0 and found.grade_accept().cost == 0
       :collect => found.grade_offer(was_due).cost == 0 and found.grade_concede().cost == 0
     }
