@@ -1,6 +1,8 @@
+import json
 import test_tabs { BrowserTab, css, open_tab, wait }
 import ../coach/positions { to_last_roll }
 import ../opening { open_match }
+import ../record { Record, Setup }
 import ../rules/moves { apple, toffee, wiggle }
 import ../rules/position { Move }
 
@@ -122,6 +124,16 @@ test "a finished match names its winner, and offers a rematch" {
   tab.click("Rematch")
   expect tab.is_visible("Race 1 of 3")
   expect tab.texts(css(".winnings")) == ["0 buttons won", "0 buttons won"]
+}
+
+test "a rematch doesn't erase a match that another tab has just started" {
+  tab = open_review(List.filled(3, late_double))
+  newer = json.encode(Record { setup: Setup {}, races: [[toffee(7, 3)]] })
+  tab.store(:local, "match", newer, is_heard: false)
+  wait(1s)
+  tab.click("Rematch")
+  expect tab.stored(:local, "match") == newer
+  expect tab.texts(css(".lane .count")) == ["7 / 24", "1 / 24"]
 }
 
 test "the log gives each move's chance, cost and luck" {
