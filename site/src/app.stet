@@ -10,6 +10,9 @@ import ./review/review { Review }
 import ./screens
 import ./welcome { Welcome }
 
+// The match is only ever written by `save`, which leaves another tab's newer match alone.
+claim never uses Storage.set except [game.save, preferences.show_odds, preferences.toggle_sound]
+
 view Page() {
   var listener = shortcuts.Listener()
 
