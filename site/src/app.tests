@@ -228,6 +228,21 @@ test "a match can be played when nothing can be saved" {
   expect tab.count(css(".last-turn .die")) == 4
 }
 
+test "a new match can be started and played after the storage fills up, and is saved once it can be" {
+  tab = open_match([[apple(4, 0)]])
+  tab.set_storage_full(true)
+  tab.click("Double to 2")
+  tab.click("New match")
+  tab.click("Start wobbling")
+  wait(1s)
+  tab.click("Double to 2")
+  wait(1s)
+  tab.set_storage_full(false)
+  tab.press("a")
+  expect tab.stored(:local, "match")
+    == json.encode(Record { setup: Setup {}, races: [[:double, :accept]] })
+}
+
 test "sound is off until it's turned on, and a move still plays with it" {
   tab = open_match([[]])
   expect tab.attribute("Sound", "aria-pressed") == "false"

@@ -32,7 +32,7 @@ pub live is_asking = @position.phase != :over
 
 pub fn name(side: Side) -> Text { @setup.name(side) }
 
-pub fn start(setup: Setup) { @saved.set(Record { setup, races: [[]] }) }
+pub fn start(setup: Setup) { save(Record { setup, races: [[]] }) }
 
 pub fn choose(choice: Choice) {
   if @can_choose { play(choice) }
@@ -41,6 +41,7 @@ pub fn choose(choice: Choice) {
 pub fn start_next_race() {
   if not @played.has_next_race() { return }
   save(@saved.value.with_next_race())
+  settle()
 }
 
 // This makes the moves that nobody is asked for, which are the rival's and the forced rests.
@@ -57,13 +58,13 @@ fn play(choice: Choice) {
   if not @position.allows(move) { return }
   if preferences.plays_sound { sound.announce(Step { before: @position, move }) }
   save(@saved.value.with_move(move))
+  settle()
 }
 
-// If another tab has moved in the meantime, its move stands and this one is dropped.
+// If another tab has changed the match in the meantime, its change stands and this one is dropped.
 fn save(next: Record) {
   seen = @saved.value
   @saved.change(it => if it == seen { it = copy next })
-  settle()
 }
 
 action settle() {
