@@ -36,3 +36,45 @@ test "a tip that Juno asked for isn't given to Sam in another race" {
   replace_match(tab, [conceded, []])
   expect tab.is_visible("Sam’s turn") and tab.is_visible("Ask the coach")
 }
+
+const matches: List<List<List<Move>>> = [
+  [[]],
+  [[:double]],
+  [conceded],
+  [conceded, []],
+  [conceded, [:double]],
+  List.filled(3, conceded),
+]
+
+// Asks for whatever this match has to offer. Returns true if that was its review.
+fn look_closer(tab: BrowserTab, race_count: Int) -> Bool {
+  if tab.is_visible("Ask the coach") {
+    tab.click("Ask the coach")
+    expect tab.has_text(css(".tip"), "Your chance")
+    return false
+  }
+
+  tab.click("Coach’s review")
+  tab.click("Race {race_count}")
+  true
+}
+
+test "whichever match replaces another, the tab shows only what was asked for and still applies" {
+  set_time_limit(120s)
+  first = matches[each(0..matches.size)]
+  tab = open_match(first)
+  for second in matches.filter(races => races != first) {
+    replace_match(tab, first)
+    var is_reviewing = look_closer(tab, first.size)
+    for races in [second, [conceded, conceded]] {
+      replace_match(tab, races)
+      is_reviewing = is_reviewing and races[0] == conceded
+      expect tab.count(css(".stage")) == if is_reviewing { 0 } else { 1 }
+      expect tab.count(css(".race h2")) == if is_reviewing { 1 } else { 0 }
+      expect tab.count(css("[role=tab][aria-selected=true]")) == if is_reviewing { 1 } else { 0 }
+      expect not tab.has_text(css("main"), "Your chance")
+    }
+
+    if is_reviewing { tab.click("Back to the match") }
+  }
+}
