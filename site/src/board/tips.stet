@@ -13,7 +13,7 @@ import ../words
 pub view Tips() {
   <aside class="tips" aria-label="The coach">
     <Fairy/>
-    <Tip key={game.played.current.steps.size}/>
+    <Tip key={game.position}/>
     if preferences.shows_odds { <Chances/> }
     <label>
       <input

@@ -14,7 +14,10 @@ pub view Review() {
   live races = game.played.decided_races()
 
   // A finished match is read from its start. Between races, the latest one is the news.
-  var selected = if game.played.is_over() { 0 } else { @races.size - 1 }
+  var chosen = if game.played.is_over() { 0 } else { @races.size - 1 }
+
+  // Another tab may since have replaced the match with one that has fewer races.
+  live selected = min(@chosen, @races.size - 1)
 
   <Summary/>
   <section class="races sheet">
@@ -23,7 +26,7 @@ pub view Review() {
       aria-label="Races"
       items={List.filled_by(@races.size, i => i)}
       selected={@selected}
-      on.select={@selected = value}
+      on.select={@chosen = value}
     >
       view label(index) { "Race {index + 1}" }
     </tabs.Tabs>
