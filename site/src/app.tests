@@ -170,6 +170,23 @@ test "a match needs two different names" {
   expect tab.is_disabled("Start wobbling") and tab.is_visible("Each sibling needs a name.")
 }
 
+test "a name that's only a wide or no-break space is no name" {
+  tab = open_tab("/")
+  tab.type("Your name", each("\u{3000}", "\u{a0}"))
+  expect tab.is_disabled("Start wobbling") and tab.is_visible("Each sibling needs a name.")
+}
+
+test "the same name typed two ways is still the same name" {
+  tab = open_tab("/")
+  tab.click("A real one")
+  tab.type("Your name", "Zo\u{eb}")
+  tab.type("Their name", "Zoe")
+  expect not tab.is_disabled("Start wobbling")
+  tab.type("Their name", each("Zo\u{eb}\u{3000}", "Zoe\u{308}", "zo\u{eb}"))
+  expect tab.is_disabled("Start wobbling")
+    and tab.is_visible("The two siblings need different names.")
+}
+
 test "the computer takes its own turn, which nobody can take for it" {
   tab = open_match([[apple(4, 0)]], setup: Setup { rival: :pip })
   tab.press_in("Apple", "enter")
