@@ -1,5 +1,6 @@
 // What's saved of a match: who is playing, and their moves. All else is worked out from these.
 import json { Json }
+import unicode
 import ./coach/rivals { Rival }
 import ./rules/position { Move, Position }
 import ./rules/series { RaceCount }
@@ -21,13 +22,16 @@ pub fn Setup.rival_on(self, side: Side) -> Rival? {
 
 pub fn Setup.name(self, side: Side) -> Text {
   if @rival_on(side) is some(rival) { return rival.first_name }
-  if side == :left { @left_name.trim() } else { @right_name.trim() }
+  if side == :left { unicode.trim(@left_name) } else { unicode.trim(@right_name) }
 }
 
 // Returns why a match can't start with this setup.
 pub fn Setup.problem(self) -> Text? {
   if Side.all.any(side => @name(side).is_empty()) { return "Each sibling needs a name." }
-  if @name(:left) == @name(:right) { return "The two siblings need different names." }
+  if unicode.name_key(@name(:left)) == unicode.name_key(@name(:right)) {
+    return "The two siblings need different names."
+  }
+
   none
 }
 
