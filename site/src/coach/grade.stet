@@ -79,6 +79,8 @@ pub fn best_treat(odds: Odds, position: Position) -> Treat {
 }
 
 pub fn grade_treat(odds: Odds, position: Position, treat: Treat) -> Grade {
+  require position.can_roll()
+  claim never panics
   claim result.cost == best_share(odds, position) - treat_share(odds, position, treat)
   claim result.verdict == if result.cost > 10_000 { Verdict.bad_treat } else { Verdict.good_treat }
 
