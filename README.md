@@ -8,6 +8,12 @@ A dice race between two loose teeth, where the real skill is knowing when to dou
 
 It's written in Stet. Stet's pages are experimental, and this one has only been tried in Chromium.
 
+## Questions for the owner
+
+1. **Should the coach and Otto play for the match, or for buttons?** They count every button alike, whatever the score. So in a one-race match, with a 14% chance, she says "I'd concede" and Otto does, though conceding loses the match for certain and accepting might win it. She also doesn't excuse a desperate double in the last race. Playing for the match would need odds for every score.
+2. **Should a close call count under "mistakes" on a report card?** A choice within a hundredth of the stake isn't called a mistake, but the card still adds in what it cost, so that its lines add up to the score. It can read "Just right ×1" above "Doubling mistakes −0.01". Close calls could have a line of their own.
+3. **Should Rematch ask first?** Only one match is kept, so one click erases the last match's review.
+
 ## How to play
 
 Each turn, pick a treat and roll its two dice. The first tooth to get 24 loose comes out, and wins the stake.
@@ -21,15 +27,16 @@ Each turn, pick a treat and roll its two dice. The first tooth to get 24 loose c
 - Soreness 5 is an ouch. That roll doesn't count, and your next turn goes to the ice pack, which clears the soreness.
 - Each race starts at one button. Before rolling you may double (D). Your sibling concedes the old stake (C), or accepts (A) and gets the sole right to double next.
 - A match is 1, 3, 5 or 7 races, and the most buttons wins. You take turns to go first, and whoever goes second starts one step ahead.
-- The match is saved in the browser after each move.
+- The match is saved in the browser after each move, though a browser that's killed may lose the last minute. Tabs share it, and a tab doesn't save over a change that it hasn't shown, unless both save within a few milliseconds.
+- The two names have to differ by more than their case or the spaces around them.
 
 ## Where the brief was silent
 
 - **Either sibling may offer the first double, and the stake stops at 64,** as on a backgammon cube.
 - **An offer is early** if waiting would have won more on average, by over a hundredth of the stake.
 - **An offer is late** if it's sound, but a double was already due at that sibling's previous roll. Due means that waiting was a mistake, or that the other should have conceded. So if one lucky roll takes you from too early to far ahead, doubling at once is just right.
-- **The coach counts every button alike.** She doesn't excuse a desperate double in a match's last race, and Otto, the perfect sibling, never makes one.
-- **A winning chance** is the chance that a tooth comes out first if nobody concedes. The grades go by average buttons, which also take in who may double later.
+- **The coach's tip is the best choice,** even where another is too close to call a mistake. It's what Otto, the perfect sibling, would do.
+- **A winning chance** is the chance that a tooth comes out first if nobody concedes and both pick the best treats. The grades go by average buttons, which also take in who may double later.
 
 ## What's proved
 
@@ -50,22 +57,18 @@ Each turn, pick a treat and roll its two dice. The first tooth to get 24 loose c
 - Every offer is called early, late or just right. Every answer and every treat gets a grade, and so does every roll that passed up a double. No race makes the grading panic.
 - She has no hindsight. If two races are the same up to a decision, it gets the same grade in both, however its dice or any later ones fell.
 - An offer is early or late just as described above, and "late" goes by that same sibling's previous roll. A wait, an answer or a treat is a mistake just if another choice was better by over a hundredth of the stake.
-- She never faults both doubling and waiting, both accepting and conceding, or the choice that she advises. Her odds favor neither seat.
+- She never faults both doubling and waiting, or both accepting and conceding. The choice that she advises costs nothing. Her odds favor neither seat.
 - The lists behind the review hold each call once, for the right sibling and turn. The cards have every offer, answer and missed double, and the chart's markers have every offer and missed double. A report card counts just its own sibling's calls, and her first word is on the last offer and its answer.
 
-The proofs stop at those lists and at the saved record. None covers a view, a handler or the browser's storage.
-
-## What's checked as it runs
-
-The solver's values are each within one stake, which is checked as it stores them. It takes no input, so any test that solves the game tries them all.
+The proofs stop at those lists and at the saved record. None covers what a view draws, what a handler does or the browser's storage. The compiler does check that just one function saves the match, and tests check that it leaves another tab's change alone.
 
 ## What's only tested
 
-- **The odds.** The page solves the whole game, working back from the finish. For every pair of teeth, tests check that the winning chance is what the best treat leads to, and that with every cube the position is worth what its best move is. Others compare endings that were worked out by hand.
+- **The odds.** The page solves the whole game, working back from the finish. For every pair of teeth, tests check that the winning chance is what the best treat leads to, and that with every cube the position is worth what its best move is. Others compare endings that were worked out by hand. The solver holds each value to within one stake, so a slip there would show in these tests, and not as a panic.
 - The numbers on the dice, and that the page rolls every face.
 - What the mistakes come to in buttons, the luck, and that those add up to the score.
 - Pip's and Mabel's habits, and which treat the coach names when several win equally many buttons.
-- **All that the page shows and does,** including the wording of a tip and the list of every move. Page tests read back its figures and its chart, and every card, marker and count in the reviews of 16 random matches. They play whole matches, and try double clicks, held keys, reloads, two tabs moving at once, full or unreadable storage and a small phone. Nothing tests how the sounds sound.
+- **All that the page shows and does,** including the wording of a tip and the list of every move. Page tests read back its figures and its chart, and every card, marker and count in the reviews of 16 random matches. They play whole matches, and try double clicks, held keys, reloads, two tabs moving at once, a match replaced by another tab, full or unreadable storage and a small phone. Nothing tests how the sounds sound.
 
 ## The code
 
