@@ -8,12 +8,6 @@ A dice race between two loose teeth, where the real skill is knowing when to dou
 
 It's written in Stet. Stet's pages are experimental, and this one has only been tried in Chromium.
 
-## Questions for the owner
-
-1. **Should the coach and Otto play for the match, or for buttons?** They count every button alike, whatever the score. So in a one-race match, with a 14% chance, she says "I'd concede" and Otto does, though conceding loses the match for certain and accepting might win it. She also doesn't excuse a desperate double in the last race. Playing for the match would need odds for every score.
-2. **Should a close call count under "mistakes" on a report card?** A choice within a hundredth of the stake isn't called a mistake, but the card still adds in what it cost, so that its lines add up to the score. It can read "Just right ×1" above "Doubling mistakes −0.01". Close calls could have a line of their own.
-3. **Should Rematch ask first?** Only one match is kept, so one click erases the last match's review.
-
 ## How to play
 
 Each turn, pick a treat and roll its two dice. The first tooth to get 24 loose comes out, and wins the stake.
@@ -29,6 +23,12 @@ Each turn, pick a treat and roll its two dice. The first tooth to get 24 loose c
 - A match is 1, 3, 5 or 7 races, and the most buttons wins. You take turns to go first, and whoever goes second starts one step ahead.
 - The match is saved in the browser after each move, though a browser that's killed may lose the last minute. Tabs share it, and a tab doesn't save over a change that it hasn't shown, unless both save within a few milliseconds.
 - The two names have to differ by more than their case or the spaces around them.
+
+## What the coach and the table say
+
+- **The coach and Otto play for every button, whatever the score,** and the first screen says so. When her tip is to concede, she adds "That saves buttons, but loses the match." if conceding would end the match with that sibling behind, while winning the doubled stake would leave them level or ahead.
+- **A report card charges as mistakes only the choices that cost over a hundredth of the stake.** A double or wait and the treat of the same turn are judged separately. "Close calls" is what the other sibling's remaining choices cost, less what one's own did. The lines add up to the buttons, before rounding. "Every move", and who made the better choices, go by all costs.
+- **Rematch asks first,** since only one match is kept, and it erases only the match that it asked about. Escape keeps the review, and the question closes if another tab replaces the match. "Next race" doesn't ask.
 
 ## Where the brief was silent
 
