@@ -158,6 +158,12 @@ test "a match starts with the chosen names, sibling and length" {
   expect tab.texts(css(".sibling h2")) == ["Ada", "Mabel"] and tab.is_visible("Race 1 of 5")
 }
 
+test "the choice of length says what the coach plays for" {
+  tab = open_tab("/")
+  expect tab.texts(css(".length small, .length [aria-pressed=true]"))
+    == ["The coach plays for every button, whatever the score.", "3 races"]
+}
+
 test "a match needs two different names" {
   tab = open_tab("/")
   tab.type("Your name", "Pip")

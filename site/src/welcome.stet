@@ -97,15 +97,18 @@ view Details(edit setup: Setup) {
   if @setup.rival is none {
     <label>"Their name" <input maxlength="12" value={edit @setup.right_name}/></label>
   }
-  <div class="segmented" role="group" aria-label="Length of the match">
-    for count in race_counts {
-      <button
-        type="button"
-        aria-pressed={@setup.race_count == count}
-        on.click={@setup.race_count = count}
-      >
-        {count.with_noun("race", "races")}
-      </button>
-    }
+  <div class="length">
+    <small>"The coach plays for every button, whatever the score."</small>
+    <div class="segmented" role="group" aria-label="Length of the match">
+      for count in race_counts {
+        <button
+          type="button"
+          aria-pressed={@setup.race_count == count}
+          on.click={@setup.race_count = count}
+        >
+          {count.with_noun("race", "races")}
+        </button>
+      }
+    </div>
   </div>
 }

@@ -6,7 +6,7 @@ import ../coach/rivals { Rival }
 import ../game
 import ../preferences
 import ../review/remarks
-import ../rules/position { Position }
+import ../rules/series { Series }
 import ../rules/side { Side }
 import ../words
 
@@ -34,7 +34,7 @@ view Tip() {
     if game.played.current.is_over() {
       <FirstWord/>
     } else if @was_asked and game.is_asking {
-      <p>{tip(game.odds, game.position)}</p>
+      <p>{tip(game.odds, game.played)}</p>
     } else {
       <button disabled={not game.is_asking} on.click={@was_asked = true}>"Ask the coach"</button>
     }
@@ -57,11 +57,13 @@ view FirstWord() {
 }
 
 // The coach advises what Otto would do, since that's proved to give nothing away.
-fn tip(odds: Odds, position: Position) -> Text {
+fn tip(odds: Odds, played: Series) -> Text {
+  position = played.position()
   deed: Text = match Rival.otto.choose(odds, position) {
     :roll(treat) => "just go for the {words.treat_name(treat).lower_ascii()}"
     :double => "double now"
     :accept => "accept"
+    :concede if played.hangs_on_accepting() => "concede. That saves buttons, but loses the match"
     :concede => "concede"
     :rest => panic("nobody is asked about the ice pack")
   }

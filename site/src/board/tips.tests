@@ -1,7 +1,8 @@
 import test_tabs { css, wait }
 import ../coach/positions { to_last_roll }
 import ../opening { open_match }
-import ../rules/moves { apple, toffee }
+import ../record { Setup }
+import ../rules/moves { apple, conceded_race, toffee, wiggle }
 import ../rules/position { Move }
 
 with test_tabs
@@ -84,4 +85,56 @@ test "the coach doesn't advise a double that's a shade worse than waiting" {
   expect tip == ["Your chance is 68%. I’d just go for the gentle wiggle."]
   expect tab.attribute(css(".strip.left :last-child"), "aria-label")
     == "Turn 2: Wait, but it’s close"
+}
+
+const strong_double: List<Move> = [toffee(8, 0), wiggle(1, 0), :double]
+const plain_tip = "Your chance is 15%. I’d concede."
+const warning_tip = "Your chance is 15%. I’d concede. That saves buttons, but loses the match."
+
+fn tip_after(races: List<List<Move>>, setup: Setup = Setup {}) -> Text {
+  tab = open_match(races, setup: setup)
+  tab.click("Ask the coach")
+  said = tab.texts(css(".tip p")).join("")
+  tab.close()
+  said
+}
+
+test "the coach warns that conceding loses a one-race match, and still calls it right" {
+  tab = open_match([strong_double], setup: Setup { race_count: 1 })
+  tab.click("Ask the coach")
+  expect tab.texts(css(".tip p")) == [warning_tip]
+  tab.click("Concede 1")
+  expect tab.texts(css(".first-word > span"))[1] == "Sam conceded 1: Right to concede"
+}
+
+test "the coach warns in the last race if accepting could still draw or win the match" {
+  juno_first = conceded_race(:left, :left)
+
+  // Juno leads by 2, and then the score is level.
+  expect tip_after([juno_first, conceded_race(:right, :left), strong_double]) == warning_tip
+  expect tip_after([juno_first, conceded_race(:right, :right), strong_double]) == warning_tip
+}
+
+test "the coach doesn't warn if the match is lost anyway, or if conceding doesn't lose it" {
+  juno_first = conceded_race(:left, :left)
+
+  // Juno leads by 3, then Sam leads by 1, and then it's the first race of three.
+  expect tip_after([juno_first, conceded_race(:right, :left, doublings: 1), strong_double])
+    == plain_tip
+  expect tip_after([juno_first, conceded_race(:right, :right, doublings: 1), strong_double])
+    == plain_tip
+  expect tip_after([strong_double]) == plain_tip
+}
+
+test "the coach's warning goes by the stake, and only follows a tip to concede" {
+  redouble: List<Move> = [
+    :double, :accept, wiggle(1, 0), toffee(8, 0), wiggle(1, 0), toffee(8, 0), wiggle(1, 0), :double,
+  ]
+
+  // Juno trails by 4, which winning Sam's redouble would just make up.
+  races = [conceded_race(:left, :right, doublings: 1), conceded_race(:right, :right, doublings: 1)]
+  expect tip_after(races + [redouble])
+    .ends_with("I’d concede. That saves buttons, but loses the match.")
+  expect tip_after([to_last_roll + [Move.double]], setup: Setup { race_count: 1 })
+    == "Your chance is 33%. I’d accept."
 }

@@ -2,6 +2,7 @@
 import ./dice { Roll, Treat }
 import ./position { Move }
 import ./race { Race }
+import ./side { Side }
 
 pub fn wiggle(progress: Int, soreness: Int) -> Move { showing(:wiggle, progress, soreness) }
 pub fn apple(progress: Int, soreness: Int) -> Move { showing(:apple, progress, soreness) }
@@ -18,4 +19,14 @@ pub fn race_of(moves: [Move]) -> Race {
   var played = Race(:left)
   for move in moves { expect played.play(move) }
   played
+}
+
+// A whole race, won by a concession. It's worth one button, doubled `doublings` times.
+pub fn conceded_race(first: Side, winner: Side, doublings: Int = 0) -> List<Move> {
+  var moves = List<Move>()
+
+  // The siblings take turns to offer, and the winner's offer has to come last.
+  if (first == winner) != (doublings % 2 == 0) { moves.push(wiggle(1, 0)) }
+  for _ in 0..doublings { moves += [Move.double, Move.accept, wiggle(1, 0)] }
+  moves + [Move.double, Move.concede]
 }

@@ -124,3 +124,26 @@ pub fn Series.leader(self) -> Side? {
 
   Side.all.first_where(side => @lead(side) > 0)
 }
+
+// Returns true if conceding the pending offer would lose a match that accepting it could still
+// save.
+pub fn Series.hangs_on_accepting(self) -> Bool {
+  position = @position()
+  (lead, stake) = (@lead(position.actor()), position.cube.stake)
+  position.phase == :offered and @race_number() == @race_count and -2 * stake <= lead < stake
+}
+
+// Says the same by how the match would really end: once if the offer is conceded, and once if the
+// sibling who has to answer it wins the race for twice the stake.
+pub proof fn hangs_by_its_endings(now: Series, conceded: Series, won: Series) {
+  spec side = now.position().actor()
+
+  require now.position().phase == :offered
+  require conceded.race_count == now.race_count and conceded.finished == now.finished
+  require conceded.position() == now.position().after(:concede)
+  require won.finished == now.finished and won.position().winner() == side
+  require won.position().cube.stake == 2 * now.position().cube.stake
+
+  claim now.hangs_on_accepting()
+    == (conceded.is_over() and conceded.leader() == side.other() and won.leader() != side.other())
+}
