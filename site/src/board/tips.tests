@@ -78,10 +78,10 @@ test "the coach doesn't advise a double that's a shade worse than waiting" {
   wait(1s)
   tab.click("Coach’s review")
 
-  // It's too close to call early, but the report card does charge for it.
+  // It's too close to call early, so the report card counts it as a close call.
   expect tab.texts(css(".call:nth-child(2) dd")) == ["+0.55", "+0.56"]
   expect tab.texts(css(".report.left .tag")) == ["Just right ×1"]
-  expect tab.texts(css(".report.left dd"))[0] == "−0.01"
+  expect tab.texts(css(".report.left dd"))[3] == "−0.01"
   expect tip == ["Your chance is 68%. I’d just go for the gentle wiggle."]
   expect tab.attribute(css(".strip.left :last-child"), "aria-label")
     == "Turn 2: Wait, but it’s close"

@@ -1,33 +1,81 @@
 // Splits the result of a match into what the siblings chose and what the dice did.
 import ../rules/race { Race, Step }
 import ../rules/side { Side }
-import ./grade { Verdict }
+import ./grade { Grade, Verdict }
 import ./notes { Note }
 import ./odds { Odds }
 
-// The numbers are in buttons. A sibling's lead is their luck, less what their own choices cost,
-// plus what the other's choices cost.
-pub data Tally { luck: F64, doubling_cost: F64, treat_cost: F64, calls: List<CallCount> }
+// A sibling's lead is their luck, less what their own choices cost, plus what the other's choices
+// cost. The luck is in buttons.
+pub data Tally { luck: F64, costs: Costs, calls: List<CallCount> }
 
 pub data CallCount { key verdict: Verdict, count: Int }
 
-pub fn Tally.cost(self) -> F64 { @doubling_cost + @treat_cost }
+// What one sibling's choices gave away, in millionths of a button.
+pub data Costs { doubling_mistakes: Int = 0, treat_mistakes: Int = 0, close_calls: Int = 0 }
+
+pub fn Costs.mistakes(self) -> Int { @doubling_mistakes + @treat_mistakes }
+pub fn Costs.total(self) -> Int { @mistakes() + @close_calls }
+
+pub fn in_buttons(millionths: Int) -> F64 { F64(millionths) / F64(grade.whole_stake) }
 
 pub fn tally_of(odds: Odds, races: [Race], side: Side) -> Tally {
-  claim counts_calls_of(
-    result.calls,
-    races.flat_map(race => notes.notes_on(odds, race.steps)),
-    side,
-  )
+  spec graded = races.flat_map(race => notes.notes_on(odds, race.steps))
+  claim counts_calls_of(result.calls, graded, side)
+  claim are_costs_of(result.costs, graded, side)
 
   all_notes = races.flat_map(race => notes.notes_on(odds, race.steps))
-  own = all_notes.filter(note => note.actor() == side)
   Tally {
     luck: races.sum(race => luck_in(odds, race, side)),
-    doubling_cost: own.sum(note => note.doubling_cost()),
-    treat_cost: own.sum(note => note.treat_cost()),
+    costs: add_up_costs(all_notes, side),
     calls: count_calls(all_notes, side),
   }
+}
+
+// Returns what this grade cost a sibling, if it's theirs and over `floor` millionths of the stake.
+spec fn cost_over(floor: Int, given: Grade?, note: Note, side: Side) -> Int {
+  cost = given?.cost else 0
+  if note.actor() == side and cost > floor { cost * note.position.cube.stake } else { 0 }
+}
+
+// A mistake is a double, a wait, an answer or a treat that by itself cost over a hundredth of the
+// stake. The close calls are all the rest, so nothing is left out or charged twice.
+spec fn are_costs_of(costs: Costs, all_notes: [Note], side: Side) -> Bool {
+  costs.doubling_mistakes == all_notes.sum(note => cost_over(10_000, note.doubling, note, side))
+    and costs.treat_mistakes == all_notes.sum(note => cost_over(10_000, note.treat, note, side))
+    and costs.doubling_mistakes + costs.treat_mistakes + costs.close_calls
+      == all_notes.sum(note => {
+        cost_over(0, note.doubling, note, side) + cost_over(0, note.treat, note, side)
+      })
+}
+
+fn add_up_costs(all_notes: [Note], side: Side) -> Costs {
+  claim are_costs_of(result, all_notes, side)
+
+  // Nobody is charged for a mistake unless the coach called one of their own choices a mistake.
+  claim if result.doubling_mistakes != 0 or result.treat_mistakes != 0 {
+    any note in all_notes {
+      note.actor() == side
+        and (note.doubling?.verdict.is_mistake == true or note.treat?.verdict.is_mistake == true)
+    }
+  }
+
+  var costs = Costs {}
+  for note in all_notes {
+    if note.actor() != side { continue }
+    stake = note.position.cube.stake
+    if note.doubling is some(given) {
+      edit line = if given.verdict.is_mistake { costs.doubling_mistakes } else { costs.close_calls }
+      line += given.cost * stake
+    }
+
+    if note.treat is some(given) {
+      edit line = if given.verdict.is_mistake { costs.treat_mistakes } else { costs.close_calls }
+      line += given.cost * stake
+    }
+  }
+
+  costs
 }
 
 spec fn times_called(all_notes: [Note], side: Side, verdict: Verdict) -> Int {

@@ -4,10 +4,35 @@ import ./positions { to_last_roll }
 
 test "a missed double and a weak treat are charged separately" {
   odds = Odds()
-  before = tally_of(odds, [race_of(to_last_roll)], :left)
-  after = tally_of(odds, [race_of(to_last_roll + [wiggle(1, 0)])], :left)
-  expect (after.doubling_cost - before.doubling_cost).to_fixed(3) == "0.333"
-  expect (after.treat_cost - before.treat_cost).to_fixed(3) == "1.333"
+  before = tally_of(odds, [race_of(to_last_roll)], :left).costs
+  after = tally_of(odds, [race_of(to_last_roll + [wiggle(1, 0)])], :left).costs
+  expect in_buttons(after.doubling_mistakes - before.doubling_mistakes).to_fixed(3) == "0.333"
+  expect in_buttons(after.treat_mistakes - before.treat_mistakes).to_fixed(3) == "1.333"
+}
+
+// Juno rolls for two buttons, and the wait and the treat each cost this many millionths of that.
+fn costs_of_roll(wait_cost: Int, treat_cost: Int) -> Costs {
+  note = Note {
+    position: race_of([:double, :accept]).position,
+    choice: :roll(:apple),
+    turn_number: 1,
+    doubling: Grade {
+      verdict: if wait_cost > 10_000 { :missed } else { :waited },
+      cost: wait_cost,
+    },
+    treat: Grade {
+      verdict: if treat_cost > 10_000 { :bad_treat } else { :good_treat },
+      cost: treat_cost,
+    },
+  }
+
+  add_up_costs([note], :left)
+}
+
+test "two close calls in a turn don't make a mistake, and a mistake doesn't take one in" {
+  expect costs_of_roll(10_000, 10_000) == Costs { close_calls: 40_000 }
+  expect costs_of_roll(10_001, 4000) == Costs { doubling_mistakes: 20_002, close_calls: 8000 }
+  expect costs_of_roll(4000, 10_001) == Costs { treat_mistakes: 20_002, close_calls: 8000 }
 }
 
 test "winning two buttons with two chances in three is a button and a third of luck" {
@@ -32,7 +57,8 @@ test "luck and choices add up to the result, however the races are played" (
 
     // Each grade is rounded to a millionth of its stake.
     rounding = 2e-6 * F64(race.steps.size * race.position.cube.stake)
-    expect (left.luck - left.cost() + right.cost() - F64(lead)).abs() < rounding
+    edge = in_buttons(right.costs.total() - left.costs.total())
+    expect (left.luck + edge - F64(lead)).abs() < rounding
     expect (left.luck + right.luck).abs() < 1e-9
   }
 }

@@ -86,11 +86,11 @@ fn expect_report_card(tab: BrowserTab, side: Side, expected: [Expected], lead: I
 
   expect tab.texts(css(".report.{side.name} .tag")) == counts
 
-  // Each of the four lines is rounded to a hundredth.
+  // Each of the five lines is rounded to a hundredth.
   figures =
     tab.texts(css(".report.{side.name} dd")).filter_map(text => text.replace("−", "-").to_float())
-  expect figures.size == 5 and figures[4] == F64(lead)
-  expect (figures[..4].sum() - F64(lead)).abs() <= 0.021
+  expect figures.size == 6 and figures[5] == F64(lead)
+  expect (figures[..5].sum() - F64(lead)).abs() <= 0.021
 }
 
 const match_count = 16

@@ -8,8 +8,10 @@ import ../rules/position { Move }
 
 with test_tabs
 
-fn open_review(races: List<List<Move>>) -> BrowserTab {
-  tab = open_match(races)
+const one_race = Setup { race_count: 1 }
+
+fn open_review(races: List<List<Move>>, setup: Setup = Setup {}) -> BrowserTab {
+  tab = open_match(races, setup: setup)
   tab.click("Coach’s review")
   tab
 }
@@ -95,12 +97,23 @@ test "the report cards count each call, and add up to the result" {
   // These four figures come from a solver that was written separately.
   // Each mistake is the gap between two of them, and the only luck was in going first.
   expect tab.texts(css(".options dd")) == ["−0.30", "+0.03", "+0.30", "−1.00"]
-  expect tab.texts(css(".report.left dd")) == ["−0.33", "0.00", "+1.30", "+0.03", "+1"]
-  expect tab.texts(css(".report.right dd")) == ["−1.30", "0.00", "+0.33", "−0.03", "−1"]
+  expect tab.texts(css(".report.left dd")) == ["−0.33", "0.00", "+1.30", "0.00", "+0.03", "+1"]
+  expect tab.texts(css(".report.right dd")) == ["−1.30", "0.00", "+0.33", "0.00", "−0.03", "−1"]
   expect tab.is_visible("Juno leads by 1 button")
   expect tab.is_visible("Juno made the better choices, and has the buttons to show for it.")
   tab.click("Next race")
   expect tab.is_visible("Race 2 of 3")
+}
+
+test "a close call has its own line on both cards, and still has its cost in the log" {
+  tab = open_review([[toffee(6, 1), toffee(4, 2), :double, :concede]], setup: one_race)
+  expect tab.texts(css(".report.left .tag")) == ["Just right ×1"]
+  expect tab.texts(css(".report.left dt"))
+    == ["Doubling mistakes", "Treat mistakes", "Sam’s mistakes", "Close calls", "Luck", "Buttons"]
+  expect tab.texts(css(".report.left dd")) == ["0.00", "0.00", "+0.45", "−0.01", "+0.56", "+1"]
+  expect tab.texts(css(".report.right dd")) == ["−0.45", "0.00", "0.00", "+0.01", "−0.56", "−1"]
+  tab.click("Every move")
+  expect tab.texts(css(".log tbody tr > :nth-child(6)")) == ["0.00", "0.00", "0.01", "0.45"]
 }
 
 test "the coach praises the better player, even in defeat" {

@@ -10,13 +10,14 @@ import ./remarks
 pub view Summary() {
   live left = tally.tally_of(game.odds, game.played.decided_races(), :left)
   live right = tally.tally_of(game.odds, game.played.decided_races(), :right)
+  live left_edge = tally.in_buttons(@right.costs.total() - @left.costs.total())
 
   <section class="summary">
     <header>
       <Fairy/>
       <div class="verdict">
         <h2>{words.standing(game.played, game.setup)}</h2>
-        <p>{remarks.overall(@right.cost() - @left.cost(), game.played.leader(), game.setup)}</p>
+        <p>{remarks.overall(@left_edge, game.played.leader(), game.setup)}</p>
       </div>
       <PlayOn/>
     </header>
@@ -46,15 +47,16 @@ view ReportCard(side: Side, own: Tally, theirs: Tally) {
       if own.calls.is_empty() { <span class="tag">"No doubles to offer or answer"</span> }
     </p>
     <dl>
-      <Entry label="Doubling mistakes" buttons={-own.doubling_cost}/>
-      <Entry label="Treat mistakes" buttons={-own.treat_cost}/>
-      <Entry label="{game.name(side.other())}’s mistakes" buttons={theirs.cost()}/>
-      <Entry label="Luck" buttons={own.luck}/>
+      <Entry label="Doubling mistakes" millionths={-own.costs.doubling_mistakes}/>
+      <Entry label="Treat mistakes" millionths={-own.costs.treat_mistakes}/>
+      <Entry label="{game.name(side.other())}’s mistakes" millionths={theirs.costs.mistakes()}/>
+      <Entry label="Close calls" millionths={theirs.costs.close_calls - own.costs.close_calls}/>
+      <div><dt>"Luck"</dt><dd>{words.average(own.luck)}</dd></div>
       <div class="total"><dt>"Buttons"</dt><dd>{words.signed(game.played.lead(side))}</dd></div>
     </dl>
   </article>
 }
 
-view Entry(label: Str, buttons: F64) {
-  <div><dt>{label}</dt><dd>{words.average(buttons)}</dd></div>
+view Entry(label: Str, millionths: Int) {
+  <div><dt>{label}</dt><dd>{words.average(tally.in_buttons(millionths))}</dd></div>
 }
