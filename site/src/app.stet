@@ -1,4 +1,5 @@
 import icons { Icon }
+import widgets/dialog
 import widgets/shortcuts
 import widgets/tooltips
 import ./board/board { Board }
@@ -12,6 +13,10 @@ import ./welcome { Welcome }
 
 // The match is only ever written by `save`, which leaves another tab's newer match alone.
 claim never uses Storage.set except [game.save, preferences.show_odds, preferences.toggle_sound]
+
+// A match is only replaced from the first screen, or by a rematch that the player has agreed to.
+claim never uses game.start except [Welcome, game.rematch]
+claim before game.rematch(_) { dialog.confirm returned true }
 
 view Page() {
   var listener = shortcuts.Listener()
@@ -29,6 +34,7 @@ view Page() {
       :board => <Board/>
       :review => <Review/>
     }
+    <dialog.ConfirmDialog/>
     <tooltips.Tooltips/>
   </main>
 }

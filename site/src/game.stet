@@ -18,6 +18,7 @@ live saved = storage.slot("match", Record {})
 live replayed = series.replay(@setup.race_count, @saved.value.races)
 
 pub live odds = Odds()
+pub live record = @saved.value
 pub live has_started = not @saved.value.races.is_empty() and @replayed is not none
 pub live setup = @saved.value.setup
 pub live played = @replayed else Series(@setup.race_count)
@@ -33,6 +34,11 @@ pub live is_asking = @position.phase != :over
 pub fn name(side: Side) -> Text { @setup.name(side) }
 
 pub fn start(setup: Setup) { save(Record { setup, races: [[]] }) }
+
+// `finished` is the match that the player agreed to lose, and no other is erased.
+pub fn rematch(finished: Record) {
+  if @saved.value == finished { start(finished.setup) }
+}
 
 pub fn choose(choice: Choice) {
   if @can_choose { play(choice) }

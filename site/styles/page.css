@@ -73,7 +73,8 @@ button.chunky:active { translate: 0 3px; box-shadow: 0 1px 0 var(--ink) }
 .good { --tone: var(--good); --tone-tint: var(--good-tint) }
 .bad { --tone: #b81f45; --tone-tint: var(--sore-tint) }
 
-dialog.help { width: min(640px, 100vw - 20px); max-width: none; border: var(--outline); color: var(--ink); background: var(--sheet) }
+dialog { border: var(--outline); color: var(--ink); background: var(--sheet) }
+dialog.help { width: min(640px, 100vw - 20px); max-width: none }
 .help header { display: flex; align-items: center; justify-content: space-between }
 .help h3 { margin-block: 14px 2px }
 .help .shortcuts { margin-top: 6px }

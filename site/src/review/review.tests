@@ -135,6 +135,8 @@ test "a finished match names its winner, and offers a rematch" {
   expect tab.has_text(css(".report.left"), "Late ×2")
   expect tab.texts(css("[role=tab][aria-selected=true]")) == ["Race 1"]
   tab.click("Rematch")
+  wait(1s)
+  tab.click("Start the rematch")
   expect tab.is_visible("Race 1 of 3")
   expect tab.texts(css(".winnings")) == ["0 buttons won", "0 buttons won"]
 }
@@ -145,6 +147,8 @@ test "a rematch doesn't erase a match that another tab has just started" {
   tab.store(:local, "match", newer, is_heard: false)
   wait(1s)
   tab.click("Rematch")
+  wait(1s)
+  tab.click("Start the rematch")
   expect tab.stored(:local, "match") == newer
   expect tab.texts(css(".lane .count")) == ["7 / 24", "1 / 24"]
 }

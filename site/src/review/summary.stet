@@ -6,6 +6,7 @@ import ../rules/side { Side }
 import ../screens
 import ../words
 import ./remarks
+import ./rematch
 
 pub view Summary() {
   live left = tally.tally_of(game.odds, game.played.decided_races(), :left)
@@ -28,8 +29,12 @@ pub view Summary() {
 
 view PlayOn() {
   fn play_on() {
-    if game.played.is_over() { game.start(game.setup) } else { game.start_next_race() }
-    screens.show(:board)
+    if game.played.is_over() {
+      rematch.ask()
+    } else {
+      game.start_next_race()
+      screens.show(:board)
+    }
   }
 
   <button class="chunky gold" on.click={play_on()}>
