@@ -1,7 +1,9 @@
 // Whom the table cheers, and what it says of the cube.
+import json
 import test_tabs { BrowserTab, css }
 import ../opening { open_match }
-import ../rules/moves { wiggle }
+import ../record { Record, Setup }
+import ../rules/moves { conceded_race, toffee, wiggle }
 import ../rules/position { Move }
 import ../rules/side { Side }
 
@@ -40,4 +42,40 @@ test "a drawn match favors neither sibling" {
   ])
   expect tab.texts(css(".prompt h2")) == ["The match is a draw"]
   expect_no_favorite(tab)
+}
+
+fn show(tab: BrowserTab, races: List<List<Move>>) {
+  tab.store(:local, "match", json.encode(Record { setup: Setup {}, races }))
+}
+
+// Each race is given by how many buttons Juno gains in it.
+const gains = [-2, -1, 1, 2]
+
+fn winner_of(gain: Int) -> Side {
+  if gain > 0 { :left } else { :right }
+}
+
+fn race_for(gain: Int, first: Side) -> List<Move> {
+  conceded_race(first, winner_of(gain), doublings: gain.abs() - 1)
+}
+
+test "the table cheers a race's winner until the match is over, and then whoever has most buttons" {
+  set_time_limit(120s)
+  tab = open_match([[]])
+  pulled_by_juno = List.filled(5, toffee(8, 0))
+  endings = gains.map(gain => (gain, race_for(gain, :left)))
+    + [(1, pulled_by_juno), (-1, [wiggle(1, 0)] + pulled_by_juno)]
+  for first in gains {
+    for second in gains {
+      earlier = [race_for(first, :left), race_for(second, :right)]
+      show(tab, earlier)
+      expect_cheers_for(tab, winner_of(second))
+      for (third, moves) in endings {
+        show(tab, earlier + [moves])
+        lead = first + second + third
+        if lead == 0 { expect_no_favorite(tab) } else { expect_cheers_for(tab, winner_of(lead)) }
+        expect seats(tab, ".pot.won.SIDE") == [winner_of(third)]
+      }
+    }
+  }
 }
