@@ -48,7 +48,7 @@
 .covered svg { position: absolute; top: -8px; right: -17px; width: 34px; max-width: none }
 
 .prompt { display: flex; align-items: center; justify-content: space-between; gap: 8px 16px; min-height: 62px; padding-inline: 4px }
-.prompt h2 { color: var(--side); font-size: 1.45rem }
+.prompt h2 { color: var(--side, var(--ink)); font-size: 1.45rem }
 .prompt p { font-size: 1rem }
 .answers { display: flex; align-items: center; gap: 10px; color: var(--soft-ink) }
 

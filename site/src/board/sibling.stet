@@ -2,11 +2,12 @@
 import ../art/face { Face, Mood }
 import ../art/props { TreatPicture }
 import ../game
-import ../rules/position { Position }
 import ../rules/race { Step }
+import ../rules/series { Series }
 import ../rules/side { Side }
 import ../rules/tooth { ouch_level }
 import ../words
+import ./story
 
 pub view Sibling(side: Side) {
   live tooth = game.position.tooth(side)
@@ -14,13 +15,13 @@ pub view Sibling(side: Side) {
 
   <section
     class="sibling {side.name}"
-    class.active={game.position.actor() == side}
+    class.active={story.spotlight(game.played) == side}
     aria-label={game.name(side)}
   >
     <Face
       tooth={@tooth}
       hair={face.hair_of(side, game.setup.rival)}
-      mood={mood_of(game.position, side)}
+      mood={mood_of(game.played, side)}
     />
     <div class="facts">
       <h2>{game.name(side)}</h2>
@@ -33,9 +34,13 @@ pub view Sibling(side: Side) {
   </section>
 }
 
-fn mood_of(position: Position, side: Side) -> Mood {
+fn mood_of(played: Series, side: Side) -> Mood {
+  position = played.position()
   match position.phase {
-    :over => if position.turn == side { :proud } else { :worried }
+    :over => match story.spotlight(played) {
+      some(winner) => if winner == side { :proud } else { :worried }
+      none => :keen
+    }
     :offered => if position.turn == side { :sly } else { :worried }
     :playing => if position.tooth(side).needs_ice() { :hurting } else { :keen }
   }

@@ -1,8 +1,9 @@
-// Says in words what has just happened, and what happens next.
+// Says what has just happened, what happens next, and whom the table is looking at.
 import ../record { Setup }
 import ../rules/dice { Treat }
 import ../rules/race { Race }
 import ../rules/series { Series }
+import ../rules/side { Side }
 import ../words
 
 table deed(treat: Treat) -> Str {
@@ -37,4 +38,16 @@ pub fn what_is_next(played: Series, setup: Setup) -> Text {
     :offered => "Will {name} accept?"
     :playing => if position.can_roll() { "{name}’s turn" } else { "{name} needs the ice pack" }
   }
+}
+
+// Returns whose panel is lit, and whose color the headline has.
+pub fn spotlight(played: Series) -> Side? {
+  // Once the match is over, that's whoever has the most buttons, and nobody in a draw.
+  claim every side: Side {
+    if played.is_over() {
+      (result == side) == (played.buttons_won(side) > played.buttons_won(side.other()))
+    }
+  }
+
+  if played.is_over() { played.leader() } else { played.position().actor() }
 }
