@@ -79,3 +79,8 @@ test "the table cheers a race's winner until the match is over, and then whoever
     }
   }
 }
+
+test "the table says who offers what, while an offer awaits its answer" {
+  tab = open_match([[toffee(8, 0), wiggle(1, 0), :double]], setup: Setup { race_count: 1 })
+  expect tab.texts(css(".holder")) == ["Juno offers 2"]
+}
