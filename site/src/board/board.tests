@@ -84,3 +84,26 @@ test "the table says who offers what, while an offer awaits its answer" {
   tab = open_match([[toffee(8, 0), wiggle(1, 0), :double]], setup: Setup { race_count: 1 })
   expect tab.texts(css(".holder")) == ["Juno offers 2"]
 }
+
+test "the line under the stake is true after every move, up to the highest stake" {
+  tab = open_match([[]])
+  (names, opener) = (["Juno", "Sam"], each(0, 1))
+  var moves = List.filled(opener, wiggle(1, 0))
+  show(tab, [moves])
+  expect tab.texts(css(".holder")) == ["Either may double"]
+  for i, stake in [2, 4, 8, 16, 32, 64] {
+    (offerer, answerer) = (names[(opener + i) % 2], names[(opener + i + 1) % 2])
+    holding: Text = if stake == 64 { "That’s the limit" } else { "Only {answerer} may double" }
+    show(tab, [moves + conceded])
+    expect tab.texts(css(".holder")) == ["Won by {offerer}"]
+    for (move, line) in [
+      (Move.double, "{offerer} offers {stake}"),
+      (Move.accept, holding),
+      (wiggle(1, 0), holding),
+    ] {
+      moves.push(move)
+      show(tab, [moves])
+      expect tab.texts(css(".holder")) == [line]
+    }
+  }
+}
