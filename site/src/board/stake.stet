@@ -23,6 +23,8 @@ pub view Stake() {
     <p class="holder">
       if game.position.winner() is some(winner) {
         "Won by {game.name(winner)}"
+      } else if game.position.phase == :offered {
+        "{game.name(game.position.turn)} offers {proposed_stake(game.position)}"
       } else if @cube.stake == max_stake {
         "That’s the limit"
       } else if @cube.owner is some(owner) {
