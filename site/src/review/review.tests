@@ -124,6 +124,24 @@ test "the coach praises the better player, even in defeat" {
   expect tab.has_text(css(".verdict"), "Sam made the better choices, but the dice had other ideas.")
 }
 
+// Juno accepts a foolish double, rolls this twice, and loses to three perfect toffees.
+fn verdict_after(junos_roll: Move) -> List<Text> {
+  best = toffee(8, 0)
+  moves: List<Move> = [best, :double, :accept, best, junos_roll, best, junos_roll, best]
+  open_review([moves], setup: one_race).texts(css(".verdict p"))
+}
+
+test "the coach doesn't tell a sibling who gave away half a button to keep it up" {
+  expect verdict_after(wiggle(1, 0))
+    == ["Juno made the better choices, but the dice had other ideas."]
+}
+
+test "the coach tells a sibling who lost without a mistake to keep it up" {
+  expect verdict_after(toffee(1, 0)) == [
+    "Juno made the better choices, but the dice had other ideas. Keep choosing like that, and the buttons will come.",
+  ]
+}
+
 test "a finished match names its winner, and offers a rematch" {
   tab = open_match([
     late_double,
