@@ -1,11 +1,14 @@
 // Plays matches at random, and reads each whole review back. The proofs stop at the lists that the
 // views loop over, so this works out who did what, and in which turn, without those lists.
+import json
 import random
 import test_tabs { BrowserTab, css }
 import ../coach/grade { Verdict }
 import ../coach/notes { Choice }
 import ../coach/odds { Odds }
+import ../coach/rivals { Rival }
 import ../opening { open_match }
+import ../record { Record, Setup }
 import ../rules/dice { Treat }
 import ../rules/position { Move }
 import ../rules/race { Race }
@@ -126,4 +129,64 @@ test "those matches give each sibling every kind of call" {
   for seat in 0..2 {
     expect Set.of(expected.filter(call => call.seat == seat).map(call => call.verdict)).size == 8
   }
+}
+
+// Both siblings play as Otto does, but one roll in three is of any treat, and may miss a double.
+fn careful_race(odds: Odds, seed: Int, first: Side) -> Race {
+  var rng = random.new(u64(seed)), race = Race(first)
+  while not race.is_over() {
+    choice: Choice = if race.position.can_roll() and rng.below(3) == 0 {
+      :roll(Treat.all[rng.below(3)])
+    } else {
+      Rival.otto.choose(odds, race.position)
+    }
+
+    expect race.play(choice.with_dice(rng.below(6), rng.below(6)))
+  }
+
+  race
+}
+
+// Works out how the coach's last word should end, from the costs in the list of every move.
+fn expected_ending(odds: Odds, races: [Race]) -> Text {
+  var costs = [0.0, 0.0], mistakes = [0.0, 0.0]
+  for note in races.flat_map(race => notes.notes_on(odds, race.steps)) {
+    for cost in [note.doubling_cost(), note.treat_cost()] {
+      costs[Int(note.actor())] += cost
+      if cost > 0.01 * F64(note.position.cube.stake) { mistakes[Int(note.actor())] += cost }
+    }
+  }
+
+  if (costs[0] - costs[1]).abs() < 0.05 { return "so the dice did the talking." }
+  better: Side = if costs[0] < costs[1] { :left } else { :right }
+  lead = races.sum(race => race.buttons_won(better) - race.buttons_won(better.other()))
+  credit = "{names[Int(better)]} made the better choices"
+  if lead > 0 {
+    "{credit}, and has the buttons to show for it."
+  } else if mistakes[Int(better)] > 0.25 * F64(races.size) {
+    "{credit}, but the dice had other ideas."
+  } else {
+    "{credit}, but the dice had other ideas. Keep choosing like that, and the buttons will come."
+  }
+}
+
+test "the coach's last word fits what each sibling gave away in the finished races" {
+  set_time_limit(120s)
+  odds = Odds()
+  tab = open_match([[:double, :concede]])
+  tab.click("Coach’s review")
+  var endings = Set<Text>()
+  for seed in 0..60 {
+    races = List.filled_by(1 + seed % 4, i => careful_race(odds, 4 * seed + i, Side.all[i % 2]))
+
+    // The race that's under way doesn't count, and nor does its early double.
+    moves = races.map(race => race.steps.map(step => step.move)) + [[Move.double]]
+    tab.store(:local, "match", json.encode(Record { setup: Setup { race_count: 7 }, races: moves }))
+    ending = expected_ending(odds, races)
+    expect tab.texts(css(".verdict p"))[0].ends_with(ending)
+    endings.add(ending)
+  }
+
+  // Each sibling got each of the three endings, and some matches were even.
+  expect endings.size == 7
 }
