@@ -28,6 +28,7 @@ Each turn, pick a treat and roll its two dice. The first tooth to get 24 loose c
 
 - **The coach and Otto play for every button, whatever the score,** and the first screen says so. When her tip is to concede, she adds "That saves buttons, but loses the match." if conceding would end the match with that sibling behind, while winning the doubled stake would leave them level or ahead.
 - **A report card charges as mistakes only the choices that cost over a hundredth of the stake.** A double or wait and the treat of the same turn are judged separately. "Close calls" is what the other sibling's remaining choices cost, less what one's own did. The lines add up to the buttons, before rounding. "Every move", and who made the better choices, go by all costs.
+- **The coach says "Keep choosing like that"** only to a sibling who chose better and isn't ahead, and whose own mistakes cost at most a quarter of a button per finished race.
 - **Rematch asks first,** since only one match is kept, and it erases only the match that it asked about. Escape keeps the review, and the question closes if another tab replaces the match. "Next race" doesn't ask.
 - **Once the match is over, the table cheers its winner,** with the faces, the lit panel and the headline's color. A draw favors neither. The saucer goes to the last race's winner.
 - **While an offer awaits its answer,** the table says who offers what, as in "Juno offers 2".

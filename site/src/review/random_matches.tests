@@ -176,7 +176,7 @@ test "the coach's last word fits what each sibling gave away in the finished rac
   tab = open_match([[:double, :concede]])
   tab.click("Coach’s review")
   var endings = Set<Text>()
-  for seed in 0..60 {
+  for seed in 0..120 {
     races = List.filled_by(1 + seed % 4, i => careful_race(odds, 4 * seed + i, Side.all[i % 2]))
 
     // The race that's under way doesn't count, and nor does its early double.

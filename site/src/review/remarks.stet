@@ -1,6 +1,7 @@
 // What the coach says about each doubling decision, and about the match.
 import ../coach/grade { Prospects, Verdict }
 import ../coach/notes { Note }
+import ../coach/tally { Costs }
 import ../record { Setup }
 import ../rules/side { Side }
 import ../words
@@ -43,20 +44,31 @@ pub fn explanation(verdict: Verdict, prospects: Prospects, chance: F64) -> Text 
   }
 }
 
-// A gap of fewer buttons than this doesn't make either sibling the better player.
-const even_play = 0.05
+// These two are in millionths of a button. A smaller gap than this doesn't make either sibling the
+// better player.
+const even_play = 50_000
 
-// `left_edge` is how many fewer buttons the sibling on the left gave away than the other did.
-pub fn overall(left_edge: F64, leader: Side?, setup: Setup) -> Text {
-  if left_edge.abs() < even_play {
+// A sibling whose mistakes cost more than this in an average race isn't told to keep it up.
+const good_play = 250_000
+
+pub fn overall(
+  left: Costs,
+  right: Costs,
+  finished_races: Int,
+  leader: Side?,
+  setup: Setup,
+) -> Text {
+  if (left.total() - right.total()).abs() < even_play {
     return "You chose equally well, so the dice did the talking."
   }
 
-  better: Side = if left_edge > 0.0 { :left } else { :right }
+  (better, own) = if left.total() < right.total() { (Side.left, left) } else { (Side.right, right) }
   ending = if leader == better {
     "and has the buttons to show for it."
-  } else {
+  } else if own.mistakes() <= good_play * finished_races {
     "but the dice had other ideas. Keep choosing like that, and the buttons will come."
+  } else {
+    "but the dice had other ideas."
   }
 
   "{setup.name(better)} made the better choices, {ending}"

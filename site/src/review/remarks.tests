@@ -17,7 +17,25 @@ test "the coach's reason fits the position" {
   expect explanation(:bad_concede, worth_accepting, 0.33).contains("playing on was a better deal")
 }
 
+fn slips(millionths: Int) -> Costs { Costs { treat_mistakes: millionths } }
+
 test "a small gap doesn't make either sibling the better player" {
-  expect overall(each(-0.04, 0.0, 0.04), :left, Setup {}).starts_with("You chose equally well")
-  expect overall(-0.06, :right, Setup {}).starts_with("Sam made the better choices, and")
+  expect overall(slips(each(0, 40_000, 80_000)), slips(40_000), 1, :left, Setup {})
+    .starts_with("You chose equally well")
+  expect overall(slips(60_000), slips(0), 1, :right, Setup {})
+    .starts_with("Sam made the better choices, and")
+}
+
+test "close calls count toward who made the better choices" {
+  expect overall(Costs { close_calls: 90_000 }, slips(20_000), 1, :right, Setup {})
+    .starts_with("Sam made the better choices, and")
+}
+
+test "praise stops just past a quarter of a button of mistakes a race, in a loss or a draw" {
+  (races, leader) = (each(1, 7), each(some(Side.right), none))
+  at_limit = Costs { doubling_mistakes: 250_000 * races, close_calls: 90_000 }
+  worse = slips(9_000_000)
+  expect overall(at_limit, worse, races, leader, Setup {}).ends_with("the buttons will come.")
+  expect overall(Costs { ..at_limit, treat_mistakes: 1 }, worse, races, leader, Setup {})
+    == "Juno made the better choices, but the dice had other ideas."
 }

@@ -9,16 +9,16 @@ import ./remarks
 import ./rematch
 
 pub view Summary() {
-  live left = tally.tally_of(game.odds, game.played.decided_races(), :left)
-  live right = tally.tally_of(game.odds, game.played.decided_races(), :right)
-  live left_edge = tally.in_buttons(@right.costs.total() - @left.costs.total())
+  live races = game.played.decided_races()
+  live left = tally.tally_of(game.odds, @races, :left)
+  live right = tally.tally_of(game.odds, @races, :right)
 
   <section class="summary">
     <header>
       <Fairy/>
       <div class="verdict">
         <h2>{words.standing(game.played, game.setup)}</h2>
-        <p>{remarks.overall(@left_edge, game.played.leader(), game.setup)}</p>
+        <p>{remarks.overall(@left.costs, @right.costs, @races.size, game.played.leader(), game.setup)}</p>
       </div>
       <PlayOn/>
     </header>
