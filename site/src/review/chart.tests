@@ -1,0 +1,38 @@
+// The chart's layout, as Chromium draws it.
+import test_tabs { BoundingBox, BrowserTab, css }
+import ../opening { open_match }
+import ../record { Setup }
+import ../rules/moves { wiggle }
+
+with test_tabs
+
+fn expect_apart(boxes: [BoundingBox]) {
+  for i, box in boxes {
+    expect boxes[..i].filter(earlier => earlier.overlaps(box)) == []
+  }
+}
+
+// No number leaves its cell or its pin, no part covers another, and none hangs off either end.
+fn expect_readable(tab: BrowserTab) {
+  expect not tab.overflows_horizontally(css(".strip .advice, .marker .pin"))
+  expect not tab.overflows_horizontally(css("html"))
+  parts = tab.bounding_boxes(css(".strip .advice, .marker .pin, .marker .tag"))
+  expect_apart(parts.map(box => BoundingBox { ..box, width: box.width - 0.1 }))
+  plot = tab.bounding_box(css(".plot"))
+  expect parts.filter(box => box.x < plot.x or box.x + box.width > plot.x + plot.width + 0.1) == []
+
+  // The last turn can be brought into the window.
+  tab.scroll_by(css(".strip.left strong"), 10_000.0, 0.0)
+  last = tab.bounding_boxes(css(".strip .advice")).max_by(box => box.x) else panic("no turns")
+  frame = tab.bounding_box(css(".chart"))
+  expect frame.x <= last.x and last.x + last.width <= frame.x + frame.width
+}
+
+test "a race of 23 turns each can be read on a phone" {
+  set_time_limit(120s)
+  tab = open_match([List.filled(46, wiggle(1, 0))], setup: Setup { race_count: 1 })
+  tab.click("Coach’s review")
+  tab.resize(each(320, 390), 700)
+  expect tab.texts(css(".marker .pin")).join(" ") == "14 15 16 17 18 19 19 20 20 21 21 22"
+  expect_readable(tab)
+}
