@@ -1,8 +1,12 @@
 // The chart's layout, as Chromium draws it.
+import json
 import test_tabs { BoundingBox, BrowserTab, css }
 import ../opening { open_match }
-import ../record { Setup }
-import ../rules/moves { wiggle }
+import ../record { Record, Setup }
+import ../rules/moves { conceded_race, toffee, wiggle }
+import ../rules/position { Move }
+import ../rules/race { Race }
+import ./random_matches { random_race }
 
 with test_tabs
 
@@ -35,4 +39,39 @@ test "a race of 23 turns each can be read on a phone" {
   tab.resize(each(320, 390), 700)
   expect tab.texts(css(".marker .pin")).join(" ") == "14 15 16 17 18 19 19 20 20 21 21 22"
   expect_readable(tab)
+}
+
+// No race is longer, since each step of progress takes a roll, an ouch and the ice pack. Toward its
+// end, the siblings redouble whenever they can.
+fn longest_race() -> List<Move> {
+  var race = Race(:left)
+  while not race.is_over() {
+    _ = race.play(:accept)
+      or race.play(:rest)
+      or (race.steps.size >= 120 and race.play(:double))
+      or race.play(toffee(1, 4))
+  }
+
+  expect race.steps.count(step => step.ends_turn()) == 134
+  race.steps.map(step => step.move)
+}
+
+test "every chart can be read at every width, however long or crowded its race" {
+  set_time_limit(120s)
+  tab = open_match([[:double, :concede]])
+  tab.click("Coach’s review")
+  tab.resize(each(320, 390, 700, 1100), 700)
+  var races: List<List<Move>> = [
+    [:double, :concede],
+    conceded_race(:left, :right, doublings: 5),
+    longest_race(),
+  ]
+  for seed in 0..12 {
+    races.push(random_race(seed, :left).steps.map(step => step.move))
+  }
+
+  for moves in races {
+    tab.store(:local, "match", json.encode(Record { setup: Setup {}, races: [moves] }))
+    expect_readable(tab)
+  }
 }

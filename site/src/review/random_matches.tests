@@ -19,7 +19,7 @@ with test_tabs
 const names = ["Juno", "Sam"]
 
 // Doubles are rare enough that some are missed, and most are accepted so that some are redoubled.
-fn random_race(seed: Int, first: Side) -> Race {
+pub fn random_race(seed: Int, first: Side) -> Race {
   var rng = random.new(u64(seed)), race = Race(first)
   while not race.is_over() {
     choice: Choice = if race.position.phase == :offered {
