@@ -1,6 +1,10 @@
 /* The chart of a race. */
-.chart { display: grid; gap: 16px }
-.plot { position: relative; height: 220px }
+.chart { display: grid; grid-template-columns: minmax(0, 1fr); gap: 16px }
+
+/* A turn's column is never narrower than a pin, with a little to spare. */
+.course { display: grid; grid-template-columns: minmax(calc(var(--columns) * 28px), 1fr); gap: 16px; overflow-x: auto }
+
+.plot { position: relative; height: 220px; container-type: inline-size }
 .plot svg { overflow: visible; width: 100%; height: 100% }
 .plot stop { stop-color: var(--side-tint) }
 .plot polyline { fill: none; stroke: var(--ink); stroke-width: 3; stroke-linecap: round; stroke-linejoin: round; vector-effect: non-scaling-stroke }
@@ -27,11 +31,27 @@
 .stem.left { top: -16px; bottom: calc(100% - var(--y)) }
 .stem.right { top: var(--y); bottom: -16px }
 .marker { position: absolute; translate: -50% -50% }
-.marker .tag { position: absolute; bottom: 28px; left: 50%; border: 1px solid; translate: -50% }
-.marker.high .tag { top: 28px; bottom: auto }
+.marker .tag { border: 1px solid }
+
+.marker .room {
+  position: absolute;
+  bottom: 28px;
+  left: 50%;
+  display: flex;
+  justify-content: center;
+  width: calc(100cqw * var(--room) / var(--columns));
+  translate: -50%;
+  container-type: inline-size;
+}
+
+.marker.high .room { top: 28px; bottom: auto }
+
+/* A label that has too little room stands on end. "Just right" needs more than "Early" or "Late". */
+@container (width < 3.4rem) { .marker .tag { padding: 9px 0; writing-mode: vertical-rl } }
+@container (width < 5.5rem) { .marker.good .tag { padding: 9px 0; writing-mode: vertical-rl } }
 
 .strip { display: grid; grid-template-columns: repeat(var(--columns), minmax(0, 1fr)); row-gap: 2px; font-size: .8rem }
-.strip strong { grid-column: 1 / -1; color: var(--side) }
+.strip strong { position: sticky; left: 0; grid-column: 1 / -1; justify-self: start; color: var(--side) }
 .strip.right strong { grid-row: 2 }
 .strip .advice { font-weight: 700; line-height: 22px; text-align: center }
 

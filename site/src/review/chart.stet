@@ -1,6 +1,6 @@
 // The course of a race. A line follows the winning chances, and a strip for each sibling shows on
 // which turns a double was right. The words are HTML laid over the line, so that they keep their
-// size on a phone.
+// size on a phone, where the chart scrolls sideways if its turns don't fit.
 import ../coach/calls { Highlight }
 import ../coach/grade { Advice }
 import ../coach/turns { Turn }
@@ -13,15 +13,17 @@ pub view Chart(turns: [Turn], highlights: [Highlight], ending: Position) {
   live positions = turns.map(turn => turn.start) + [ending]
 
   <figure class="chart" style.--columns={@positions.size}>
-    <Strip turns={turns} side={:left}/>
-    <div class="plot">
-      <Line positions={@positions}/>
-      for side in Side.all {
-        <span class="edge {side.name}">"{game.name(side)} is sure to win"</span>
-      }
-      <Markers highlights={highlights} columns={@positions.size}/>
+    <div class="course" role="group" aria-label="The race, turn by turn" tabindex="0">
+      <Strip turns={turns} side={:left}/>
+      <div class="plot">
+        <Line positions={@positions}/>
+        for side in Side.all {
+          <span class="edge {side.name}">"{game.name(side)} is sure to win"</span>
+        }
+        <Markers highlights={highlights} columns={@positions.size}/>
+      </div>
+      <Strip turns={turns} side={:right}/>
     </div>
-    <Strip turns={turns} side={:right}/>
     <figcaption>
       <strong>"The coach’s call on each turn:"</strong>
       for advice in Advice.all {
@@ -75,9 +77,24 @@ view Markers(highlights: [Highlight], columns: Int) {
       style.top="{y}%"
     >
       <span class="pin" class.hollow={verdict == :missed}>{turn.number}</span>
-      if verdict != :missed { <span class="tag">{verdict.label}</span> }
+      if verdict != :missed {
+        <div class="room" style.--room={room_at(highlight.column, highlights, columns)}>
+          <span class="tag">{verdict.label}</span>
+        </div>
+      }
     </div>
   }
+}
+
+// Returns how many columns wide a marker's label may be. It's centered on its own column, and may
+// reach to the chart's end, or halfway to another marker.
+fn room_at(column: Int, highlights: [Highlight], columns: Int) -> Int {
+  var room = 2 * min(column, columns - 1 - column) + 1
+  for other in highlights {
+    if other.column != column { room = min(room, (other.column - column).abs()) }
+  }
+
+  room
 }
 
 view Strip(turns: [Turn], side: Side) {
