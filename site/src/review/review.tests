@@ -80,6 +80,12 @@ test "the chart follows the chances, and marks the offer where it was made" {
     == "Turn 4: Double, and concede"
 }
 
+test "the chart's key says that it's the other sibling who answers a double" {
+  tab = open_review([late_double])
+  expect tab.texts(css(".chart figcaption span"))[3..]
+    == ["Double: the other should accept", "Double: the other should concede"]
+}
+
 test "the chart's strips show who could double, and its markers match the cards" {
   tab = open_review([[:double, :accept, apple(2, 0), apple(2, 0), apple(2, 0), :double, :concede]])
   expect tab.texts(css(".strip.left .wait")) == ["1"]
