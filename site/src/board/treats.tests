@@ -25,3 +25,18 @@ test "a phone shows which dice are Looser and which are Sorer" {
   tab.resize(390, 700)
   expect_labeled_dice(tab)
 }
+
+test "at every width, each treat shows all of its parts, and none covers another" {
+  set_time_limit(120s)
+  tab = open_match([risky])
+  for width in [320, 340, 359, 360, 375, 390, 430, 480, 481, 640, 800, 801, 900, 1100] {
+    tab.resize(width, 700)
+    expect_labeled_dice(tab)
+    expect not tab.overflows_horizontally(css("html, .treat, .treat strong, .risks, .faces small"))
+    parts = tab.bounding_boxes(css(".treat :is(.treat-picture, strong, .tag, small, .die)"))
+    expect parts.size == 3 * 16 + 5
+    for i, part in parts {
+      expect parts[..i].filter(earlier => earlier.overlaps(part)) == []
+    }
+  }
+}
