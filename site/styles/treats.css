@@ -54,5 +54,13 @@ button.treat[aria-disabled="true"] { translate: 0 3px; box-shadow: 0 1px 0 var(-
 }
 
 @media (max-width: 480px) {
-  .faces small { position: absolute; clip-path: inset(50%) }
+  .faces small { width: 42px; font-size: .75rem }
+}
+
+/* The narrowest phones have no room for the dice beside a treat's name, so they go below it. */
+@media (max-width: 359px) {
+  .treat .treat-picture { grid-row: span 3 }
+  .risks { grid-area: 1 / 3; flex-direction: column; align-items: end; gap: 2px }
+  .faces { grid-column: 2 / -1 }
+  .risks + .faces { grid-row: 2 }
 }

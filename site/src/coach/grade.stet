@@ -173,8 +173,8 @@ pub table Advice | label: Str {
   barred         | "Can’t double"
   wait           | "Too early"
   close          | "Wait, but it’s close"
-  raise          | "Double, and accept"
-  collect        | "Double, and concede"
+  raise          | "Double: the other should accept"
+  collect        | "Double: the other should concede"
 }
 
 // Returns what both siblings should do about the cube in this turn.

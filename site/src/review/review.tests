@@ -75,9 +75,10 @@ test "the chart follows the chances, and marks the offer where it was made" {
   expect points.starts_with("5.6,49.0 ") and points.ends_with(" 72.2,33.3 83.3,100.0 94.4,100.0")
   expect tab.attribute(css(".marker.good"), "style") == "left: 72.2%; top: 33.3%;"
   expect tab.texts(css(".marker .tag")) == ["Just right"]
-  expect tab.attribute(css(".strip.left :last-child"), "aria-label") == "Turn 4: Double, and accept"
+  expect tab.attribute(css(".strip.left :last-child"), "aria-label")
+    == "Turn 4: Double: the other should accept"
   expect tab.attribute(css(".strip.right :last-child"), "aria-label")
-    == "Turn 4: Double, and concede"
+    == "Turn 4: Double: the other should concede"
 }
 
 test "the chart's key says that it's the other sibling who answers a double" {
