@@ -1,5 +1,7 @@
 // Whole sessions, from the first screen to the review.
 import test_tabs { BrowserTab, css, open_tab, wait }
+import ./opening { open_match }
+import ./rules/moves { conceded_race }
 
 with test_tabs
 
@@ -44,6 +46,19 @@ test "every screen fits a small phone, even with a wide name" {
   tab.click("Coach’s review")
   tab.click("Every move")
   expect not tab.overflows_horizontally(css("html"))
+}
+
+test "the answers to a redouble fit the narrowest phone" {
+  moves = conceded_race(:left, :right, doublings: 5)
+  tab = open_match([moves[..moves.size - 1]])
+  tab.resize(320, 700)
+  expect tab.is_visible("Accept, and play for 64") and not tab.overflows_horizontally(css("html"))
+}
+
+test "the choice of length fits its card on the narrowest phone" {
+  tab = open_tab("/")
+  tab.resize(320, 700)
+  expect not tab.overflows_horizontally(css(".details"))
 }
 
 test "clicking at random breaks nothing" {
