@@ -1,7 +1,10 @@
 // Whole sessions, from the first screen to the review.
+import json
 import test_tabs { BrowserTab, css, open_tab, wait }
 import ./opening { open_match }
+import ./record { Record, Setup }
 import ./rules/moves { conceded_race }
+import ./rules/side { Side }
 
 with test_tabs
 
@@ -59,6 +62,39 @@ test "the choice of length fits its card on the narrowest phone" {
   tab = open_tab("/")
   tab.resize(320, 700)
   expect not tab.overflows_horizontally(css(".details"))
+}
+
+fn expect_fit(tab: BrowserTab) {
+  expect not tab.overflows_horizontally(
+    css("html, .prompt, .tips, .setup, .details, .summary, dialog")
+  )
+}
+
+test "the longest match fits 320 pixels after each of its last moves, and on every screen" {
+  set_time_limit(120s)
+  setup = Setup { left_name: "WWWWWWWWWWWW", right_name: "MMMMMMMMMMMM", race_count: 7 }
+  races = List.filled_by(7, i => conceded_race(Side.all[i % 2], :right, doublings: 5))
+  tab = open_match(races[..6].list(), setup: setup)
+  tab.resize(320, 700)
+  tab.click("Show the odds")
+  expect_fit(tab)
+  for count in 0..=races[6].size {
+    tab.store(:local, "match", json.encode(Record {
+      setup,
+      races: races[..6] + [races[6][..count].list()],
+    }))
+
+    if tab.is_visible("Ask the coach") { tab.click("Ask the coach") }
+    expect_fit(tab)
+  }
+
+  for label in [
+    "Coach’s review", "Rematch", "Keep the review", "Back to the match", "New match", "Rules",
+  ] {
+    wait(1s)
+    tab.click(label)
+    expect_fit(tab)
+  }
 }
 
 test "clicking at random breaks nothing" {
