@@ -66,7 +66,7 @@ test "the choice of length fits its card on the narrowest phone" {
 
 fn expect_fit(tab: BrowserTab) {
   expect not tab.overflows_horizontally(
-    css("html, .prompt, .tips, .setup, .details, .summary, dialog")
+    css("html, .prompt, .tips, .setup, .details, .summary, .report, .race, dialog")
   )
 }
 

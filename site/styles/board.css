@@ -57,7 +57,7 @@
 .tip { flex: 1 1 240px }
 .tip p { width: fit-content; padding: 6px 14px; border: var(--outline); border-radius: 16px 16px 16px 2px; background: var(--sheet) }
 .first-word { display: flex; flex-wrap: wrap; gap: 4px 16px }
-.chances { display: flex; gap: 14px }
+.chances { display: flex; flex-wrap: wrap; gap: 0 14px }
 .chances strong { color: var(--side) }
 
 @media (max-width: 860px) {
@@ -78,5 +78,5 @@
   .prompt h2 { font-size: 1.15rem }
   .prompt p { font-size: .85rem; line-height: 1.2 }
   .answers { min-height: 46px }
-  .answers button.chunky { padding: 8px 14px; font-size: 1rem }
+  .answers button.chunky { flex: 0 1 auto; padding: 8px 14px; font-size: 1rem; white-space: normal }
 }

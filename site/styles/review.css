@@ -18,6 +18,7 @@
 .summary > header { display: flex; grid-column: 1 / -1; flex-wrap: wrap; align-items: center; justify-content: center; gap: 10px 20px }
 .summary .fairy { width: 124px; padding: 8px 6px 0; border-radius: 50%; background: #fff3cf }
 .verdict { flex: 1 1 280px; color: #fff }
+.verdict h2, .report h3, .report dt, .race h2 { overflow-wrap: anywhere }
 .verdict h2 { font-size: clamp(1.4rem, 3vw, 2rem) }
 .verdict p { margin-top: 4px; color: #e6dcff; font-size: 1.1rem }
 

@@ -52,4 +52,5 @@ button.rival[aria-pressed="true"] { border-color: var(--ink); background: var(--
 @media (max-width: 640px) {
   .rivals { grid-template-columns: repeat(2, minmax(0, 1fr)) }
   .details label, .details .chunky { flex-grow: 1 }
+  .length button { padding-inline: 8px }
 }
