@@ -55,6 +55,8 @@ Each turn, pick a treat and roll its two dice. The first tooth to get 24 loose c
 **The match**
 - The siblings take turns to go first, the score is the sum of the races, and the most buttons wins.
 - A saved match is taken back, move for move, if it's legal, and refused if it isn't. Adding an allowed move or the next race keeps it legal, and its JSON reads back the same.
+- The rule behind the coach's warning picks out just the offers where conceding loses the match, and winning the doubled stake doesn't. Adding the warning to her tip is only tested.
+- Once the match is over, the sibling who is picked for the table to cheer is the one with the most buttons, and nobody in a draw.
 - The computer always chooses a move that's allowed, and none of Otto's gives anything away by the coach's figures.
 
 **The coach.** These hold for whatever odds the solver finds. That those are the true odds is only tested.
@@ -63,19 +65,21 @@ Each turn, pick a treat and roll its two dice. The first tooth to get 24 loose c
 - An offer is early or late just as described above, and "late" goes by that same sibling's previous roll. A wait, an answer or a treat is a mistake just if another choice was better by over a hundredth of the stake.
 - She never faults both doubling and waiting, or both accepting and conceding. The choice that she advises costs nothing. Her odds favor neither seat.
 - The lists behind the review hold each call once, for the right sibling and turn. The cards have every offer, answer and missed double, and the chart's markers have every offer and missed double. A report card counts just its own sibling's calls, and her first word is on the last offer and its answer.
+- The sums behind a report card charge a sibling's choice as a mistake just if it cost over a hundredth of the stake, and the rest as close calls. So nothing is left out or charged twice, and a sibling who made no mistake is charged for none.
 
-The proofs stop at those lists and at the saved record. None covers what a view draws, what a handler does or the browser's storage. The compiler does check that just one function saves the match, and tests check that it leaves another tab's change alone.
+The proofs stop at those lists and sums, and at the saved record. None covers what a view draws or the browser's storage. Of the handlers, it's proved that a rematch only follows a yes. The compiler checks that just one function saves the match, and that only the first screen and a rematch call the one that starts a match. It's tests that show that a save leaves another tab's change alone, and that a rematch erases only the match that it asked about.
 
 ## What's only tested
 
 - **The odds.** The page solves the whole game, working back from the finish. For every pair of teeth, tests check that the winning chance is what the best treat leads to, and that with every cube the position is worth what its best move is. Others compare endings that were worked out by hand. The solver holds each value to within one stake, so a slip there would show in these tests, and not as a panic.
 - The numbers on the dice, and that the page rolls every face.
-- What the mistakes come to in buttons, the luck, and that those add up to the score.
+- The luck, which sum goes on which line of a report card, and that the lines add up to the score.
+- The coach's last word on a match, including when she praises.
 - Pip's and Mabel's habits, and which treat the coach names when several win equally many buttons.
-- **All that the page shows and does,** including the wording of a tip and the list of every move. Page tests read back its figures and its chart, and every card, marker and count in the reviews of 16 random matches. They play whole matches, and try double clicks, held keys, reloads, two tabs moving at once, a match replaced by another tab, full or unreadable storage and a small phone. Nothing tests how the sounds sound.
+- **All that the page shows and does,** including the wording of a tip and the list of every move. Page tests read back its figures and its chart, and every card, marker and count in the reviews of 16 random matches. They play whole matches, and try double clicks, held keys, reloads, two tabs moving at once, a match replaced by another tab, full or unreadable storage and a phone of 320 pixels, where they measure that nothing in a chart or a treat overlaps. Nothing tests how the sounds sound.
 
 ## The code
 
 site/src/rules has the game, and site/src/coach the solver, the grades, the lists that the review shows and the computer siblings. Neither has any vars or views. site/src/game.stet holds the match, board/ and review/ are the main screens, and art/ has the drawings.
 
-The page uses Stet's look, icons, dialog, tabs, tooltips, shortcuts and data table. It leaves out toasts, since the news of each move has a fixed place above the treats. The chart is drawn by hand, as this copy of Stet has no part for charts.
+The page uses Stet's look, icons, dialog, tabs, tooltips, shortcuts and data table. It leaves out toasts, since the news of each move has a fixed place above the treats. The chart is drawn by hand, as this copy of Stet has no part for charts. It scrolls in place of using the zoomable frame, which would start with the whole race shrunk too small to read.
