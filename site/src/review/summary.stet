@@ -18,7 +18,15 @@ pub view Summary() {
       <Fairy/>
       <div class="verdict">
         <h2>{words.standing(game.played, game.setup)}</h2>
-        <p>{remarks.overall(@left.costs, @right.costs, @races.size, game.played.leader(), game.setup)}</p>
+        <p>
+          {remarks.overall(
+            @left.costs,
+            @right.costs,
+            @races.size,
+            game.played.leader(),
+            game.setup,
+          )}
+        </p>
       </div>
       <PlayOn/>
     </header>
