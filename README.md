@@ -20,19 +20,34 @@ Each turn, pick a treat and roll its two dice. The first tooth to get 24 loose c
 
 - Soreness 5 is an ouch. That roll doesn't count, and your next turn goes to the ice pack, which clears the soreness.
 - Each race starts at one button. Before rolling you may double (D). Your sibling concedes the old stake (C), or accepts (A) and gets the sole right to double next.
-- A match is 1, 3, 5 or 7 races, and the most buttons wins. You take turns to go first, and whoever goes second starts one step ahead.
+- A match is 1, 3, 5 or 7 races, and the most buttons wins, or else it's first to 3, 5 or 7 buttons. You take turns to go first, and whoever goes second starts one step ahead.
 - The match is saved in the browser after each move, though a browser that's killed may lose the last minute. Tabs share it, and a tab doesn't save over a change that it hasn't shown, unless both save within a few milliseconds.
 - The two names have to differ by more than their case or the spaces around them.
 
 ## What the coach and the table say
 
-- **The coach and Otto play for every button, whatever the score,** and the first screen says so. When her tip is to concede, she adds "That saves buttons, but loses the match." if conceding would end the match with that sibling behind, while winning the doubled stake would leave them level or ahead.
+- **In a match of so many races, the coach and Otto play for every button, whatever the score,** and the first screen says so. When her tip is to concede, she adds "That saves buttons, but loses the match." if conceding would end the match with that sibling behind, while winning the doubled stake would leave them level or ahead.
 - **A report card charges as mistakes only the choices that cost over a hundredth of the stake.** A double or wait and the treat of the same turn are judged separately. "Close calls" is what the other sibling's remaining choices cost, less what one's own did. The lines add up to the buttons, before rounding. "Every move", and who made the better choices, go by all costs.
 - **The coach says "Keep choosing like that"** only to a sibling who chose better and isn't ahead, and whose own mistakes cost at most a quarter of a button per finished race.
+- **She says "You chose equally well"** only if the siblings' costs are level, within a twentieth of a button, and each one's own mistakes are within that limit for praise. Other level siblings get "Your mistakes canceled out, so the dice did the talking."
 - **Rematch asks first,** since only one match is kept, and it erases only the match that it asked about. Escape keeps the review, and the question closes if another tab replaces the match. "Next race" doesn't ask.
 - **Once the match is over, the table cheers its winner,** with the faces, the lit panel and the headline's color. A draw favors neither. The saucer goes to the last race's winner.
 - **While an offer awaits its answer,** the table says who offers what, as in "Juno offers 2".
 - **From 320 pixels wide, the page never scrolls sideways, and every number in a chart can be read.** A race that doesn't fit scrolls sideways inside its chart, and a marker's label stands on end where it might otherwise cover another marker.
+- **On a phone, "Every move" leaves nothing out,** and at 390 pixels wide a move takes at most 100 pixels.
+
+## First to 3, 5 or 7
+
+- **Races go on until a sibling has at least that many buttons.** So the match is never drawn. Rematch keeps the target.
+- **A sibling may not double if winning the present stake would already win them the match.** So it never ends by a concession.
+- **The quiet race** follows the first time that anyone is exactly one button short, and nobody may double in it. A match has one at most.
+- **The line under the stake** says "Quiet race: no doubling", or else who may double: either, only one sibling, or nobody. The prompt agrees with it.
+- **The coach and Otto play to win the match.** They judge every choice by the exact chance of that, if both play perfectly from there, and spare buttons count for nothing. Pip and Mabel keep their habits, which go by the race.
+- **Wherever this page says "a hundredth of the stake",** read a two-hundredth of the gap between the match chances after winning and after losing the present stake.
+- **Her tip and "Show the odds" give both chances,** in the race and in the match. The chart, the winning chance on a card and the chance in "Every move" are the race's.
+- **The review values each option by its match chance,** and gives costs and luck in percentage points. A report card runs from "Even start" to "Match chance", after the finished races, and its lines add up before rounding. Going first counts as luck.
+- **"The score changes this one."** is on the card of an offer, an answer or a missed double that's a mistake here but wouldn't be when playing for buttons, or the reverse.
+- **In her last word,** costs that differ by under half a point are level, and the limit for praise is 2 points per finished race.
 
 ## Where the brief was silent
 
