@@ -157,7 +157,12 @@ fn expected_ending(odds: Odds, races: [Race]) -> Text {
     }
   }
 
-  if (costs[0] - costs[1]).abs() < 0.05 { return "so the dice did the talking." }
+  if (costs[0] - costs[1]).abs() < 0.05 {
+    is_earned = mistakes.all(cost => cost <= 0.25 * F64(races.size))
+    opening = if is_earned { "You chose equally well" } else { "Your mistakes canceled out" }
+    return "{opening}, so the dice did the talking."
+  }
+
   better: Side = if costs[0] < costs[1] { :left } else { :right }
   lead = races.sum(race => race.buttons_won(better) - race.buttons_won(better.other()))
   credit = "{names[Int(better)]} made the better choices"
@@ -187,6 +192,6 @@ test "the coach's last word fits what each sibling gave away in the finished rac
     endings.add(ending)
   }
 
-  // Each sibling got each of the three endings, and some matches were even.
-  expect endings.size == 7
+  // Each sibling got each of the three endings, and level ones got both of theirs.
+  expect endings.size == 8
 }

@@ -48,7 +48,7 @@ pub fn explanation(verdict: Verdict, prospects: Prospects, chance: F64) -> Text 
 // better player.
 const even_play = 50_000
 
-// A sibling whose mistakes cost more than this in an average race isn't told to keep it up.
+// A sibling whose mistakes cost more than this in an average race isn't praised.
 const good_play = 250_000
 
 pub fn overall(
@@ -58,14 +58,19 @@ pub fn overall(
   leader: Side?,
   setup: Setup,
 ) -> Text {
+  praise_limit = good_play * finished_races
   if (left.total() - right.total()).abs() < even_play {
-    return "You chose equally well, so the dice did the talking."
+    return if max(left.mistakes(), right.mistakes()) <= praise_limit {
+      "You chose equally well, so the dice did the talking."
+    } else {
+      "Your mistakes canceled out, so the dice did the talking."
+    }
   }
 
   (better, own) = if left.total() < right.total() { (Side.left, left) } else { (Side.right, right) }
   ending = if leader == better {
     "and has the buttons to show for it."
-  } else if own.mistakes() <= good_play * finished_races {
+  } else if own.mistakes() <= praise_limit {
     "but the dice had other ideas. Keep choosing like that, and the buttons will come."
   } else {
     "but the dice had other ideas."

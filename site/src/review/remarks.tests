@@ -39,3 +39,15 @@ test "praise stops just past a quarter of a button of mistakes a race, in a loss
   expect overall(Costs { ..at_limit, treat_mistakes: 1 }, worse, races, leader, Setup {})
     == "Juno made the better choices, but the dice had other ideas."
 }
+
+test "level siblings only chose equally well if each one's mistakes are within the limit" {
+  races = each(1, 7)
+  at_limit = Costs { doubling_mistakes: 250_000 * races, close_calls: 90_000 }
+  over = Costs { ..at_limit, treat_mistakes: 1 }
+  expect overall(at_limit, at_limit, races, :left, Setup {})
+    == "You chose equally well, so the dice did the talking."
+  for (left, right) in [(over, at_limit), (at_limit, over), (over, over)] {
+    expect overall(left, right, races, :left, Setup {})
+      == "Your mistakes canceled out, so the dice did the talking."
+  }
+}

@@ -149,6 +149,17 @@ test "the coach tells a sibling who lost without a mistake to keep it up" {
   ]
 }
 
+test "siblings who gave away over three buttons each aren't told that they chose well" {
+  tab = open_review([
+    [:double, :accept, wiggle(1, 0), :double, :concede],
+    [wiggle(1, 0), :double, :concede],
+    [:double, :concede],
+  ])
+  expect tab.texts(css(".verdict p"))
+    == ["Your mistakes canceled out, so the dice did the talking."]
+  expect tab.texts(css(".report dl > :nth-child(3) dd")) == ["+3.26", "+3.26"]
+}
+
 test "a finished match names its winner, and offers a rematch" {
   tab = open_match([
     late_double,
