@@ -57,6 +57,29 @@
 .log tr { --row-background: var(--sheet) }
 .log .tag { display: inline-block; margin-inline-end: 4px }
 
+/* At this width the table turns its rows into cards. Only a card's figures need their labels. */
+@media (max-width: 48rem) {
+  .log tbody tr {
+    display: grid;
+    grid-template: "number sibling sibling sibling" "number move move move" "number coach coach coach" "number chance cost luck" / 2em 1fr 1fr 1fr;
+    align-items: start;
+    gap: 0;
+    padding-block: 5px;
+  }
+
+  .log tbody td { margin: 0; padding: 0; font-size: .875rem; line-height: 20px }
+  .log tbody td::before { content: none }
+  .log tbody td + .numeric::before { all: unset; content: attr(data-label) / ""; margin-inline-end: 5px; color: var(--soft-ink) }
+  .log [data-label="No."] { grid-area: number }
+  .log [data-label="Sibling"] { grid-area: sibling; font-weight: 700 }
+  .log [data-label="Move"] { grid-area: move }
+  .log [data-label="Coach"] { grid-area: coach }
+  .log [data-label="Chance"] { grid-area: chance }
+  .log [data-label="Cost"] { grid-area: cost }
+  .log [data-label="Luck"] { grid-area: luck }
+  .log .tag { padding: 0 7px; font-size: .78rem; vertical-align: top }
+}
+
 @media (max-width: 800px) {
   .summary, .moment { display: flex; flex-direction: column; gap: 10px }
 }
