@@ -232,6 +232,14 @@ test "a saved match that breaks a rule isn't played" {
   expect tab.is_visible("Start wobbling")
 }
 
+test "a match that was saved before there were targets still opens" {
+  tab = open_match([[]])
+  setup = `{"left_name":"Ada","right_name":"Bo","race_count":5}`
+  tab.store(:local, "match", `{"setup":` + setup + `,"races":[["double","concede"],["double"]]}`)
+  tab.reload()
+  expect tab.is_visible("Race 2 of 5") and tab.is_visible("Will Ada accept?")
+}
+
 test "a new match can be started over one that can't be read" {
   tab = open_match([[]])
   tab.store(:local, "match", each("", "\{", `{"setup":{"race_count":0},"races":[[]]}`))

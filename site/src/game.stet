@@ -15,13 +15,13 @@ const settling_time = 600ms
 const thinking_time = 1500ms
 
 live saved = storage.slot("match", Record {})
-live replayed = series.replay(@setup.race_count, @saved.value.races)
+live replayed = series.replay(@setup.length(), @saved.value.races)
 
 pub live odds = Odds()
 pub live record = @saved.value
 pub live has_started = not @saved.value.races.is_empty() and @replayed is not none
 pub live setup = @saved.value.setup
-pub live played = @replayed else Series(@setup.race_count)
+pub live played = @replayed else Series(@setup.length())
 pub live position = @played.position()
 
 // A choice is ignored while the last one settles, or a double click would choose for both siblings.

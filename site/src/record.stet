@@ -3,7 +3,8 @@ import json { Json }
 import unicode
 import ./coach/rivals { Rival }
 import ./rules/position { Move, Position }
-import ./rules/series { RaceCount }
+import ./rules/score { Target }
+import ./rules/series { Length, RaceCount }
 import ./rules/side { Side }
 
 // With a rival, the computer plays on the right. Without one, two people share the screen.
@@ -12,9 +13,15 @@ pub data Setup {
   right_name: Text = "Sam",
   rival: Rival? = none,
   race_count: RaceCount = 3,
+  // If there's a target, it takes the place of the count of races.
+  target: Target? = none,
 }
 
 Setup is Json
+
+pub fn Setup.length(self) -> Length {
+  if @target is some(target) { :first_to(target) } else { :races(@race_count) }
+}
 
 pub fn Setup.rival_on(self, side: Side) -> Rival? {
   if side == :right { @rival } else { none }
@@ -46,8 +53,8 @@ pub fn Record.with_move(self, move: Move) -> Record {
   claim result.setup == @setup and result.races.size == @races.size
   claim result.races[..@races.size - 1] == @races[..@races.size - 1]
   claim result.races[@races.size - 1] == @races[@races.size - 1] + [move]
-  claim if series.replay(@setup.race_count, @races) is some(was) and was.position().allows(move) {
-    series.replay(@setup.race_count, result.races) is some(now)
+  claim if series.replay(@setup.length(), @races) is some(was) and was.position().allows(move) {
+    series.replay(@setup.length(), result.races) is some(now)
       and now.position() == was.position().after(move)
   }
 
@@ -58,9 +65,9 @@ pub fn Record.with_move(self, move: Move) -> Record {
 
 pub fn Record.with_next_race(self) -> Record {
   claim result.setup == @setup and result.races == @races + [[]]
-  claim if series.replay(@setup.race_count, @races) is some(was) and was.has_next_race() {
-    series.replay(@setup.race_count, result.races) is some(now)
-      and now.position() == Position.opening(was.current.first.other())
+  claim if series.replay(@setup.length(), @races) is some(was) and was.has_next_race() {
+    series.replay(@setup.length(), result.races) is some(now)
+      and now.position() == Position.opening(was.current.first.other(), score: was.next_score())
   }
 
   Record { ..self, races: @races + [[]] }

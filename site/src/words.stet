@@ -38,6 +38,13 @@ pub fn average(amount: F64) -> Text {
 
 expect [-1.0, -0.001, 0.666].map(average) == ["−1.00", "0.00", "+0.67"]
 
+pub fn race_title(played: Series) -> Text {
+  match played.length {
+    :races(count) => "Race {played.race_number()} of {count}"
+    :first_to(target) => "Race {played.race_number()}, first to {target}"
+  }
+}
+
 pub fn standing(played: Series, setup: Setup) -> Text {
   leader = played.leader()
     else return if played.is_over() { "The match is a draw" } else { "All square so far" }

@@ -12,7 +12,7 @@ pub view Stake() {
   live cube = game.position.cube
 
   <section class="stake" aria-label="The stake">
-    <p class="race-number">"Race {game.played.race_number()} of {game.played.race_count}"</p>
+    <p class="race-number">{words.race_title(game.played)}</p>
     <svg class="art" viewBox="-120 -68 240 160" aria-hidden="true">
       <g class="pot {game.position.turn.name}" class.won={game.position.phase == :over}>
         <Saucer stake={@cube.stake} proposed={proposed_stake(game.position)}/>

@@ -30,3 +30,21 @@ pub fn conceded_race(first: Side, winner: Side, doublings: Int = 0) -> List<Move
   for _ in 0..doublings { moves += [Move.double, Move.accept, wiggle(1, 0)] }
   moves + [Move.double, Move.concede]
 }
+
+// The winner rolls three perfect toffees, and the other sibling only wiggles.
+pub fn pulled_race(first: Side, winner: Side) -> List<Move> {
+  (best, slow) = (toffee(8, 0), wiggle(1, 0))
+  moves: List<Move> = [slow, best, slow, best, slow, best]
+  if first == winner { moves[1..].list() } else { moves }
+}
+
+// Juno collects twice, and then Sam pulls through. In a match to 3, that third race is the quiet
+// one.
+pub fn through_the_quiet_race() -> List<List<Move>> {
+  [conceded_race(:left, :left), conceded_race(:right, :left), pulled_race(:left, :right)]
+}
+
+// Whoever goes first pulls through, so Juno gets to 7 in the last of these 13 races.
+pub fn longest_match() -> List<List<Move>> {
+  List.filled_by(13, i => pulled_race(Side.all[i % 2], Side.all[i % 2]))
+}

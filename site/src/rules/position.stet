@@ -2,6 +2,7 @@
 import json { Json }
 import ./cube { Cube }
 import ./dice { Roll }
+import ./score { Score }
 import ./side { Side }
 import ./tooth { Tooth }
 
@@ -21,28 +22,37 @@ pub type Position {
   pub readonly turn: Side,
   pub readonly cube: Cube,
   pub readonly phase: Phase,
+  // There's only a score to mind in a match to a target.
+  pub readonly score: Score?,
 }
-  // An offer is only ever made in place of a roll, by a sibling whom the cube allows to.
-  claim if @phase == :offered { @cube.is_open_to(@turn) and not @tooth(@turn).needs_ice() }
+  // An offer is only ever made in place of a roll, by a sibling who may make it.
+  claim if @phase == :offered { @may_double(@turn) and not @tooth(@turn).needs_ice() }
   // Once a tooth is out, the race is over and that sibling has won it.
   claim every side: Side {
     if @tooth(side).is_out() { @winner() == side }
   }
 
-pub fn Position.opening(first: Side) -> Position {
+pub fn Position.opening(first: Side, score: Score? = none) -> Position {
   claim result.phase == :playing and result.turn == first and result.cube.stake == 1
+  claim result.score == score
   claim result.tooth(first) == Tooth { looseness: 0, soreness: 0 }
   claim result.tooth(first.other()) == Tooth { looseness: 1, soreness: 0 }
 
   ahead = Tooth { looseness: head_start }
   (left, right) = if first == :left { (Tooth {}, ahead) } else { (ahead, Tooth {}) }
-  Position(left, right, first)
+  Position(left, right, first, score: score)
 }
 
-pub fn Position.new(left: Tooth, right: Tooth, turn: Side, cube: Cube = Cube()) -> Position {
+pub fn Position.new(
+  left: Tooth,
+  right: Tooth,
+  turn: Side,
+  cube: Cube = Cube(),
+  score: Score? = none,
+) -> Position {
   require not left.is_out() and not right.is_out()
 
-  Position { left, right, turn, cube, phase: :playing }
+  Position { left, right, turn, cube, phase: :playing, score }
 }
 
 pub fn Position.tooth(self, side: Side) -> Tooth {
@@ -60,6 +70,11 @@ pub fn Position.winner(self) -> Side? {
 
 pub fn Position.can_roll(self) -> Bool { @phase == :playing and not @tooth(@turn).needs_ice() }
 
+// Returns true if the cube and the score both let this sibling double, once it's their roll.
+pub fn Position.may_double(self, side: Side) -> Bool {
+  @cube.is_open_to(side) and (@score?.lets_double(side, @cube.stake) else true)
+}
+
 pub fn Position.allows(self, move: Move) -> Bool {
   // Nothing follows the end of a race, and an offer can get either answer but nothing else.
   claim if @phase == :over { not result }
@@ -73,13 +88,14 @@ pub fn Position.allows(self, move: Move) -> Bool {
   match move {
     :roll(_) => @can_roll()
     :rest => @phase == :playing and @tooth(@turn).needs_ice()
-    :double => @can_roll() and @cube.is_open_to(@turn)
+    :double => @can_roll() and @may_double(@turn)
     :accept | :concede => @phase == :offered
   }
 }
 
 pub fn Position.after(self, move: Move) -> Position {
   require @allows(move)
+  claim result.score == @score
 
   // Nobody's stake goes up unless they agree to it, and then they get the cube.
   claim if move == :accept {

@@ -1,5 +1,6 @@
 // One race from its opening, with every move that has been made in it.
 import ./position { Move, Position }
+import ./score { Score }
 import ./side { Side }
 
 pub data Step { before: Position, move: Move } where before.allows(move)
@@ -35,7 +36,8 @@ pub type Race {
   pub readonly position: Position,
 }
   // The steps lead from the opening to the position, without a gap.
-  claim (@steps.first()?.before else @position) == Position.opening(@first)
+  claim (@steps.first()?.before else @position) == Position.opening(@first, score: @position.score)
+  claim every step in @steps { step.before.score == @position.score }
   claim are_linked(@steps)
   claim if @steps.last() is some(last) { @position == last.after() }
   // The siblings take turns. Leaving out offers and answers, every second move is the first's.
@@ -72,20 +74,24 @@ pub proof fn whose_turn(race: Race, at: Size) {
 }
 
 // A sibling who is about to roll may double just if the stake is under 64, and either they were the
-// last to accept or nobody has accepted yet.
+// last to accept or nobody has accepted yet. In a match to a target, the race also mustn't be the
+// quiet one, and the present stake mustn't be enough to win them the match.
 pub proof fn who_may_double(race: Race) {
   spec mover = race.position.turn
   claim race.position.allows(:double)
     == (race.position.phase == :playing
       and race.position.tooth(mover).soreness < 5
       and race.position.cube.stake < 64
-      and (last_to_accept(race.steps) else mover) == mover)
+      and (last_to_accept(race.steps) else mover) == mover
+      and if race.position.score is some(score) {
+        not score.is_quiet and race.position.cube.stake < score.needs(mover)
+      })
 }
 
-pub fn Race.new(first: Side) -> Race {
-  claim result.first == first and result.steps.is_empty()
+pub fn Race.new(first: Side, score: Score? = none) -> Race {
+  claim result.first == first and result.steps.is_empty() and result.position.score == score
 
-  Race { first, steps: [], position: Position.opening(first) }
+  Race { first, steps: [], position: Position.opening(first, score: score) }
 }
 
 // Returns false, and changes nothing, if the move isn't allowed now.

@@ -1,62 +1,110 @@
-// A match, which is a fixed number of races. (`match` itself is a keyword.)
+// A match, which is a fixed number of races or goes on to a target. (`match` itself is a keyword.)
 import ./position { Move, Position }
 import ./race { Race }
+import ./score { Score, Target }
 import ./side { Side }
 
 pub type RaceCount = Int where 1 <= it <= 7
+pub type Length = races(RaceCount) | first_to(Target)
 
 pub type Series {
-  pub readonly race_count: RaceCount,
+  pub readonly length: Length,
   pub readonly finished: List<Race>,
   pub readonly current: Race,
 }
-  claim @finished.size < @race_count
+  claim if @length is :races(count) { @finished.size < count }
   claim every race in @finished { race.is_over() }
   // The siblings take turns to go first.
   claim every index, race in @finished { race.first == first_in(index) }
   claim @current.first == first_in(@finished.size)
+  // Each race is played at the score that the ones before it left.
+  claim every index, race in @finished {
+    is_score_after(race.position.score, @length, @finished[..index])
+  }
+  claim is_score_after(@current.position.score, @length, @finished)
 
 spec fn first_in(index: Int) -> Side {
   if index % 2 == 0 { :left } else { :right }
 }
 
+spec fn won_in(races: [Race], side: Side) -> Int { races.sum(race => race.buttons_won(side)) }
+
+spec fn is_anyone_one_short(target: Int, races: [Race]) -> Bool {
+  won_in(races, :left) == target - 1 or won_in(races, :right) == target - 1
+}
+
+// A need is at least one button, so no race follows the one that takes a sibling to the target. The
+// quiet race is the one after the first time that anyone is exactly one button short.
+spec fn is_score_after(given: Score?, length: Length, earlier: [Race]) -> Bool {
+  :first_to(target) = length else return given is none
+  given is some(score)
+    and score.left_needs == target - won_in(earlier, :left)
+    and score.right_needs == target - won_in(earlier, :right)
+    and score.first == first_in(earlier.size)
+    and score.is_quiet
+      == (is_anyone_one_short(target, earlier)
+        and every count in 0..earlier.size { not is_anyone_one_short(target, earlier[..count]) })
+}
+
 // Returns where these moves lead from the opening, or none if any of them isn't allowed.
-pub spec fn reached(first: Side, moves: [Move]) -> Position? {
-  last = moves.last() else return Position.opening(first)
-  before = try reached(first, moves[..moves.size - 1])
+pub spec fn reached(opening: Position, moves: [Move]) -> Position? {
+  last = moves.last() else return opening
+  before = try reached(opening, moves[..moves.size - 1])
   if before.allows(last) { before.after(last) } else { none }
 }
 
-// There aren't too many races, every move is allowed, and only the last race can be unfinished.
-pub spec fn is_legal(race_count: Int, races: [List<Move>]) -> Bool {
-  races.size <= race_count and every index, moves in races {
-    reached(first_in(index), moves) is some(end) and (end.phase == :over or index == races.size - 1)
+// Returns how the race after these opens. That's none if any of them breaks a rule or is
+// unfinished, or if they leave no race to play.
+pub spec fn opening_after(length: Length, earlier: [List<Move>]) -> Position? {
+  latest = earlier.last() else return Position.opening(:left, score: length.opening_score())
+  end = try reached(try opening_after(length, earlier[..earlier.size - 1]), latest)
+  winner = try end.winner()
+  first = first_in(earlier.size)
+  match length {
+    :races(count) => if earlier.size < count { Position.opening(first) } else { none }
+    :first_to(_) =>
+      Position.opening(first, score: try (try end.score).after(winner, end.cube.stake))
   }
 }
 
-spec fn is_played_from(race: Race, moves: [Move]) -> Bool {
-  race.steps.map(step => step.move) == moves and reached(race.first, moves) == race.position
+// There aren't too many races, every move is allowed, and only the last race can be unfinished.
+pub spec fn is_legal(length: Length, races: [List<Move>]) -> Bool {
+  latest = races.last() else return true
+  opening_after(length, races[..races.size - 1]) is some(opening)
+    and reached(opening, latest) is not none
 }
 
-pub fn Series.new(race_count: RaceCount) -> Series {
-  Series { race_count, finished: [], current: Race(:left) }
+spec fn opening_of(race: Race) -> Position {
+  Position.opening(race.first, score: race.position.score)
+}
+
+spec fn is_played_from(race: Race, moves: [Move]) -> Bool {
+  race.steps.map(step => step.move) == moves and reached(opening_of(race), moves) == race.position
+}
+
+fn Length.opening_score(self) -> Score? {
+  if self is :first_to(target) { Score(target) } else { none }
+}
+
+pub fn Series.new(length: Length) -> Series {
+  Series { length, finished: [], current: Race(:left, score: length.opening_score()) }
 }
 
 // Plays out each race's moves in turn. Returns none if any of them breaks a rule.
-pub fn replay(race_count: RaceCount, races: [List<Move>]) -> Series? {
+pub fn replay(length: Length, races: [List<Move>]) -> Series? {
   // A legal match is always taken back, with just the moves that were saved.
-  claim (result is not none) == is_legal(race_count, races)
-  claim if races.is_empty() { result == Series(race_count) }
+  claim (result is not none) == is_legal(length, races)
+  claim if races.is_empty() { result == Series(length) }
   claim if result is some(series) and races.last() is some(latest) {
-    series.race_count == race_count
+    series.length == length
       and series.finished.size == races.size - 1
       and is_played_from(series.current, latest)
       and every index, race in series.finished { is_played_from(race, races[index]) }
   }
 
-  var series = Series(race_count)
+  var series = Series(length)
   for index, moves in races {
-    invariant series.race_count == race_count and series.finished.size == max(index - 1, 0)
+    invariant series.length == length and series.finished.size == max(index - 1, 0)
     invariant every i, race in series.finished { is_played_from(race, races[i]) }
     invariant if index == 0 {
       series.current.steps.is_empty()
@@ -68,7 +116,7 @@ pub fn replay(race_count: RaceCount, races: [List<Move>]) -> Series? {
     for at, move in moves {
       invariant is_played_from(series.current, moves[..at])
 
-      proof illegal_stays_illegal(first_in(index), moves, at + 1)
+      proof illegal_stays_illegal(opening_of(series.current), moves, at + 1)
       if not series.current.play(move) { return none }
     }
   }
@@ -76,30 +124,45 @@ pub fn replay(race_count: RaceCount, races: [List<Move>]) -> Series? {
   series
 }
 
-proof fn illegal_stays_illegal(first: Side, moves: [Move], count: Size) {
+proof fn illegal_stays_illegal(opening: Position, moves: [Move], count: Size) {
   require count <= moves.size
-  claim if reached(first, moves[..count]) is none { reached(first, moves) is none }
+  claim if reached(opening, moves[..count]) is none { reached(opening, moves) is none }
 
-  if count < moves.size { illegal_stays_illegal(first, moves[..moves.size - 1], count) }
+  if count < moves.size {
+    illegal_stays_illegal(opening, moves[..moves.size - 1], count)
+  }
 }
 
 fn Series.start_next_race(edit self) -> Bool {
   if not @has_next_race() { return false }
   first: Side = if @race_number() % 2 == 0 { :left } else { :right }
-  @finished.push(replace(edit @current, Race(first)))
+  @finished.push(replace(edit @current, Race(first, score: @next_score())))
   true
+}
+
+// Returns the score that the current race leaves if it's won as it stands, unless that ends the
+// match.
+pub fn Series.next_score(self) -> Score? {
+  position = @position()
+  (try position.score).after(position.turn, position.cube.stake)
 }
 
 pub fn Series.position(self) -> Position { @current.position }
 pub fn Series.race_number(self) -> Int { @finished.size + 1 }
 
 pub fn Series.is_over(self) -> Bool {
-  claim result == (@decided_races().size == @race_count)
+  claim result == match @length {
+    :races(count) => @decided_races().size == count
+    :first_to(target) => @buttons_won(:left) >= target or @buttons_won(:right) >= target
+  }
 
-  @current.is_over() and @race_number() == @race_count
+  @current.is_over() and match @length {
+    :races(count) => @race_number() == count
+    :first_to(_) => @next_score() is none
+  }
 }
 
-pub fn Series.has_next_race(self) -> Bool { @current.is_over() and @race_number() < @race_count }
+pub fn Series.has_next_race(self) -> Bool { @current.is_over() and not @is_over() }
 
 pub fn Series.decided_races(self) -> List<Race> {
   claim result == (@finished + [@current]).filter(race => race.is_over())
@@ -130,7 +193,8 @@ pub fn Series.leader(self) -> Side? {
 pub fn Series.hangs_on_accepting(self) -> Bool {
   position = @position()
   (lead, stake) = (@lead(position.actor()), position.cube.stake)
-  position.phase == :offered and @race_number() == @race_count and -2 * stake <= lead < stake
+  is_last_race = @length is :races(count) and @race_number() == count
+  position.phase == :offered and is_last_race and -2 * stake <= lead < stake
 }
 
 // Says the same by how the match would really end: once if the offer is conceded, and once if the
@@ -139,7 +203,7 @@ pub proof fn hangs_by_its_endings(now: Series, conceded: Series, won: Series) {
   spec side = now.position().actor()
 
   require now.position().phase == :offered
-  require conceded.race_count == now.race_count and conceded.finished == now.finished
+  require conceded.length == now.length and conceded.finished == now.finished
   require conceded.position() == now.position().after(:concede)
   require won.finished == now.finished and won.position().winner() == side
   require won.position().cube.stake == 2 * now.position().cube.stake
