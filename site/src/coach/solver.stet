@@ -40,19 +40,24 @@ fn grip_of(cube: Cube, side: Side) -> Int {
 // The share of the stake that the sibling to move wins on average.
 pub type Value = F64 where -1.0 <= it <= 1.0
 
-pub type Solution { values: List<Value> }
-  claim @values.size == grip_count * stage_count * stage_count
+// One sibling's value for each pair of teeth, with the cube in one place.
+pub type Table { values: List<Value> }
+  claim @values.size == stage_count * stage_count
 
-fn index_of(mine: Int, theirs: Int, grip: Int) -> Int {
-  ((grip + max_grip) * stage_count + mine) * stage_count + theirs
-}
+fn index_of(mine: Int, theirs: Int) -> Int { mine * stage_count + theirs }
+
+// One sibling's table for each grip. Wherever nobody can double any more, they share one table.
+pub type Solution { tables: List<Frozen<Table>> }
+  claim @tables.size == grip_count
+
+fn Solution.at_grip(self, grip: Int) -> edit Frozen<Table> { @tables[grip + max_grip] }
 
 // Returns the share of the stake that `side`, whose turn is starting, wins on average.
 pub fn Solution.share(self, mine: Tooth, theirs: Tooth, cube: Cube, side: Side) -> Value {
   require not mine.is_out() and not theirs.is_out()
   claim never panics
 
-  @values[index_of(stage_of(mine), stage_of(theirs), grip_of(cube, side))]
+  @at_grip(grip_of(cube, side)).values[index_of(stage_of(mine), stage_of(theirs))]
 }
 
 // Returns the chance that the tooth whose turn is starting comes out first, if nobody concedes.
@@ -62,7 +67,7 @@ pub fn Solution.first_out_chance(self, mine: Tooth, theirs: Tooth) -> F64 {
   claim never panics
   claim 0.0 <= result <= 1.0
 
-  (@values[index_of(stage_of(mine), stage_of(theirs), max_grip)] + 1.0) / 2.0
+  (@at_grip(max_grip).values[index_of(stage_of(mine), stage_of(theirs))] + 1.0) / 2.0
 }
 
 // Where a turn can leave a tooth: out, or at one of these stages, each with its chance.
@@ -89,37 +94,67 @@ fn spread_of(tooth: Tooth, treat: Treat) -> Spread {
   Spread { out_chance: tooth.out_chance(treat), stages }
 }
 
+fn all_options() -> List<List<Spread>> {
+  List.filled_by(stage_count, stage => options(tooth_at(stage)))
+}
+
+// Turns a share of the doubled stake into a share of the stake before it.
+pub data Rise { base: F64, scale: F64 } where -4.0 <= base <= 4.0 and 0.0 < scale <= 5.0
+
+pub fn Rise.apply(self, value: Value) -> F64 { @base + @scale * value }
+
+// A double that a sibling may offer, with their table for when it has been accepted.
+data Offer { rise: Rise, accepted: Frozen<Table> }
+
+fn Solution.offer(self, grip: Int, rise: Rise) -> Offer {
+  Offer { rise, accepted: @at_grip(-(grip + 1)) }
+}
+
+// Playing for buttons, both siblings have the same solution. Doubling leads to a higher stake, so
+// the stakes are solved from the top.
 pub fn solve() -> Solution {
-  all_options = List.filled_by(stage_count, stage => options(tooth_at(stage)))
-  var solution = Solution { values: List.filled(grip_count * stage_count * stage_count, 0.0) }
-  last = stage_count - 1
-  for total in reverse 0..=2 * last {
-    for mine in max(0, total - last)..=min(total, last) {
-      solution.solve_pair(mine, total - mine, all_options[mine])
-    }
+  spreads = all_options()
+  var solution = Solution { tables: List.filled(grip_count, solve_cube(spreads, none, none).0) }
+  for grip in reverse 0..max_grip {
+    offer = solution.offer(grip, Rise { base: 0.0, scale: 2.0 })
+    (holder, other) = solve_cube(spreads, offer, if grip == 0 { offer } else { none })
+    solution.at_grip(grip) = holder
+    solution.at_grip(-grip) = other
   }
 
   solution
 }
 
-// The grips go up from the lowest, since doubling leads to a negative one with the same teeth.
-fn Solution.solve_pair(edit self, mine: Int, theirs: Int, spreads: [Spread]) {
-  for grip in -max_grip..=max_grip {
-    var best = -1.0
-    for spread in spreads { best = max(best, @value_of(spread, theirs, grip)) }
-    if 0 <= grip < max_grip and not tooth_at(mine).needs_ice() {
-      if_accepted = 2.0 * @values[index_of(mine, theirs, -(grip + 1))]
-      best = max(best, min(if_accepted, 1.0))
+// Returns both siblings' tables for one place of the cube, given the double that each may offer.
+fn solve_cube(spreads: [List<Spread>], one: Offer?, other: Offer?) -> (Frozen<Table>, Frozen<Table>) {
+  var ones = List<Value>.filled(stage_count * stage_count, 0.0), others = copy ones
+  last = stage_count - 1
+  for total in reverse 0..=2 * last {
+    for mine in max(0, total - last)..=min(total, last) {
+      theirs = total - mine
+      ones[index_of(mine, theirs)] = best_value(mine, theirs, spreads[mine], others, one)
+      others[index_of(mine, theirs)] = best_value(mine, theirs, spreads[mine], ones, other)
     }
-
-    // Rounding can carry a sure win just past the whole stake.
-    @values[index_of(mine, theirs, grip)] = min(best, 1.0)
   }
+
+  (Frozen.of(Table { values: ones }), Frozen.of(Table { values: others }))
 }
 
-fn Solution.value_of(self, spread: Spread, theirs: Int, grip: Int) -> F64 {
-  replies = index_of(theirs, 0, -grip)
+fn best_value(mine: Int, theirs: Int, spreads: [Spread], replies: [Value], offer: Offer?) -> Value {
+  var best = -1.0
+  for spread in spreads { best = max(best, value_of(spread, theirs, replies)) }
+  if offer is some(double) and not tooth_at(mine).needs_ice() {
+    if_accepted = double.rise.apply(double.accepted.values[index_of(mine, theirs)])
+    best = max(best, min(if_accepted, 1.0))
+  }
+
+  // Rounding can carry a sure win just past the whole stake.
+  min(best, 1.0)
+}
+
+fn value_of(spread: Spread, theirs: Int, replies: [Value]) -> F64 {
+  row = index_of(theirs, 0)
   var value = spread.out_chance
-  for (stage, chance) in spread.stages { value -= chance * @values[replies + stage] }
+  for (stage, chance) in spread.stages { value -= chance * replies[row + stage] }
   value
 }
