@@ -17,7 +17,11 @@ const thinking_time = 1500ms
 live saved = storage.slot("match", Record {})
 live replayed = series.replay(@setup.length(), @saved.value.races)
 
-pub live odds = Odds()
+// A target is only solved when a match has one, and not again for each move.
+live button_odds = Odds()
+live target = @setup.target
+
+pub live odds = if @target is some(target) { @button_odds.with_target(target) } else { @button_odds }
 pub live record = @saved.value
 pub live has_started = not @saved.value.races.is_empty() and @replayed is not none
 pub live setup = @saved.value.setup

@@ -1,11 +1,11 @@
 // Grades one decision. Nothing here is ever told how the dice fell afterward.
 import ../rules/dice { Treat }
 import ../rules/position { Position }
-import ./odds { Odds }
+import ./odds { Odds, max_share }
 
 // Values are compared in millionths of the stake, so that a true tie isn't broken by rounding.
 pub const whole_stake = 1_000_000
-pub type Share = Int where -2 * whole_stake <= it <= 2 * whole_stake
+pub type Share = Int where -max_share * whole_stake <= it <= max_share * whole_stake
 
 // A choice that gives up no more than a hundredth of the stake is too close to call a mistake.
 const slack = 10_000
@@ -37,7 +37,7 @@ fn compare(chosen: Share, other: Share, good: Verdict, bad: Verdict) -> Grade {
 }
 
 fn in_millionths(share: F64) -> Share {
-  require share.abs() <= 2.0
+  require share.abs() <= F64(max_share)
   claim never panics
   claim (F64(result) - share * 1e6).abs() <= 0.501
 
@@ -49,7 +49,7 @@ pub fn in_buttons(share: Int, position: Position) -> F64 {
 }
 
 fn treat_share(odds: Odds, position: Position, treat: Treat) -> Share {
-  require position.can_roll()
+  require odds.covers(position) and position.can_roll()
   claim never panics
 
   in_millionths(odds.share_of_treat(position, treat))
@@ -65,7 +65,7 @@ spec fn best_share(odds: Odds, position: Position) -> Int {
 // Where treats win equally many buttons, as they do when a concession is coming anyway, this is
 // the one that's best for the tooth.
 pub fn best_treat(odds: Odds, position: Position) -> Treat {
-  require position.can_roll()
+  require odds.covers(position) and position.can_roll()
   claim never panics
   claim treat_share(odds, position, result) == best_share(odds, position)
 
@@ -79,7 +79,7 @@ pub fn best_treat(odds: Odds, position: Position) -> Treat {
 }
 
 pub fn grade_treat(odds: Odds, position: Position, treat: Treat) -> Grade {
-  require position.can_roll()
+  require odds.covers(position) and position.can_roll()
   claim never panics
   claim result.cost == best_share(odds, position) - treat_share(odds, position, treat)
   claim result.verdict == if result.cost > 10_000 { Verdict.bad_treat } else { Verdict.good_treat }
@@ -94,23 +94,32 @@ pub data Prospects { waiting: Share, accepted: Share }
 
 // Returns none unless a double could be offered here, or has just been.
 pub fn prospects(odds: Odds, position: Position) -> Prospects? {
+  require odds.covers(position)
   claim never panics
   claim (result is not none) == (position.phase == :offered or position.allows(:double))
 
   // An offer and its answer are weighed by the same figures, which are those of whoever offers.
   claim if result is some(found) {
-    turn_start =
-      Position(position.tooth(:left), position.tooth(:right), position.turn, position.cube)
-    doubled = turn_start.after(:double).after(:accept)
+    turn_start = Position(
+      position.tooth(:left),
+      position.tooth(:right),
+      position.turn,
+      position.cube,
+      score: position.score,
+    )
+    offered = turn_start.after(:double)
     found.waiting == best_share(odds, turn_start)
-      and found.accepted == in_millionths(2.0 * odds.share(doubled, position.turn))
+      and found.accepted == in_millionths(odds.share_if_accepted(offered))
+      and if position.score is none {
+        found.accepted == in_millionths(2.0 * odds.share(offered.after(:accept), position.turn))
+      }
   }
 
   start = position.before_offer()
   if not start.allows(:double) { return none }
   Prospects {
     waiting: treat_share(odds, start, best_treat(odds, start)),
-    accepted: in_millionths(2.0 * odds.share(start.after(:double).after(:accept), start.turn)),
+    accepted: in_millionths(odds.share_if_accepted(start.after(:double))),
   }
 }
 

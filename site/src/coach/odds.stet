@@ -1,12 +1,25 @@
 // Reads the solver's answers for any position, including one in the middle of an offer.
 import ../rules/dice { Treat }
 import ../rules/position { Position }
+import ../rules/score { Score, Target }
 import ../rules/side { Side }
+import ./scores { Scores, Span }
 import ./solver { Solution }
 
-pub type Odds { solution: Solution }
+pub type Odds { solution: Solution, scores: Scores }
 
-pub fn Odds.new() -> Odds { Odds { solution: solver.solve() } }
+// These are only for races that are played for buttons.
+pub fn Odds.new() -> Odds { Odds { solution: solver.solve(), scores: Scores() } }
+
+// Adds every score of a match to this target, which for 7 is some twenty times the work.
+pub fn Odds.with_target(self, target: Target) -> Odds {
+  Odds { solution: @solution, scores: scores.solve(@solution, target) }
+}
+
+pub fn Odds.covers(self, position: Position) -> Bool {
+  score = position.score else return true
+  @scores.has(score)
+}
 
 // Returns the chance that this sibling's tooth comes out first, if the race is played to its end.
 pub fn Odds.chance(self, position: Position, side: Side) -> F64 {
@@ -18,37 +31,81 @@ pub fn Odds.chance(self, position: Position, side: Side) -> F64 {
   if side == position.turn { chance } else { 1.0 - chance }
 }
 
-// Returns how many buttons this sibling wins on average, if both play perfectly from here.
-pub fn Odds.worth(self, position: Position, side: Side) -> F64 {
-  F64(position.cube.stake) * @share(position, side)
+// Returns this sibling's chance of winning a match to a target, if both play perfectly from here.
+pub fn Odds.match_chance(self, position: Position, side: Side) -> F64? {
+  @span(position, side)?.at(@share(position, side))
 }
 
-// Returns the same, as a share of the stake.
+fn Odds.span(self, position: Position, side: Side) -> Span? {
+  @scores.outlook(try position.score, side).span(position.cube.stake)
+}
+
+// Returns how many buttons this sibling wins on average, if both play perfectly from here. In a
+// match to a target, every worth is a match chance instead, in percentage points.
+pub fn Odds.worth(self, position: Position, side: Side) -> F64 {
+  @worth_of_share(position, side, @share(position, side))
+}
+
+pub fn Odds.worth_of_share(self, position: Position, side: Side, share: F64) -> F64 {
+  span = @span(position, side) else return F64(position.cube.stake) * share
+  100.0 * span.at(share)
+}
+
+// No double that's accepted is worth more stakes than this, either way.
+pub const max_share = 9
+
+// Returns the same as `worth`, as a share of the stake.
 pub fn Odds.share(self, position: Position, side: Side) -> F64 {
+  require @covers(position)
   claim never panics
-  claim result.abs() <= if position.phase == :offered { 2.0 } else { 1.0 }
+  claim result.abs()
+    <= if position.phase != :offered {
+      1.0
+    } else if position.score is none {
+      2.0
+    } else {
+      F64(max_share)
+    }
 
   share = match position.phase {
     :playing => @movers_share(position)
-    :offered => min(1.0, 2.0 * @movers_share(position.after(:accept)))
+    :offered => min(1.0, @share_if_accepted(position))
     :over => 1.0
   }
 
   if side == position.turn { share } else { -share }
 }
 
+// Returns what a pending offer is worth to whoever made it if it's accepted, as a share of the
+// stake before it.
+pub fn Odds.share_if_accepted(self, position: Position) -> F64 {
+  require @covers(position) and position.phase == :offered
+  claim never panics
+  claim result.abs() <= F64(max_share)
+
+  doubled = @movers_share(position.after(:accept))
+  score = position.score else return 2.0 * doubled
+  @scores.outlook(score, position.turn).rise(position.cube.stake).apply(doubled)
+}
+
 fn Odds.movers_share(self, position: Position) -> solver.Value {
   turn = position.turn
-  @solution.share(position.tooth(turn), position.tooth(turn.other()), position.cube, turn)
+  solution = if position.score is some(score) {
+    @scores.outlook(score, turn).solution
+  } else {
+    @solution
+  }
+
+  solution.share(position.tooth(turn), position.tooth(turn.other()), position.cube, turn)
 }
 
 // Returns what choosing this treat is worth to the sibling who is about to roll.
 pub fn Odds.worth_of_treat(self, position: Position, treat: Treat) -> F64 {
-  F64(position.cube.stake) * @share_of_treat(position, treat)
+  @worth_of_share(position, position.turn, @share_of_treat(position, treat))
 }
 
 pub fn Odds.share_of_treat(self, position: Position, treat: Treat) -> F64 {
-  require position.can_roll()
+  require @covers(position) and position.can_roll()
   claim never panics
   claim result.abs() <= 1.01
 
@@ -63,12 +120,20 @@ pub fn Odds.share_of_treat(self, position: Position, treat: Treat) -> F64 {
   total / F64(rolls.size)
 }
 
-// The odds don't favor a seat. Swapping the siblings' teeth, turn and cube swaps their odds.
+// The odds don't favor a seat. Swapping the siblings' teeth, turn, cube and score swaps their odds.
 pub proof fn seats_are_alike(odds: Odds, one: Position, swapped: Position, side: Side) {
   require swapped.tooth(:left) == one.tooth(:right) and swapped.tooth(:right) == one.tooth(:left)
   require swapped.turn != one.turn and swapped.phase == one.phase
   require swapped.cube.stake == one.cube.stake and swapped.cube.owner == one.cube.owner?.other()
+  require odds.covers(one)
+    and swapped.score == one.score.map(score => Score {
+      left_needs: score.right_needs,
+      right_needs: score.left_needs,
+      first: score.first.other(),
+      is_quiet: score.is_quiet,
+    })
 
   claim odds.share(one, side) == odds.share(swapped, side.other())
   claim odds.chance(one, side) == odds.chance(swapped, side.other())
+  claim odds.match_chance(one, side) == odds.match_chance(swapped, side.other())
 }

@@ -1,4 +1,7 @@
+import random
 import ../rules/cube { Cube }
+import ../rules/moves { wiggle }
+import ../rules/position { Move }
 import ../rules/tooth { Tooth }
 import ./positions { hanging, is_near }
 
@@ -87,4 +90,95 @@ test "every winning chance is what the best treat, or the ice pack, leads to on 
       expect is_near(odds.chance(position, :left), chances.max() else panic("no move"))
     }
   }
+}
+
+// Returns each score that a match to this target can reach.
+fn all_scores(target: Target) -> List<Score> {
+  var found: List<Score> = [Score(target)], at = 0
+  while found.get(at) is some(score) {
+    following =
+      Side.all.flat_map(winner => [1, 2, 4].filter_map(stake => score.after(winner, stake)))
+    for next in following {
+      if not found.has(next) { found.push(next) }
+    }
+
+    at += 1
+  }
+
+  found
+}
+
+fn all_cubes() -> List<Cube> {
+  [Cube()] + Side.all.flat_map(side => List.filled_by(3, i => cube_after(i + 1, side)))
+}
+
+fn match_chance_of(odds: Odds, position: Position, side: Side) -> F64 {
+  odds.match_chance(position, side) else panic("no target")
+}
+
+// Works out a position's match chance from those that its moves lead to, and a finished race's from
+// the opening of the next. It knows nothing of shares or rises. Only the true chances can be equal
+// to this everywhere, since every match ends.
+fn chance_by_moves(odds: Odds, position: Position, side: Side) -> F64 {
+  if position.winner() is some(winner) {
+    next = position.score?.after(winner, position.cube.stake)
+      else return if winner == side { 1.0 } else { 0.0 }
+    return match_chance_of(odds, Position.opening(next.first, score: next), side)
+  }
+
+  actor = position.actor()
+  var chances = [Move.rest, Move.double, Move.accept, Move.concede]
+    .filter(move => position.allows(move))
+    .map(move => match_chance_of(odds, position.after(move), actor))
+  if position.can_roll() {
+    chances += Treat.all.map(treat => {
+      dice.all_rolls(treat).sum(roll => match_chance_of(odds, position.after(:roll(roll)), actor))
+        / 36.0
+    })
+  }
+
+  best = chances.max() else panic("no move")
+  if side == actor { best } else { 1.0 - best }
+}
+
+fn expect_true_chances(odds: Odds, start: Position) {
+  var positions: List<Position> = [start]
+  if start.allows(:double) {
+    positions += [start.after(:double), start.after(:double).after(:concede)]
+  }
+
+  for position in positions {
+    for side in Side.all {
+      expect is_near(match_chance_of(odds, position, side), chance_by_moves(odds, position, side))
+    }
+  }
+}
+
+test "at every score and with every cube, a match chance is what the best move leads to" {
+  set_time_limit(120s)
+  target: Target = each(3, 5, 7)
+  odds = Odds().with_target(target)
+  teeth = all_teeth()
+  var rng = random.new(14)
+  for score in all_scores(target) {
+    expect_true_chances(odds, Position.opening(score.first, score: score))
+    for cube in all_cubes() {
+      for turn in Side.all {
+        pulled = Position(hanging, hanging, turn, cube, score: score).after(wiggle(1, 0))
+        expect is_near(match_chance_of(odds, pulled, :left), chance_by_moves(odds, pulled, :left))
+        for _ in 0..40 {
+          (left, right) = (teeth[rng.below(teeth.size)], teeth[rng.below(teeth.size)])
+          expect_true_chances(odds, Position(left, right, turn, cube, score: score))
+        }
+      }
+    }
+  }
+}
+
+test "with one button to go for each, the match chance is the race's" {
+  odds = Odds().with_target(3)
+  score = Score { left_needs: 1, right_needs: 1, first: :left }
+  position = Position(Tooth { looseness: 20 }, hanging, :left, score: score)
+  expect is_near(match_chance_of(odds, position, :left), 2.0 / 3.0)
+  expect odds.match_chance(Position.opening(:left), :left) is none
 }

@@ -2,7 +2,7 @@
 //
 // A tooth never returns to a state that it has been in, so the solver can start at the finish and
 // work backward, weighing every fall of the dice. Nothing is sampled or estimated.
-import ../rules/cube { Cube }
+import ../rules/cube { Cube, Stake }
 import ../rules/dice { Treat }
 import ../rules/side { Side }
 import ../rules/tooth { Tooth, goal, ouch_level }
@@ -28,10 +28,10 @@ pub proof fn every_turn_advances(tooth: Tooth, roll: dice.Roll) {
 
 // The solver sees a cube from the side of whoever is to move, as a "grip". That's how many times
 // the stake has been doubled, and it's negative if the other sibling holds the cube.
-const max_grip = doublings(cube.max_stake)
+pub const max_grip = doublings(cube.max_stake)
 const grip_count = 2 * max_grip + 1
 
-fn doublings(stake: Int) -> Int { stake.trailing_zeros() }
+pub fn doublings(stake: Int) -> Int { stake.trailing_zeros() }
 
 fn grip_of(cube: Cube, side: Side) -> Int {
   if cube.owner == side { doublings(cube.stake) } else { -doublings(cube.stake) }
@@ -71,7 +71,7 @@ pub fn Solution.first_out_chance(self, mine: Tooth, theirs: Tooth) -> F64 {
 }
 
 // Where a turn can leave a tooth: out, or at one of these stages, each with its chance.
-data Spread { out_chance: F64, stages: List<(Int, F64)> }
+pub type Spread { out_chance: F64, stages: List<(Int, F64)> }
 
 // Returns a spread for each way that a sibling with this tooth may spend a turn.
 fn options(tooth: Tooth) -> List<Spread> {
@@ -94,7 +94,7 @@ fn spread_of(tooth: Tooth, treat: Treat) -> Spread {
   Spread { out_chance: tooth.out_chance(treat), stages }
 }
 
-fn all_options() -> List<List<Spread>> {
+pub fn all_options() -> List<List<Spread>> {
   List.filled_by(stage_count, stage => options(tooth_at(stage)))
 }
 
@@ -123,6 +123,32 @@ pub fn solve() -> Solution {
   }
 
   solution
+}
+
+// Returns each sibling's solution for a race at some score, given the one for buttons. `rise_for` is
+// none wherever the score bars a double, and then all that's left to play for is the tooth.
+pub fn solve_at_score(
+  spreads: [List<Spread>],
+  for_buttons: Solution,
+  rise_for: fn(Side, Stake) -> Rise?,
+) -> (Solution, Solution) {
+  var left = Solution { tables: List.filled(grip_count, for_buttons.at_grip(max_grip)) }
+  var right = copy left
+  for grip in reverse 0..max_grip {
+    stake: Stake = 1 << grip
+    lefts = rise_for(:left, stake).map(rise => left.offer(grip, rise))
+    rights = rise_for(:right, stake).map(rise => right.offer(grip, rise))
+    if grip == 0 {
+      if lefts is none and rights is none { continue }
+      (left.at_grip(0), right.at_grip(0)) = solve_cube(spreads, lefts, rights)
+      continue
+    }
+
+    if lefts is not none { (left.at_grip(grip), right.at_grip(-grip)) = solve_cube(spreads, lefts, none) }
+    if rights is not none { (right.at_grip(grip), left.at_grip(-grip)) = solve_cube(spreads, rights, none) }
+  }
+
+  (left, right)
 }
 
 // Returns both siblings' tables for one place of the cube, given the double that each may offer.
