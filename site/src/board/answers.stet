@@ -3,6 +3,7 @@ import ../coach/notes { Choice }
 import ../game
 import ../rules/cube { max_stake }
 import ../screens
+import ./story
 
 pub view Answers() {
   if game.position.phase == :over {
@@ -30,8 +31,10 @@ view CubeChoices(stake: Int) {
     <ChoiceButton choice={:double} label="Double to {2 * stake}"/>
   } else if stake == max_stake {
     <span>"Pick a treat. The stake can go no higher."</span>
+  } else if game.position.cube.owner is some(owner) and game.position.may_double(owner) {
+    <span>"Pick a treat. {game.name(owner)} holds the cube."</span>
   } else {
-    <span>"Pick a treat. {game.name(game.position.turn.other())} holds the cube."</span>
+    <span>"Pick a treat. {story.who_may_double(game.position, game.setup)}."</span>
   }
 }
 

@@ -4,6 +4,7 @@ import ../rules/cube { max_stake }
 import ../rules/position { Position }
 import ../rules/side { Side }
 import ../words
+import ./story
 
 // Turning by this many degrees packs buttons evenly, like the seeds of a sunflower.
 const golden_angle = 137.5
@@ -27,10 +28,8 @@ pub view Stake() {
         "{game.name(game.position.turn)} offers {proposed_stake(game.position)}"
       } else if @cube.stake == max_stake {
         "That’s the limit"
-      } else if @cube.owner is some(owner) {
-        "Only {game.name(owner)} may double"
       } else {
-        "Either may double"
+        {story.who_may_double(game.position, game.setup)}
       }
     </p>
   </section>

@@ -1,6 +1,7 @@
 // Says what has just happened, what happens next, and whom the table is looking at.
 import ../record { Setup }
 import ../rules/dice { Treat }
+import ../rules/position { Position }
 import ../rules/race { Race }
 import ../rules/series { Series }
 import ../rules/side { Side }
@@ -37,6 +38,15 @@ pub fn what_is_next(played: Series, setup: Setup) -> Text {
     :over => "{name} wins {words.buttons(position.cube.stake)}"
     :offered => "Will {name} accept?"
     :playing => if position.can_roll() { "{name}’s turn" } else { "{name} needs the ice pack" }
+  }
+}
+
+pub fn who_may_double(position: Position, setup: Setup) -> Text {
+  if position.is_quiet() { return "Quiet race: no doubling" }
+  match Side.all.filter(side => position.may_double(side)) {
+    [] => "Nobody may double"
+    [side] => "Only {setup.name(side)} may double"
+    else => "Either may double"
   }
 }
 

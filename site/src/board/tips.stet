@@ -6,6 +6,7 @@ import ../coach/rivals { Rival }
 import ../game
 import ../preferences
 import ../review/remarks
+import ../rules/position { Position }
 import ../rules/series { Series }
 import ../rules/side { Side }
 import ../words
@@ -68,14 +69,20 @@ fn tip(odds: Odds, played: Series) -> Text {
     :rest => panic("nobody is asked about the ice pack")
   }
 
-  "Your chance is {words.percent(odds.chance(position, position.actor()))}. I’d {deed}."
+  "Your chance is {chances_of(odds, position, position.actor())}. I’d {deed}."
+}
+
+fn chances_of(odds: Odds, position: Position, side: Side) -> Text {
+  in_race = words.percent(odds.chance(position, side))
+  in_match = odds.match_chance(position, side) else return in_race
+  "{in_race} in this race, and {words.percent(in_match)} in the match"
 }
 
 view Chances() {
   <p class="chances">
     for side in Side.all {
       <strong class={side.name}>
-        "{game.name(side)} {words.percent(game.odds.chance(game.position, side))}"
+        "{game.name(side)} {chances_of(game.odds, game.position, side)}"
       </strong>
     }
   </p>

@@ -70,7 +70,9 @@ fn Rival.accepts(self, odds: Odds, position: Position) -> Bool {
 
 fn Rival.pick_treat(self, odds: Odds, position: Position) -> Treat {
   tooth = position.tooth(position.turn)
-  best = grade.best_treat(odds, position)
+
+  // Only Otto minds the score.
+  best = grade.best_treat(odds, if self == :otto { position } else { position.for_buttons() })
   match self {
     :pip if tooth.out_chance(best) == 0.0 => :toffee
     :mabel if tooth.ouch_chance(best) > 0.0 => if tooth.ouch_chance(:apple) > 0.0 {

@@ -1,5 +1,6 @@
 import random
 import ../rules/race { Race }
+import ../rules/score { Score }
 import ../rules/side { Side }
 import ./grade { Verdict }
 import ../rules/tooth
@@ -58,4 +59,46 @@ test "Mabel accepts an even race, and even Pip concedes a lost one" {
   odds = Odds()
   expect Rival.mabel.choose(odds, Position.opening(:left).after(:double)) == :accept
   expect Rival.pip.choose(odds, Position(hanging, hanging, :left).after(:double)) == :concede
+}
+
+// The rival plays both sides of 30 matches to 5, and every move has to be allowed.
+fn notes_on_matches(rival: Rival) -> List<Note> {
+  odds = Odds().with_target(5)
+  var rng = random.new(7), found = List<Note>()
+  for _ in 0..30 {
+    var next: Score? = Score(5)
+    while next is some(score) {
+      var race = Race(score.first, score: score)
+      while not race.is_over() {
+        expect race.play(rival.choose(odds, race.position).with_dice(rng.below(6), rng.below(6)))
+      }
+
+      found.append(notes.notes_on(odds, race.steps))
+      next = score.after(race.position.turn, race.position.cube.stake)
+    }
+  }
+
+  found
+}
+
+test "Otto gives nothing away in a match to a target either" {
+  set_time_limit(120s)
+  found = notes_on_matches(:otto)
+  expect found.all(note => (note.doubling?.cost else 0) == 0 and (note.treat?.cost else 0) == 0)
+  expect count(found, :good_accept) > 10 and count(found, :good_concede) > 10
+}
+
+test "Pip and Mabel choose as they would for buttons, wherever the score lets them" {
+  set_time_limit(120s)
+  rival = each(Rival.pip, Rival.mabel)
+  odds = Odds()
+  for note in notes_on_matches(rival) {
+    position = note.position
+    habit = rival.choose(odds, position.for_buttons())
+    if habit == :double and not position.allows(:double) {
+      expect note.choice == :roll(rival.pick_treat(odds, position.for_buttons()))
+    } else {
+      expect note.choice == habit
+    }
+  }
 }

@@ -75,6 +75,8 @@ pub fn Position.may_double(self, side: Side) -> Bool {
   @cube.is_open_to(side) and (@score?.lets_double(side, @cube.stake) else true)
 }
 
+pub fn Position.is_quiet(self) -> Bool { @score?.is_quiet else false }
+
 pub fn Position.allows(self, move: Move) -> Bool {
   // Nothing follows the end of a race, and an offer can get either answer but nothing else.
   claim if @phase == :over { not result }
@@ -146,6 +148,9 @@ pub fn Position.after(self, move: Move) -> Position {
 pub fn Position.before_offer(self) -> Position {
   if @phase == :offered { Position { ..self, phase: :playing } } else { self }
 }
+
+// Returns this position as it would be with no score to mind.
+pub fn Position.for_buttons(self) -> Position { Position { ..self, score: none } }
 
 fn Position.end_turn(self, tooth: Tooth) -> Position {
   require @phase == :playing
