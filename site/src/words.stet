@@ -30,7 +30,12 @@ pub fn roll_result(roll: Roll) -> Text {
 
 pub fn buttons(count: Int) -> Text { count.with_noun("button", "buttons") }
 
-// Words a number of buttons that's won or lost on average.
+// Words a match chance that's in percentage points. Rounding can carry a sure loss just below zero.
+pub fn match_percent(points: F64) -> Text { "{points.abs().to_fixed(2)}%" }
+
+expect [-1e-5, 57.349, 100.0].map(match_percent) == ["0.00%", "57.35%", "100.00%"]
+
+// Words a number of buttons, or of percentage points, that's won or lost on average.
 pub fn average(amount: F64) -> Text {
   digits = amount.abs().to_fixed(2)
   if digits == "0.00" { digits } else if amount > 0.0 { "+{digits}" } else { "−{digits}" }

@@ -21,6 +21,7 @@
 .verdict h2, .report h3, .report dt, .race h2 { overflow-wrap: anywhere }
 .verdict h2 { font-size: clamp(1.4rem, 3vw, 2rem) }
 .verdict p { margin-top: 4px; color: #e6dcff; font-size: 1.1rem }
+.units { grid-column: 1 / -1; color: #e6dcff; font-size: .9rem; text-align: center }
 
 .report { display: grid; grid-template-rows: auto 1fr auto; gap: 8px; padding: 12px 16px }
 .report h3 { color: var(--side); font-size: 1.25rem }
@@ -43,6 +44,7 @@
 
 .call { display: grid; grid-template-rows: auto 1fr auto; gap: 8px; padding: 12px; border-radius: 12px; background: var(--tone-tint) }
 .call:nth-child(2):last-child { grid-column: 2 / -1 }
+.call em { font-style: normal; font-weight: 700 }
 .call header { display: flex; flex-wrap: wrap; align-items: center; gap: 4px 8px }
 .call .tag { color: #fff; background: var(--tone) }
 

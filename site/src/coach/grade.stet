@@ -44,9 +44,8 @@ fn in_millionths(share: F64) -> Share {
   (share * F64(whole_stake)).round().to_int() else panic("a position's worth is always a number")
 }
 
-pub fn in_buttons(share: Int, position: Position) -> F64 {
-  F64(share) / F64(whole_stake) * F64(position.cube.stake)
-}
+// Turns millionths of a stake, a button or a percentage point into whole ones.
+pub fn from_millionths(millionths: Int) -> F64 { F64(millionths) / 1e6 }
 
 fn treat_share(odds: Odds, position: Position, treat: Treat) -> Share {
   require odds.covers(position) and position.can_roll()

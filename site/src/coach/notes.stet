@@ -4,7 +4,7 @@ import ../rules/position { Move, Position }
 import ../rules/race { Step }
 import ../rules/side { Side }
 import ./grade { Grade, Verdict }
-import ./odds { Odds }
+import ./odds { Odds, StakeWorth }
 
 // What a sibling decided, which is a move without the fall of its dice.
 pub type Choice = roll(Treat) | rest | double | accept | concede
@@ -38,13 +38,22 @@ pub data Note {
   turn_number: Int,
   doubling: Grade?,
   treat: Grade?,
-}
+  stake_worth: StakeWorth,
+} where position.score is not none or stake_worth == position.cube.stake * 1_000_000
 
 pub fn Note.actor(self) -> Side { @position.actor() }
 
-// These two are in buttons.
-pub fn Note.doubling_cost(self) -> F64 { grade.in_buttons(@doubling?.cost else 0, @position) }
-pub fn Note.treat_cost(self) -> F64 { grade.in_buttons(@treat?.cost else 0, @position) }
+// Turns a cost in millionths of the stake into millionths of a button, or of a percentage point in a
+// match to a target.
+pub fn Note.price(self, cost: Int) -> Int {
+  claim if @position.score is none { result == cost * @position.cube.stake }
+
+  cost * @stake_worth / grade.whole_stake
+}
+
+// These two are in buttons or percentage points.
+pub fn Note.doubling_cost(self) -> F64 { grade.from_millionths(@price(@doubling?.cost else 0)) }
+pub fn Note.treat_cost(self) -> F64 { grade.from_millionths(@price(@treat?.cost else 0)) }
 
 // Returns the verdict if this was an offer, an answer or a missed double.
 pub fn Note.call(self) -> Verdict? {
@@ -59,6 +68,15 @@ pub fn Note.call(self) -> Verdict? {
 
 pub spec fn Note.is_on_timing(self) -> Bool {
   @call() is some(:early | :late | :just_right | :missed)
+}
+
+// Returns true if this offer, answer or wait is a mistake at this score but wouldn't be when playing
+// for buttons, or the reverse.
+pub fn Note.is_changed_by_score(self, odds: Odds) -> Bool {
+  if @position.score is none { return false }
+  given = @doubling else return false
+  for_buttons = grade_doubling(odds, @position.for_buttons(), @choice, false) else return false
+  given.verdict.is_mistake != for_buttons.verdict.is_mistake
 }
 
 // Every offer, answer and treat has a grade of its own kind. So does a roll that passed up a
@@ -177,6 +195,7 @@ fn note_on(odds: Odds, earlier: [Step], position: Position, choice: Choice) -> N
     turn_number: earlier.count(step => step.is_turn_of(position.turn)) + 1,
     doubling: grade_doubling(odds, position, choice, was_due),
     treat: if choice is :roll(treat) { grade.grade_treat(odds, position, treat) } else { none },
+    stake_worth: odds.stake_worth(position),
   }
 }
 

@@ -6,6 +6,8 @@ import ../rules/side { Side }
 import ./scores { Scores, Span }
 import ./solver { Solution }
 
+pub type StakeWorth = Int where 0 <= it <= 64_000_000
+
 pub type Odds { solution: Solution, scores: Scores }
 
 // These are only for races that are played for buttons.
@@ -49,6 +51,16 @@ pub fn Odds.worth(self, position: Position, side: Side) -> F64 {
 pub fn Odds.worth_of_share(self, position: Position, side: Side, share: F64) -> F64 {
   span = @span(position, side) else return F64(position.cube.stake) * share
   100.0 * span.at(share)
+}
+
+// Returns what one stake is worth, in millionths of a button or of a percentage point.
+pub fn Odds.stake_worth(self, position: Position) -> StakeWorth {
+  require @covers(position)
+  claim never panics
+  claim if position.score is none { result == position.cube.stake * 1_000_000 }
+
+  span = @span(position, position.turn) else return position.cube.stake * 1_000_000
+  (100.0 * span.half_gap() * 1e6).round().to_int() else panic("a chance is always a number")
 }
 
 // No double that's accepted is worth more stakes than this, either way.

@@ -12,7 +12,7 @@ import ./solver { Rise, Solution, Spread, doublings, max_grip }
 type Chance = F64 where 0.0 <= it <= 1.0
 
 // A sibling's chances in the match after losing a stake, and after winning it.
-pub data Span { losing: Chance, winning: Chance }
+pub data Span { losing: Chance, winning: Chance } where losing < winning
 
 pub fn Span.middle(self) -> F64 { (@winning + @losing) / 2.0 }
 pub fn Span.half_gap(self) -> F64 { (@winning - @losing) / 2.0 }

@@ -1,4 +1,5 @@
 // Splits the result of a match into what the siblings chose and what the dice did.
+import ../rules/position { Position }
 import ../rules/race { Race, Step }
 import ../rules/side { Side }
 import ./grade { Grade, Verdict }
@@ -6,18 +7,30 @@ import ./notes { Note }
 import ./odds { Odds }
 
 // A sibling's lead is their luck, less what their own choices cost, plus what the other's choices
-// cost. The luck is in buttons.
+// cost. The luck is in buttons. In a match to a target, all of these are in percentage points, and
+// they add up to how far the match chance has moved from an even start.
 pub data Tally { luck: F64, costs: Costs, calls: List<CallCount> }
 
 pub data CallCount { key verdict: Verdict, count: Int }
 
-// What one sibling's choices gave away, in millionths of a button.
+// What one sibling's choices gave away, in millionths of a button or of a point.
 pub data Costs { doubling_mistakes: Int = 0, treat_mistakes: Int = 0, close_calls: Int = 0 }
 
 pub fn Costs.mistakes(self) -> Int { @doubling_mistakes + @treat_mistakes }
 pub fn Costs.total(self) -> Int { @mistakes() + @close_calls }
 
-pub fn in_buttons(millionths: Int) -> F64 { F64(millionths) / F64(grade.whole_stake) }
+pub const even_start = 50.0
+
+// Returns a sibling's match chance after this finished race, in percentage points. That's none
+// unless the match has a target.
+pub fn chance_after(odds: Odds, race: Race, side: Side) -> F64? {
+  require race.is_over()
+
+  (score, winner) = (try race.position.score, race.position.turn)
+  next = score.after(winner, race.position.cube.stake)
+    else return if winner == side { 100.0 } else { 0.0 }
+  odds.worth(Position.opening(next.first, score: next), side)
+}
 
 pub fn tally_of(odds: Odds, races: [Race], side: Side) -> Tally {
   spec graded = races.flat_map(race => notes.notes_on(odds, race.steps))
@@ -26,7 +39,8 @@ pub fn tally_of(odds: Odds, races: [Race], side: Side) -> Tally {
 
   all_notes = races.flat_map(race => notes.notes_on(odds, race.steps))
   Tally {
-    luck: races.sum(race => luck_in(odds, race, side)),
+    luck: luck_of_openings(odds, races, side)
+      + races.sum(race => race.steps.sum(step => luck_of(odds, step, side))),
     costs: add_up_costs(all_notes, side),
     calls: count_calls(all_notes, side),
   }
@@ -35,7 +49,7 @@ pub fn tally_of(odds: Odds, races: [Race], side: Side) -> Tally {
 // Returns what this grade cost a sibling, if it's theirs and over `floor` millionths of the stake.
 spec fn cost_over(floor: Int, given: Grade?, note: Note, side: Side) -> Int {
   cost = given?.cost else 0
-  if note.actor() == side and cost > floor { cost * note.position.cube.stake } else { 0 }
+  if note.actor() == side and cost > floor { note.price(cost) } else { 0 }
 }
 
 // A mistake is a double, a wait, an answer or a treat that by itself cost over a hundredth of the
@@ -63,15 +77,14 @@ fn add_up_costs(all_notes: [Note], side: Side) -> Costs {
   var costs = Costs {}
   for note in all_notes {
     if note.actor() != side { continue }
-    stake = note.position.cube.stake
     if note.doubling is some(given) {
       edit line = if given.verdict.is_mistake { costs.doubling_mistakes } else { costs.close_calls }
-      line += given.cost * stake
+      line += note.price(given.cost)
     }
 
     if note.treat is some(given) {
       edit line = if given.verdict.is_mistake { costs.treat_mistakes } else { costs.close_calls }
-      line += given.cost * stake
+      line += note.price(given.cost)
     }
   }
 
@@ -114,10 +127,15 @@ fn count_calls(all_notes: [Note], side: Side) -> List<CallCount> {
   rows
 }
 
-// Going first is worth a little, and that counts as luck since nobody chooses it.
-fn luck_in(odds: Odds, race: Race, side: Side) -> F64 {
-  opening = race.steps.first() else return 0.0
-  odds.worth(opening.before, side) + race.steps.sum(step => luck_of(odds, step, side))
+// Going first is worth a little, and that counts as luck since nobody chooses it. A match chance
+// already takes in who goes first in the later races, so there it only counts once.
+fn luck_of_openings(odds: Odds, races: [Race], side: Side) -> F64 {
+  openings = races.filter_map(race => race.steps.first()?.before)
+  if openings.first() is some(opening) and opening.score is not none {
+    return odds.worth(opening, side) - even_start
+  }
+
+  openings.sum(opening => odds.worth(opening, side))
 }
 
 // Returns how much better this step's dice fell for a sibling than they do on average.

@@ -6,8 +6,9 @@ test "a missed double and a weak treat are charged separately" {
   odds = Odds()
   before = tally_of(odds, [race_of(to_last_roll)], :left).costs
   after = tally_of(odds, [race_of(to_last_roll + [wiggle(1, 0)])], :left).costs
-  expect in_buttons(after.doubling_mistakes - before.doubling_mistakes).to_fixed(3) == "0.333"
-  expect in_buttons(after.treat_mistakes - before.treat_mistakes).to_fixed(3) == "1.333"
+  expect grade.from_millionths(after.doubling_mistakes - before.doubling_mistakes).to_fixed(3)
+    == "0.333"
+  expect grade.from_millionths(after.treat_mistakes - before.treat_mistakes).to_fixed(3) == "1.333"
 }
 
 // Juno rolls for two buttons, and the wait and the treat each cost this many millionths of that.
@@ -24,6 +25,7 @@ fn costs_of_roll(wait_cost: Int, treat_cost: Int) -> Costs {
       verdict: if treat_cost > 10_000 { :bad_treat } else { :good_treat },
       cost: treat_cost,
     },
+    stake_worth: 2_000_000,
   }
 
   add_up_costs([note], :left)
@@ -57,7 +59,7 @@ test "luck and choices add up to the result, however the races are played" (
 
     // Each grade is rounded to a millionth of its stake.
     rounding = 2e-6 * F64(race.steps.size * race.position.cube.stake)
-    edge = in_buttons(right.costs.total() - left.costs.total())
+    edge = grade.from_millionths(right.costs.total() - left.costs.total())
     expect (left.luck + edge - F64(lead)).abs() < rounding
     expect (left.luck + right.luck).abs() < 1e-9
   }

@@ -52,16 +52,24 @@ view Call(note: Note, verdict: Verdict) {
       <span class="tag">{verdict.label}</span>
       <strong>{remarks.title(note, game.setup)}</strong>
     </header>
-    <p>{remarks.explanation(verdict, prospects, @chance)}</p>
+    <p>
+      {remarks.explanation(verdict, prospects, @chance)}
+      if note.is_changed_by_score(game.odds) { " " <em>"The score changes this one."</em> }
+    </p>
     <dl class="options">
       for option in options(note, prospects) {
         <div class.chosen={option.is_chosen}>
           <dt>{option.label}</dt>
-          <dd>{words.average(grade.in_buttons(option.share, note.position))}</dd>
+          <dd>{figure(option.share, note.position)}</dd>
         </div>
       }
     </dl>
   </div>
+}
+
+fn figure(share: Int, position: Position) -> Text {
+  worth = game.odds.worth_of_share(position, position.actor(), grade.from_millionths(share))
+  if position.score is none { words.average(worth) } else { words.match_percent(worth) }
 }
 
 data Option { key label: Text, share: Int, is_chosen: Bool }

@@ -44,12 +44,13 @@ pub fn explanation(verdict: Verdict, prospects: Prospects, chance: F64) -> Text 
   }
 }
 
-// These two are in millionths of a button. A smaller gap than this doesn't make either sibling the
-// better player.
-const even_play = 50_000
-
-// A sibling whose mistakes cost more than this in an average race isn't praised.
-const good_play = 250_000
+// A smaller gap than `even_play` doesn't make either sibling the better player, and one whose
+// mistakes cost more than `good_play` in an average race isn't praised. Both are in millionths of
+// the unit.
+table Unit | even_play: Int | good_play: Int {
+  button   | 50_000         | 250_000
+  point    | 500_000        | 2_000_000
+}
 
 pub fn overall(
   left: Costs,
@@ -58,8 +59,9 @@ pub fn overall(
   leader: Side?,
   setup: Setup,
 ) -> Text {
-  praise_limit = good_play * finished_races
-  if (left.total() - right.total()).abs() < even_play {
+  unit: Unit = if setup.target is none { :button } else { :point }
+  praise_limit = unit.good_play * finished_races
+  if (left.total() - right.total()).abs() < unit.even_play {
     return if max(left.mistakes(), right.mistakes()) <= praise_limit {
       "You chose equally well, so the dice did the talking."
     } else {

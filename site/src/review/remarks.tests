@@ -51,3 +51,21 @@ test "level siblings only chose equally well if each one's mistakes are within t
       == "Your mistakes canceled out, so the dice did the talking."
   }
 }
+
+const to_five = Setup { target: 5 }
+
+test "in a match to a target, costs that differ by under half a point are level" {
+  expect overall(slips(499_999), slips(0), 1, :right, to_five).starts_with("You chose equally well")
+  expect overall(slips(500_000), slips(0), 1, :right, to_five)
+    == "Sam made the better choices, and has the buttons to show for it."
+}
+
+test "in a match to a target, praise stops just past 2 points of mistakes a race" {
+  races = each(1, 13)
+  (at_limit, over, worse) =
+    (slips(2_000_000 * races), slips(2_000_000 * races + 1), slips(99_000_000))
+  expect overall(at_limit, worse, races, :right, to_five).ends_with("the buttons will come.")
+  expect overall(over, worse, races, :right, to_five).ends_with("the dice had other ideas.")
+  expect overall(at_limit, at_limit, races, :right, to_five).starts_with("You chose equally well")
+  expect overall(at_limit, over, races, :right, to_five).starts_with("Your mistakes canceled out")
+}

@@ -1,5 +1,6 @@
 // The top of the review: the result, and how much of it was earned.
 import ../art/fairy { Fairy }
+import ../coach/grade
 import ../coach/tally { Tally }
 import ../game
 import ../rules/side { Side }
@@ -32,6 +33,9 @@ pub view Summary() {
     </header>
     <ReportCard side={:left} own={@left} theirs={@right}/>
     <ReportCard side={:right} own={@right} theirs={@left}/>
+    if game.setup.target is not none {
+      <p class="units">"These figures are percentage points of the chance to win the match."</p>
+    }
   </section>
 }
 
@@ -51,6 +55,12 @@ view PlayOn() {
 }
 
 view ReportCard(side: Side, own: Tally, theirs: Tally) {
+  live match_chance = if game.played.decided_races().last() is some(race) {
+    tally.chance_after(game.odds, race, side)
+  } else {
+    none
+  }
+
   <article class="report sheet {side.name}">
     <h3>{game.name(side)}</h3>
     <p class="calls">
@@ -60,16 +70,23 @@ view ReportCard(side: Side, own: Tally, theirs: Tally) {
       if own.calls.is_empty() { <span class="tag">"No doubles to offer or answer"</span> }
     </p>
     <dl>
+      if @match_chance is not none {
+        <div><dt>"Even start"</dt><dd>{tally.even_start.to_fixed(2)}</dd></div>
+      }
       <Entry label="Doubling mistakes" millionths={-own.costs.doubling_mistakes}/>
       <Entry label="Treat mistakes" millionths={-own.costs.treat_mistakes}/>
       <Entry label="{game.name(side.other())}’s mistakes" millionths={theirs.costs.mistakes()}/>
       <Entry label="Close calls" millionths={theirs.costs.close_calls - own.costs.close_calls}/>
       <div><dt>"Luck"</dt><dd>{words.average(own.luck)}</dd></div>
-      <div class="total"><dt>"Buttons"</dt><dd>{words.signed(game.played.lead(side))}</dd></div>
+      if @match_chance is some(points) {
+        <div class="total"><dt>"Match chance"</dt><dd>{words.match_percent(points)}</dd></div>
+      } else {
+        <div class="total"><dt>"Buttons"</dt><dd>{words.signed(game.played.lead(side))}</dd></div>
+      }
     </dl>
   </article>
 }
 
 view Entry(label: Str, millionths: Int) {
-  <div><dt>{label}</dt><dd>{words.average(tally.in_buttons(millionths))}</dd></div>
+  <div><dt>{label}</dt><dd>{words.average(grade.from_millionths(millionths))}</dd></div>
 }
