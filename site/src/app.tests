@@ -164,6 +164,37 @@ test "the choice of length says what the coach plays for" {
     == ["The coach plays for every button, whatever the score.", "3 races"]
 }
 
+test "a target takes the place of a count of races, and the coach then plays to win the match" {
+  set_time_limit(120s)
+  target = each(3, 5, 7)
+  tab = open_tab("/")
+  choice = css(".length small, .length [aria-pressed=true]")
+  tab.click("First to {target}")
+  expect tab.texts(choice) == ["The coach plays to win the match.", "First to {target}"]
+  tab.click("Start wobbling")
+  expect tab.is_visible("Race 1, first to {target}")
+
+  tab.click("New match")
+  expect tab.texts(choice)[1] == "First to {target}"
+  tab.click("3 races")
+  expect tab.texts(choice) == ["The coach plays for every button, whatever the score.", "3 races"]
+  tab.click("Start wobbling")
+  expect tab.is_visible("Race 1 of 3")
+}
+
+test "the rules explain a match to a target" {
+  tab = open_tab("/")
+  tab.click("Rules")
+  for words in [
+    "First to 3, 5 or 7",
+    "would already win you the match",
+    "quiet race",
+    "plays to win the match",
+  ] {
+    expect tab.has_text(css("dialog"), words)
+  }
+}
+
 test "a match needs two different names" {
   tab = open_tab("/")
   tab.type("Your name", "Pip")
@@ -242,7 +273,16 @@ test "a match that was saved before there were targets still opens" {
 
 test "a new match can be started over one that can't be read" {
   tab = open_match([[]])
-  tab.store(:local, "match", each("", "\{", `{"setup":{"race_count":0},"races":[[]]}`))
+  tab.store(
+    :local,
+    "match",
+    each(
+      "",
+      "\{",
+      `{"setup":{"race_count":0},"races":[[]]}`,
+      `{"setup":{"target":9},"races":[[]]}`,
+    ),
+  )
   tab.reload()
   tab.click("Start wobbling")
   expect tab.is_visible("Race 1 of 3") and tab.is_visible("Juno’s turn")

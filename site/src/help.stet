@@ -24,13 +24,21 @@ pub view Help(on.close) {
       "sibling can concede, and lose the stake as it stands, or accept and take the cube. Only the "
       "cube’s holder may double next, up to {max_stake}. The most buttons wins the match."
     </p>
+    <h3>"First to 3, 5 or 7"</h3>
+    <p>
+      "Races go on until a sibling has at least that many buttons. You may not double if winning the "
+      "present stake would already win you the match. The first time that anyone is exactly one "
+      "button short, the next race is the quiet race, where nobody may double. A match has one at most."
+    </p>
     <h3>"The coach"</h3>
     <p>
-      "She knows the odds of every position, and counts every button alike, whatever the score. "
+      "She knows the odds of every position. In a match of so many races, she counts every button "
+      "alike, whatever the score. In a match to a target, she plays to win the match, and spare "
+      "buttons count for nothing. "
       "An offer is " <span class="tag early">"Early"</span> " if waiting was clearly better, "
       <span class="tag late">"Late"</span> " if it was already due one roll earlier, and "
       "otherwise " <span class="tag good">"Just right"</span> ". Her rule of thumb is to double at "
-      "about 70%, and to accept with about one chance in four."
+      "about 70%, and to accept with about one chance in four. With a target, the score can change both."
     </p>
     <h3>"Keys"</h3>
     <shortcuts.Sheet commands={keys.commands}/>

@@ -3,7 +3,8 @@ import json
 import test_tabs { BrowserTab, css, open_tab, wait }
 import ./opening { open_match }
 import ./record { Record, Setup }
-import ./rules/moves { conceded_race }
+import ./rules/moves { conceded_race, through_the_quiet_race, wiggle }
+import ./rules/position { Move }
 import ./rules/side { Side }
 
 with test_tabs
@@ -33,6 +34,20 @@ test "a whole match can be played against each computer sibling" {
   expect tab.texts(css("[role=tab]")) == ["Race 1", "Race 2", "Race 3"]
   totals = tab.texts(css(".total dd")).filter_map(text => text.replace("−", "-").to_int())
   expect totals == [won[0] - won[1], won[1] - won[0]]
+}
+
+test "a whole match to a target can be played against each computer sibling" {
+  set_time_limit(120s)
+  tab = open_tab("/")
+  tab.click(each("Pip, age 6", "Mabel, age 8", "Otto, age 11"))
+  tab.click("First to 3")
+  tab.click("Start wobbling")
+  play_to_the_end(tab)
+  won = tab.texts(css(".winnings")).filter_map(text => text.cut(' ').0.to_int())
+  expect won.count(buttons => buttons >= 3) == 1
+  tab.click("Coach’s review")
+  expect tab.texts(css(".total dd"))
+    == won.map(buttons => Text(if buttons >= 3 { "100.00%" } else { "0.00%" }))
 }
 
 test "every screen fits a small phone, even with a wide name" {
@@ -91,6 +106,31 @@ test "the longest match fits 320 pixels after each of its last moves, and on eve
   for label in [
     "Coach’s review", "Rematch", "Keep the review", "Back to the match", "New match", "Rules",
   ] {
+    wait(1s)
+    tab.click(label)
+    expect_fit(tab)
+  }
+}
+
+test "a match to a target fits 320 pixels with wide names, both chances and a tip" {
+  set_time_limit(120s)
+  setup = Setup { left_name: "WWWWWWWWWWWW", right_name: "MMMMMMMMMMMM", target: 3 }
+  tab = open_match([[]], setup: setup)
+  tab.resize(320, 700)
+  tab.click("Show the odds")
+  earlier = through_the_quiet_race()
+  for races in [
+    earlier[..2] + [[]],
+    earlier + [[wiggle(1, 0)]],
+    earlier + [[Move.double]],
+    earlier,
+  ] {
+    tab.store(:local, "match", json.encode(Record { setup, races }))
+    if tab.is_visible("Ask the coach") { tab.click("Ask the coach") }
+    expect_fit(tab)
+  }
+
+  for label in ["Coach’s review", "Back to the match", "New match", "Rules"] {
     wait(1s)
     tab.click(label)
     expect_fit(tab)

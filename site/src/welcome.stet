@@ -3,6 +3,7 @@ import ./art/face { Face }
 import ./coach/rivals { Rival }
 import ./game
 import ./record { Setup }
+import ./rules/score { Target }
 import ./rules/series { RaceCount }
 import ./rules/tooth { Tooth, goal, ouch_level }
 import ./art/props { TreatPicture }
@@ -10,6 +11,7 @@ import ./art/fairy { Fairy }
 import ./screens
 
 const race_counts: List<RaceCount> = [1, 3, 5, 7]
+const targets: List<Target> = [3, 5, 7]
 
 pub view Welcome() {
   var setup = game.setup
@@ -98,15 +100,28 @@ view Details(edit setup: Setup) {
     <label>"Their name" <input maxlength="12" value={edit @setup.right_name}/></label>
   }
   <div class="length">
-    <small>"The coach plays for every button, whatever the score."</small>
+    <small>
+      if @setup.target is none {
+        "The coach plays for every button, whatever the score."
+      } else {
+        "The coach plays to win the match."
+      }
+    </small>
     <div class="segmented" role="group" aria-label="Length of the match">
       for count in race_counts {
         <button
           type="button"
-          aria-pressed={@setup.race_count == count}
-          on.click={@setup.race_count = count}
+          aria-pressed={@setup.length() == :races(count)}
+          on.click={@setup = Setup { ..@setup, race_count: count, target: none }}
         >
           {count.with_noun("race", "races")}
+        </button>
+      }
+    </div>
+    <div class="segmented" role="group" aria-label="Target of the match">
+      for target in targets {
+        <button type="button" aria-pressed={@setup.target == target} on.click={@setup.target = target}>
+          "First to {target}"
         </button>
       }
     </div>

@@ -58,6 +58,7 @@
 .tip p { width: fit-content; padding: 6px 14px; border: var(--outline); border-radius: 16px 16px 16px 2px; background: var(--sheet) }
 .first-word { display: flex; flex-wrap: wrap; gap: 4px 16px }
 .chances { display: flex; flex-wrap: wrap; gap: 0 14px }
+.chances.both { flex-direction: column; font-size: .9rem }
 .chances strong { color: var(--side) }
 
 @media (max-width: 860px) {

@@ -32,6 +32,7 @@
 .report .total { margin-top: 4px; padding-top: 4px; border-top: var(--outline); font-weight: 700 }
 
 .races { padding: 8px clamp(10px, 2vw, 20px) 20px }
+.races [role="tablist"] { flex-wrap: wrap; row-gap: 0 }
 .race { display: grid; grid-template-columns: minmax(0, 1fr); gap: 14px; padding-top: 16px }
 .race h2 { font-size: 1.3rem }
 

@@ -115,6 +115,9 @@ test "all 13 races of the longest match can be opened at 320 pixels" {
   set_time_limit(120s)
   tab = open_review(longest_match(), Setup { target: 7 })
   tab.resize(320, 700)
+
+  // None is hidden off the side, where nobody would know to look for it.
+  expect not tab.overflows_horizontally(css("[role=tablist]"))
   for number in 1..=13 {
     tab.click("Race {number}")
     expect tab.texts(css("[role=tab][aria-selected=true]")) == ["Race {number}"]
