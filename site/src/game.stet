@@ -21,7 +21,12 @@ live replayed = series.replay(@setup.length(), @saved.value.races)
 live button_odds = Odds()
 live target = @setup.target
 
-pub live odds = if @target is some(target) { @button_odds.with_target(target) } else { @button_odds }
+pub live odds = if @target is some(target) {
+  @button_odds.with_target(target)
+} else {
+  @button_odds
+}
+
 pub live record = @saved.value
 pub live has_started = not @saved.value.races.is_empty() and @replayed is not none
 pub live setup = @saved.value.setup

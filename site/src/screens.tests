@@ -4,6 +4,7 @@ import test_tabs { BrowserTab, css, wait }
 import ./opening { open_match }
 import ./record { Record, Setup }
 import ./rules/position { Move }
+import ./rules/score { Target }
 
 with test_tabs
 
@@ -76,5 +77,27 @@ test "whichever match replaces another, the tab shows only what was asked for an
     }
 
     if is_reviewing { tab.click("Back to the match") }
+  }
+}
+
+test "a tab follows another from one kind of match to the next, at the table or in the review" {
+  set_time_limit(120s)
+  tab = open_match([conceded])
+  tab.click("Show the odds")
+  is_reviewing = each(false, true)
+  if is_reviewing { tab.click("Coach’s review") }
+  targets: List<Target?> = [3, 5, 3, none, 5, none]
+  for target in targets {
+    tab.store(:local, "match", json.encode(Record { setup: Setup { target }, races: [conceded] }))
+    wait(1s)
+    expect tab.count(css("[role=alert]")) == 0
+    if is_reviewing {
+      expect tab.texts(css(".total dt"))
+        == List.filled(2, Text(if target is none { "Buttons" } else { "Match chance" }))
+      expect tab.texts(css(".options dd")).count(text => text.ends_with("%"))
+        == if target is none { 0 } else { 4 }
+    } else {
+      expect tab.has_text(css(".chances"), "in the match") == (target is not none)
+    }
   }
 }

@@ -120,7 +120,11 @@ view Details(edit setup: Setup) {
     </div>
     <div class="segmented" role="group" aria-label="Target of the match">
       for target in targets {
-        <button type="button" aria-pressed={@setup.target == target} on.click={@setup.target = target}>
+        <button
+          type="button"
+          aria-pressed={@setup.target == target}
+          on.click={@setup.target = target}
+        >
           "First to {target}"
         </button>
       }

@@ -43,8 +43,8 @@ pub data Note {
 
 pub fn Note.actor(self) -> Side { @position.actor() }
 
-// Turns a cost in millionths of the stake into millionths of a button, or of a percentage point in a
-// match to a target.
+// Turns a cost in millionths of the stake into millionths of a button, or of a percentage point in
+// a match to a target.
 pub fn Note.price(self, cost: Int) -> Int {
   claim if @position.score is none { result == cost * @position.cube.stake }
 
@@ -70,8 +70,8 @@ pub spec fn Note.is_on_timing(self) -> Bool {
   @call() is some(:early | :late | :just_right | :missed)
 }
 
-// Returns true if this offer, answer or wait is a mistake at this score but wouldn't be when playing
-// for buttons, or the reverse.
+// Returns true if this offer, answer or wait is a mistake at this score but wouldn't be when
+// playing for buttons, or the reverse.
 pub fn Note.is_changed_by_score(self, odds: Odds) -> Bool {
   if @position.score is none { return false }
   given = @doubling else return false

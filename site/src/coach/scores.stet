@@ -74,13 +74,15 @@ pub fn solve(for_buttons: Solution, target: Target) -> Scores {
   spreads = solver.all_options()
   var scores = Scores()
 
-  // Scores at which the sibling on the right goes first are the same ones, seen from the other seat.
-  // A race leaves a smaller sum of needs, so all that can follow a score is solved before it.
+  // Scores at which the sibling on the right goes first are the same ones, seen from the other
+  // seat. A race leaves a smaller sum of needs, so all that can follow a score is solved before it.
   for total in 2..=2 * target {
     for left_needs in max(1, total - target)..=min(total - 1, target) {
       score = Score { left_needs, right_needs: total - left_needs, first: :left }
       scores.add(score, spreads, for_buttons)
-      if score.has_one_short() { scores.add(Score { ..score, is_quiet: true }, spreads, for_buttons) }
+      if score.has_one_short() {
+        scores.add(Score { ..score, is_quiet: true }, spreads, for_buttons)
+      }
     }
   }
 
@@ -94,7 +96,10 @@ fn Scores.add(edit self, score: Score, spreads: [List<Spread>], for_buttons: Sol
 
   opening = Position.opening(:left)
   share = solutions.0.share(opening.tooth(:left), opening.tooth(:right), opening.cube, :left)
-  for (side, solution, own_share) in [(Side.left, solutions.0, share), (Side.right, solutions.1, -share)] {
+  for (side, solution, own_share) in [
+    (Side.left, solutions.0, share),
+    (Side.right, solutions.1, -share),
+  ] {
     outlook = Outlook {
       opening_chance: @span_at(score, side, 1).at(own_share),
       solution,
@@ -113,7 +118,8 @@ fn Scores.rise_at(self, score: Score, side: Side, stake: Stake) -> Rise {
 // Spare buttons count for nothing, since the match is then simply won or lost.
 fn Scores.span_at(self, score: Score, side: Side, stake: Stake) -> Span {
   Span {
-    losing: score.after(side.other(), stake).map(next => @outlook(next, side).opening_chance) else 0.0,
+    losing: score.after(side.other(), stake).map(next => @outlook(next, side).opening_chance)
+      else 0.0,
     winning: score.after(side, stake).map(next => @outlook(next, side).opening_chance) else 1.0,
   }
 }

@@ -125,8 +125,8 @@ pub fn solve() -> Solution {
   solution
 }
 
-// Returns each sibling's solution for a race at some score, given the one for buttons. `rise_for` is
-// none wherever the score bars a double, and then all that's left to play for is the tooth.
+// Returns each sibling's solution for a race at some score, given the one for buttons. `rise_for`
+// is none wherever the score bars a double, and then all that's left to play for is the tooth.
 pub fn solve_at_score(
   spreads: [List<Spread>],
   for_buttons: Solution,
@@ -144,15 +144,24 @@ pub fn solve_at_score(
       continue
     }
 
-    if lefts is not none { (left.at_grip(grip), right.at_grip(-grip)) = solve_cube(spreads, lefts, none) }
-    if rights is not none { (right.at_grip(grip), left.at_grip(-grip)) = solve_cube(spreads, rights, none) }
+    if lefts is not none {
+      (left.at_grip(grip), right.at_grip(-grip)) = solve_cube(spreads, lefts, none)
+    }
+
+    if rights is not none {
+      (right.at_grip(grip), left.at_grip(-grip)) = solve_cube(spreads, rights, none)
+    }
   }
 
   (left, right)
 }
 
 // Returns both siblings' tables for one place of the cube, given the double that each may offer.
-fn solve_cube(spreads: [List<Spread>], one: Offer?, other: Offer?) -> (Frozen<Table>, Frozen<Table>) {
+fn solve_cube(
+  spreads: [List<Spread>],
+  one: Offer?,
+  other: Offer?,
+) -> (Frozen<Table>, Frozen<Table>) {
   var ones = List<Value>.filled(stage_count * stage_count, 0.0), others = copy ones
   last = stage_count - 1
   for total in reverse 0..=2 * last {

@@ -12,6 +12,7 @@ import ../record { Record, Setup }
 import ../rules/dice { Treat }
 import ../rules/position { Move }
 import ../rules/race { Race }
+import ../rules/score { Score }
 import ../rules/side { Side }
 
 with test_tabs
@@ -19,8 +20,8 @@ with test_tabs
 const names = ["Juno", "Sam"]
 
 // Doubles are rare enough that some are missed, and most are accepted so that some are redoubled.
-pub fn random_race(seed: Int, first: Side) -> Race {
-  var rng = random.new(u64(seed)), race = Race(first)
+pub fn random_race(seed: Int, first: Side, score: Score? = none) -> Race {
+  var rng = random.new(u64(seed)), race = Race(first, score: score)
   while not race.is_over() {
     choice: Choice = if race.position.phase == :offered {
       if rng.below(4) == 0 { :concede } else { :accept }
