@@ -22,6 +22,7 @@ pub fn calls_in(found: [Note]) -> List<Call> {
 // Returns the calls on a finished race's last offer and on its answer, or nothing if nobody
 // doubled.
 pub fn last_exchange(odds: Odds, race: Race) -> List<Call> {
+  require odds.covers(race.position)
   claim never panics
   claim if race.is_over()
       and race.steps.find_last_where(step => step.move == :double) is some(offer) {
@@ -90,6 +91,8 @@ spec fn is_rightly_labeled(highlight: Highlight) -> Bool {
 }
 
 pub proof fn each_call_shows_once(odds: Odds, race: Race) {
+  require odds.covers(race.position)
+
   claim if notes.notes_on(odds, race.steps) returns all_notes
       and turns.turns_of(odds, race) returns all_turns
       and highlights_in(all_turns) returns highlights {

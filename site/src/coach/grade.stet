@@ -196,6 +196,8 @@ pub fn advice(odds: Odds, position: Position) -> Advice {
 
 // Doing what the coach advised costs nothing, and she only says "can't" if that's so.
 pub proof fn advice_is_safe(odds: Odds, position: Position, was_due: Bool) {
+  require odds.covers(position)
+
   claim (advice(odds, position) == :barred)
     == (position.phase != :offered and not position.allows(:double))
   claim if prospects(odds, position) is some(found) {

@@ -73,6 +73,8 @@ pub spec fn Note.is_on_timing(self) -> Bool {
 // Returns true if this offer, answer or wait is a mistake at this score but wouldn't be when
 // playing for buttons, or the reverse.
 pub fn Note.is_changed_by_score(self, odds: Odds) -> Bool {
+  claim if @position.score is none { not result }
+
   if @position.score is none { return false }
   given = @doubling else return false
   for_buttons = grade_doubling(odds, @position.for_buttons(), @choice, false) else return false
@@ -95,7 +97,10 @@ pub spec fn is_note_on(note: Note, step: Step) -> Bool {
     }
 }
 
+fn covers_all(odds: Odds, steps: [Step]) -> Bool { steps.all(step => odds.covers(step.before)) }
+
 pub fn notes_on(odds: Odds, steps: [Step]) -> List<Note> {
+  require covers_all(odds, steps)
   claim never panics
   claim result.size == steps.size
   claim every i in 0..steps.size { is_note_on(result[i], steps[i]) }
@@ -116,6 +121,7 @@ pub fn notes_on(odds: Odds, steps: [Step]) -> List<Note> {
 // If two races are the same up to a decision, that decision gets the same note in both. It makes
 // no difference how its own dice fell, what was played afterward, or who won.
 pub proof fn no_hindsight(odds: Odds, one: [Step], another: [Step], at: Size) {
+  require covers_all(odds, one) and covers_all(odds, another)
   require at < one.size and at < another.size
   require one[..at] == another[..at] and one[at].before == another[at].before
   require match (one[at].move, another[at].move) {
@@ -130,7 +136,7 @@ pub proof fn no_hindsight(odds: Odds, one: [Step], another: [Step], at: Size) {
 
 // Each decision is graded as the choice that it was, by the odds where it was made.
 pub proof fn graded_where_it_stood(odds: Odds, steps: [Step], at: Size) {
-  require at < steps.size
+  require covers_all(odds, steps) and at < steps.size
 
   spec before = steps[at].before
   claim if notes_on(odds, steps) returns found
@@ -160,6 +166,7 @@ pub proof fn late_means_due_at_previous_roll(
   previous: Size,
   offer: Size,
 ) {
+  require covers_all(odds, steps)
   require previous < offer < steps.size and steps[offer].move == :double
   require is_roll_by(steps[previous], steps[offer].actor())
   require every i in previous + 1..offer { not is_roll_by(steps[i], steps[offer].actor()) }
@@ -173,7 +180,7 @@ pub proof fn late_means_due_at_previous_roll(
 
 // Nobody is called late who hasn't yet had a roll at which they could have doubled.
 pub proof fn late_needs_an_earlier_chance(odds: Odds, steps: [Step], at: Size) {
-  require at < steps.size
+  require covers_all(odds, steps) and at < steps.size
 
   claim if notes_on(odds, steps) returns found and found[at].call() == :late {
     any step in steps[..at] {
@@ -184,6 +191,7 @@ pub proof fn late_needs_an_earlier_chance(odds: Odds, steps: [Step], at: Size) {
 
 fn note_on(odds: Odds, earlier: [Step], position: Position, choice: Choice) -> Note {
   require position.allows(choice.with_dice(0, 0))
+  require odds.covers(position) and covers_all(odds, earlier)
   claim never panics
   claim terminates
 

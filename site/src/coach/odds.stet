@@ -147,5 +147,5 @@ pub proof fn seats_are_alike(odds: Odds, one: Position, swapped: Position, side:
 
   claim odds.share(one, side) == odds.share(swapped, side.other())
   claim odds.chance(one, side) == odds.chance(swapped, side.other())
-  claim odds.match_chance(one, side) == odds.match_chance(swapped, side.other())
+  claim identical(odds.match_chance(one, side), odds.match_chance(swapped, side.other()))
 }

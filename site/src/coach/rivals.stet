@@ -15,7 +15,7 @@ pub table Rival | first_name: Str | age: Int | habit: Str {
 Rival is Json
 
 pub fn Rival.choose(self, odds: Odds, position: Position) -> Choice {
-  require position.phase != :over
+  require odds.covers(position) and position.phase != :over
 
   // The page drops a move that isn't allowed, and the match would then be stuck.
   claim position.allows(result.with_dice(0, 0))
@@ -32,7 +32,7 @@ pub fn Rival.choose(self, odds: Odds, position: Position) -> Choice {
 
 // Whatever Otto chooses, the coach finds that it gave nothing away.
 pub proof fn otto_is_perfect(odds: Odds, position: Position) {
-  require position.phase != :over
+  require odds.covers(position) and position.phase != :over
 
   claim if Rival.otto.choose(odds, position) returns choice
       and grade.prospects(odds, position) is some(prospects) {
@@ -47,6 +47,15 @@ pub proof fn otto_is_perfect(odds: Odds, position: Position) {
   claim if Rival.otto.choose(odds, position) returns choice and choice is :roll(treat) {
     grade.grade_treat(odds, position, treat).cost == 0
   }
+}
+
+// Wherever the score leaves them the same choices, Pip and Mabel make the one that they would for
+// buttons.
+pub proof fn habits_ignore_the_score(rival: Rival, odds: Odds, position: Position) {
+  require rival != :otto and position.phase != :over and odds.covers(position)
+
+  spec habit = rival.choose(odds, position.for_buttons())
+  claim if position.allows(habit.with_dice(0, 0)) { rival.choose(odds, position) == habit }
 }
 
 fn Rival.doubles(self, odds: Odds, position: Position) -> Bool {

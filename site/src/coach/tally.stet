@@ -1,6 +1,7 @@
 // Splits the result of a match into what the siblings chose and what the dice did.
 import ../rules/position { Position }
 import ../rules/race { Race, Step }
+import ../rules/series { Series }
 import ../rules/side { Side }
 import ./grade { Grade, Verdict }
 import ./notes { Note }
@@ -30,6 +31,19 @@ pub fn chance_after(odds: Odds, race: Race, side: Side) -> F64? {
   next = score.after(winner, race.position.cube.stake)
     else return if winner == side { 100.0 } else { 0.0 }
   odds.worth(Position.opening(next.first, score: next), side)
+}
+
+// Once a match to a target is over, its winner's report card ends at 100, and its loser's at 0.
+pub proof fn ends_at_all_or_nothing(odds: Odds, played: Series, side: Side) {
+  require played.length is :first_to(_) and played.is_over()
+
+  claim played.current.is_over()
+  claim if played.leader() returns leader
+      and chance_after(odds, played.current, side) returns chance {
+    chance == if leader == side { 100.0 } else { 0.0 }
+  }
+
+  if played.length is :first_to(target) { series.a_target_has_a_winner(played, target) }
 }
 
 pub fn tally_of(odds: Odds, races: [Race], side: Side) -> Tally {

@@ -88,6 +88,22 @@ pub proof fn who_may_double(race: Race) {
       })
 }
 
+// Nobody offers a double in a quiet race, or when the stake would already win them the match. So no
+// concession hands anyone the match.
+pub proof fn offers_mind_the_score(race: Race, score: Score) {
+  require race.position.score == score
+
+  claim every step in race.steps {
+    if step.move == :double {
+      not score.is_quiet and step.before.cube.stake < score.needs(step.actor())
+    }
+  }
+
+  claim if race.was_conceded() {
+    every side: Side { race.buttons_won(side) < score.needs(side) }
+  }
+}
+
 pub fn Race.new(first: Side, score: Score? = none) -> Race {
   claim result.first == first and result.steps.is_empty() and result.position.score == score
 

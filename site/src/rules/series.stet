@@ -98,6 +98,7 @@ pub fn replay(length: Length, races: [List<Move>]) -> Series? {
   claim if result is some(series) and races.last() is some(latest) {
     series.length == length
       and series.finished.size == races.size - 1
+      and opening_after(length, races[..races.size - 1]) == opening_of(series.current)
       and is_played_from(series.current, latest)
       and every index, race in series.finished { is_played_from(race, races[index]) }
   }
@@ -112,9 +113,14 @@ pub fn replay(length: Length, races: [List<Move>]) -> Series? {
       is_played_from(series.current, races[index - 1])
     }
 
+    invariant opening_after(length, races[..max(index - 1, 0)]) == opening_of(series.current)
+
+    proof no_race_after_the_last(length, races, index)
+    proof no_race_after_the_last(length, races, index + 1)
     if index > 0 and not series.start_next_race() { return none }
     for at, move in moves {
       invariant is_played_from(series.current, moves[..at])
+      invariant opening_after(length, races[..index]) == opening_of(series.current)
 
       proof illegal_stays_illegal(opening_of(series.current), moves, at + 1)
       if not series.current.play(move) { return none }
@@ -133,8 +139,27 @@ proof fn illegal_stays_illegal(opening: Position, moves: [Move], count: Size) {
   }
 }
 
+proof fn no_race_after_the_last(length: Length, races: [List<Move>], count: Size) {
+  claim if count < races.size and opening_after(length, races[..count]) is none {
+    not is_legal(length, races)
+  }
+
+  if count < races.size - 1 { no_race_after_the_last(length, races, count + 1) }
+}
+
+// Nobody ever loses buttons, so a sibling who was once one short still is until the match ends.
+proof fn one_short_stays(target: Int, races: [Race]) {
+  require won_in(races, :left) < target and won_in(races, :right) < target
+  claim every count in 0..=races.size {
+    if is_anyone_one_short(target, races[..count]) { is_anyone_one_short(target, races) }
+  }
+
+  if not races.is_empty() { one_short_stays(target, races[..races.size - 1]) }
+}
+
 fn Series.start_next_race(edit self) -> Bool {
   if not @has_next_race() { return false }
+  proof if @length is :first_to(target) { one_short_stays(target, @finished) }
   first: Side = if @race_number() % 2 == 0 { :left } else { :right }
   @finished.push(replace(edit @current, Race(first, score: @next_score())))
   true
@@ -188,6 +213,26 @@ pub fn Series.leader(self) -> Side? {
   Side.all.first_where(side => @lead(side) > 0)
 }
 
+// A match to a target has just one sibling at the target when it ends, and a tooth has come out.
+pub proof fn a_target_has_a_winner(series: Series, target: Target) {
+  require series.length == :first_to(target) and series.is_over()
+
+  claim series.leader() is some(winner)
+    and series.buttons_won(winner) >= target
+    and series.buttons_won(winner.other()) < target
+    and series.position().winner() == winner
+  claim series.position().score is not none and series.next_score() is none
+  claim not series.current.was_conceded()
+}
+
+pub proof fn one_quiet_race_at_most(series: Series, earlier: Size, later: Size) {
+  spec races = series.finished + [series.current]
+
+  require earlier < later < races.size
+
+  claim not (races[earlier].position.is_quiet() and races[later].position.is_quiet())
+}
+
 // Returns true if conceding the pending offer would lose a match that accepting it could still
 // save.
 pub fn Series.hangs_on_accepting(self) -> Bool {
@@ -210,4 +255,8 @@ pub proof fn hangs_by_its_endings(now: Series, conceded: Series, won: Series) {
 
   claim now.hangs_on_accepting()
     == (conceded.is_over() and conceded.leader() == side.other() and won.leader() != side.other())
+
+  prove conceded.lead(side) == now.lead(side) - now.position().cube.stake
+  prove won.lead(side) == now.lead(side) + 2 * now.position().cube.stake
+  prove conceded.is_over() == (now.length is :races(count) and now.race_number() == count)
 }
