@@ -15,8 +15,8 @@ fn wordy_races() -> List<List<Move>> {
   [to_last_roll + [wiggle(1, -2), wiggle(1, -2)], conceded_race(:left, :right, doublings: 5)]
 }
 
-fn open_log(moves: List<Move>, width: Int) -> BrowserTab {
-  tab = open_match([moves], setup: wide_names)
+fn open_log(moves: List<Move>, width: Int, setup: Setup = wide_names) -> BrowserTab {
+  tab = open_match([moves], setup: setup)
   tab.resize(width, 700)
   tab.click("Coach’s review")
   tab.click("Every move")
@@ -25,8 +25,9 @@ fn open_log(moves: List<Move>, width: Int) -> BrowserTab {
 
 test "at 390 pixels, a move takes at most 100, and says all that it does on a desktop" {
   set_time_limit(120s)
-  moves = wordy_races()[each(0, 1)]
-  tab = open_log(moves, 1100)
+  (race, setup) = each((0, wide_names), (1, wide_names), (0, Setup { ..wide_names, target: 3 }))
+  moves = wordy_races()[race]
+  tab = open_log(moves, 1100, setup: setup)
   on_a_desktop = tab.texts(css(".log td")).filter(text => not text.is_empty())
   tab.resize(390, 700)
   expect tab.texts(css(".log td")).filter(text => not text.is_empty()) == on_a_desktop
