@@ -54,14 +54,15 @@ Each turn, pick a treat and roll its two dice. The first tooth to get 24 loose c
 - **Either sibling may offer the first double, and the stake stops at 64,** as on a backgammon cube.
 - **An offer is early** if waiting would have won more on average, by over a hundredth of the stake.
 - **An offer is late** if it's sound, but a double was already due at that sibling's previous roll. Due means that waiting was a mistake, or that the other should have conceded. So if one lucky roll takes you from too early to far ahead, doubling at once is just right.
+- **Pip and Mabel ignore the score altogether,** so they pick the treat that they would for buttons, even in the quiet race.
 - **The coach's tip is the best choice,** even where another is too close to call a mistake. It's what Otto, the perfect sibling, would do.
-- **A winning chance** is the chance that a tooth comes out first if nobody concedes and both pick the best treats. The grades go by average buttons, which also take in who may double later.
+- **A winning chance** is the chance that a tooth comes out first if nobody concedes and both pick the best treats. The grades go by average buttons, or by the match chance, and both also take in who may double later.
 
 ## What's proved
 
 **The race**
 - The stake is always a power of two: one button, doubled once for each offer that was accepted in the race.
-- Once a double has been accepted, the next offer in that race only ever comes from whoever accepted last. They may make it before any of their rolls, until the stake is 64. Before that, either sibling may.
+- Once a double has been accepted, the next offer in that race only ever comes from whoever accepted last. They may make it before any of their rolls, until the stake is 64. Before that, either sibling may. In a match to a target, the only further bars are the quiet race and a stake that would already win them the match.
 - Turns alternate. Any treat may be rolled unless the ice pack is due, and an offer may get either answer but nothing else.
 - An offer and its answer leave both teeth as they were, and the roll with whoever offered. Only accepting changes the stake.
 - Nobody answers their own offer, wins by conceding, or moves the other's tooth. A roll moves a tooth by its dice and never tightens it, and a move that's refused changes nothing.
@@ -69,32 +70,38 @@ Each turn, pick a treat and roll its two dice. The first tooth to get 24 loose c
 
 **The match**
 - The siblings take turns to go first, the score is the sum of the races, and the most buttons wins.
+- A match to a target ends just when a sibling has that many buttons. It's never drawn, and never ends by a concession.
+- Its quiet race is the one after the first time that anyone is one button short. There's one at most, and no double is ever offered in it.
 - A saved match is taken back, move for move, if it's legal, and refused if it isn't. Adding an allowed move or the next race keeps it legal, and its JSON reads back the same.
 - The rule behind the coach's warning picks out just the offers where conceding loses the match, and winning the doubled stake doesn't. Adding the warning to her tip is only tested.
 - Once the match is over, the sibling who is picked for the table to cheer is the one with the most buttons, and nobody in a draw.
-- The computer always chooses a move that's allowed, and none of Otto's gives anything away by the coach's figures.
+- The computer always chooses a move that's allowed, and none of Otto's gives anything away by the coach's figures. Pip and Mabel choose as they would for buttons, whenever the score allows that choice.
 
-**The coach.** These hold for whatever odds the solver finds. That those are the true odds is only tested.
+**The coach.** These hold in both kinds of match, for whatever odds the solver finds. That those are the true odds is only tested. So is that the page has solved each score that its match reaches, and that a hundredth of the stake comes to a two-hundredth of the gap in match chances.
 - Every offer is called early, late or just right. Every answer and every treat gets a grade, and so does every roll that passed up a double. No race makes the grading panic.
 - She has no hindsight. If two races are the same up to a decision, it gets the same grade in both, however its dice or any later ones fell.
 - An offer is early or late just as described above, and "late" goes by that same sibling's previous roll. A wait, an answer or a treat is a mistake just if another choice was better by over a hundredth of the stake.
 - She never faults both doubling and waiting, or both accepting and conceding. The choice that she advises costs nothing. Her odds favor neither seat.
 - The lists behind the review hold each call once, for the right sibling and turn. The cards have every offer, answer and missed double, and the chart's markers have every offer and missed double. A report card counts just its own sibling's calls, and her first word is on the last offer and its answer.
-- The sums behind a report card charge a sibling's choice as a mistake just if it cost over a hundredth of the stake, and the rest as close calls. So nothing is left out or charged twice, and a sibling who made no mistake is charged for none.
+- The sums behind a report card charge a sibling's choice as a mistake just if it cost over a hundredth of the stake, and the rest as close calls. So nothing is left out or charged twice, and a sibling who made no mistake is charged for none. Turning a cost into percentage points is only tested.
+- Once a match to a target is over, the match chance for a report card is 100 for its winner and 0 for its loser.
 
 The proofs stop at those lists and sums, and at the saved record. None covers what a view draws or the browser's storage. Of the handlers, it's proved that a rematch only follows a yes. The compiler checks that just one function saves the match, and that only the first screen and a rematch call the one that starts a match. It's tests that show that a save leaves another tab's change alone, and that a rematch erases only the match that it asked about.
 
 ## What's only tested
 
 - **The odds.** The page solves the whole game, working back from the finish. For every pair of teeth, tests check that the winning chance is what the best treat leads to, and that with every cube the position is worth what its best move is. Others compare endings that were worked out by hand. The solver holds each value to within one stake, so a slip there would show in these tests, and not as a panic.
+- **The match chances.** At every score of a match to 3, 5 or 7, and with every cube, tests check on a sample of teeth that the match chance is what the best move leads to. On random matches, they work out each cost and each mistake from match chances alone, and which choices the score changes. Others compare figures that the owner worked out separately.
 - The numbers on the dice, and that the page rolls every face.
-- The luck, which sum goes on which line of a report card, and that the lines add up to the score.
+- The luck, which sum goes on which line of a report card, and that the lines add up to the score or the match chance. They do so to within each grade's rounding, which is a millionth of the stake.
 - The coach's last word on a match, including when she praises.
 - Pip's and Mabel's habits, and which treat the coach names when several win equally many buttons.
-- **All that the page shows and does,** including the wording of a tip and the list of every move. Page tests read back its figures and its chart, and every card, marker and count in the reviews of 16 random matches. They play whole matches, and try double clicks, held keys, reloads, two tabs moving at once, a match replaced by another tab, full or unreadable storage and a phone of 320 pixels, where they measure that nothing in a chart or a treat overlaps. Nothing tests how the sounds sound.
+- **All that the page shows and does,** including the wording of a tip and the list of every move. Page tests read back its figures and its chart, and every card, marker and count in the reviews of 16 random matches. They play whole matches, and try double clicks, held keys, reloads, two tabs moving at once, a match replaced by another tab, full or unreadable storage and a phone of 320 pixels, where they measure that nothing in a chart, a treat or the list of every move overlaps. Nothing tests how the sounds sound.
+
+Speed is only measured by hand. In Chromium on a desktop, solving a match to 7 takes about 0.7 seconds and 55 MB. That's done when its odds are first needed, and a match of so many races never does it.
 
 ## The code
 
-site/src/rules has the game, and site/src/coach the solver, the grades, the lists that the review shows and the computer siblings. Neither has any vars or views. site/src/game.stet holds the match, board/ and review/ are the main screens, and art/ has the drawings.
+site/src/rules has the game, and site/src/coach the solvers for a race and for a match's scores, the grades, the lists that the review shows and the computer siblings. Neither has any vars or views. site/src/game.stet holds the match, board/ and review/ are the main screens, and art/ has the drawings.
 
 The page uses Stet's look, icons, dialog, tabs, tooltips, shortcuts and data table. It leaves out toasts, since the news of each move has a fixed place above the treats. The chart is drawn by hand, as this copy of Stet has no part for charts. It scrolls in place of using the zoomable frame, which would start with the whole race shrunk too small to read.
