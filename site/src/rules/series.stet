@@ -106,6 +106,7 @@ pub fn replay(length: Length, races: [List<Move>]) -> Series? {
   var series = Series(length)
   for index, moves in races {
     invariant series.length == length and series.finished.size == max(index - 1, 0)
+
     // The races that have been put away are the saved ones, move for move.
     invariant every i, race in series.finished { is_played_from(race, races[i]) }
     invariant if index == 0 {
