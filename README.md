@@ -8,6 +8,10 @@ A dice race between two loose teeth, where the real skill is knowing when to dou
 
 It's written in Stet. Stet's pages are experimental, and this one has only been tried in Chromium.
 
+## A question for the owner
+
+**Should a limit of 10 let the stake go from 8 to 10?** The ticket for the stake limit says that a double that would overshoot goes just to the limit. But SPEC.md says that the stake is always a power of two, and the ticket doesn't lift that rule. So the rule stands: such a double can't be offered, and a limit of 10 stops the stake at 8. The two agree for limits of 4, 8, 16, 32 and 64. To allow a stake of 10, SPEC.md has to change first.
+
 ## How to play
 
 Each turn, pick a treat and roll its two dice. The first tooth to get 24 loose comes out, and wins the stake.
@@ -36,6 +40,15 @@ Each turn, pick a treat and roll its two dice. The first tooth to get 24 loose c
 - **From 320 pixels wide, the page never scrolls sideways, and every number in a chart can be read.** A race that doesn't fit scrolls sideways inside its chart, and a marker's label stands on end where it might otherwise cover another marker.
 - **On a phone, "Every move" leaves nothing out,** and at 390 pixels wide a move takes at most 100 pixels.
 
+## The stake limit
+
+- **A match of so many races has a limit, a whole number from 4 to 64.** No stake and no offer is ever above it. The first screen starts at the last match's limit, or else 64, and won't start a match with anything else in the field.
+- **Doubling goes on while the doubled stake is within the limit.** After that the table says "That's the limit", and the prompt "The stake can go no higher." If the limit isn't a power of two, the first screen says where the stake will stop.
+- **The table names a limit under 64,** as in "Race 2 of 3, limit 8".
+- **The coach and Otto go by the exact average buttons under the limit.** Pip and Mabel double and accept at the same winning chances as ever. Where their habits leave them to pick the best treat, it's the best under the limit.
+- **A reload and Rematch keep the limit.** A match that was saved without one has 64, and one that goes over its limit is refused.
+- **A match to a target has no limit to set.** What the hidden field held isn't kept, so after such a match it starts at 64.
+
 ## First to 3, 5 or 7
 
 - **Races go on until a sibling has at least that many buttons.** So the match is never drawn. Rematch keeps the target.
@@ -51,7 +64,7 @@ Each turn, pick a treat and roll its two dice. The first tooth to get 24 loose c
 
 ## Where the brief was silent
 
-- **Either sibling may offer the first double, and the stake stops at 64,** as on a backgammon cube.
+- **Either sibling may offer the first double, and the stake stops at 64,** as on a backgammon cube, unless the match has a lower limit.
 - **An offer is early** if waiting would have won more on average, by over a hundredth of the stake.
 - **An offer is late** if it's sound, but a double was already due at that sibling's previous roll. Due means that waiting was a mistake, or that the other should have conceded. So if one lucky roll takes you from too early to far ahead, doubling at once is just right.
 - **Pip and Mabel ignore the score altogether,** so they pick the treat that they would for buttons, even in the quiet race.
