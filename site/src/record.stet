@@ -2,6 +2,7 @@
 import json { Json }
 import unicode
 import ./coach/rivals { Rival }
+import ./rules/cube { Limit, max_stake }
 import ./rules/position { Move, Position }
 import ./rules/score { Target }
 import ./rules/series { Length, RaceCount }
@@ -13,14 +14,17 @@ pub data Setup {
   right_name: Text = "Sam",
   rival: Rival? = none,
   race_count: RaceCount = 3,
-  // If there's a target, it takes the place of the count of races.
+  limit: Limit = max_stake,
+  // If there's a target, it takes the place of the count of races and the limit.
   target: Target? = none,
 }
 
 Setup is Json
 
 pub fn Setup.length(self) -> Length {
-  if @target is some(target) { :first_to(target) } else { :races(@race_count) }
+  claim result.limit() == if @target is none { @limit } else { 64 }
+
+  if @target is some(target) { :first_to(target) } else { :races(@race_count, @limit) }
 }
 
 pub fn Setup.rival_on(self, side: Side) -> Rival? {
@@ -67,7 +71,11 @@ pub fn Record.with_next_race(self) -> Record {
   claim result.setup == @setup and result.races == @races + [[]]
   claim if series.replay(@setup.length(), @races) is some(was) and was.has_next_race() {
     series.replay(@setup.length(), result.races) is some(now)
-      and now.position() == Position.opening(was.current.first.other(), score: was.next_score())
+      and now.position() == Position.opening(
+        was.current.first.other(),
+        score: was.next_score(),
+        limit: @setup.length().limit(),
+      )
   }
 
   Record { ..self, races: @races + [[]] }

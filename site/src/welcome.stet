@@ -111,7 +111,7 @@ view Details(edit setup: Setup) {
       for count in race_counts {
         <button
           type="button"
-          aria-pressed={@setup.length() == :races(count)}
+          aria-pressed={@setup.target is none and @setup.race_count == count}
           on.click={@setup = Setup { ..@setup, race_count: count, target: none }}
         >
           {count.with_noun("race", "races")}

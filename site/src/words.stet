@@ -45,7 +45,7 @@ expect [-1.0, -0.001, 0.666].map(average) == ["−1.00", "0.00", "+0.67"]
 
 pub fn race_title(played: Series) -> Text {
   match played.length {
-    :races(count) => "Race {played.race_number()} of {count}"
+    :races(count, _) => "Race {played.race_number()} of {count}"
     :first_to(target) => "Race {played.race_number()}, first to {target}"
   }
 }

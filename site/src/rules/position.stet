@@ -1,6 +1,6 @@
 // One moment in a race, and the moves that can follow it.
 import json { Json }
-import ./cube { Cube }
+import ./cube { Cube, Limit, max_stake }
 import ./dice { Roll }
 import ./score { Score }
 import ./side { Side }
@@ -32,15 +32,15 @@ pub type Position {
     if @tooth(side).is_out() { @winner() == side }
   }
 
-pub fn Position.opening(first: Side, score: Score? = none) -> Position {
+pub fn Position.opening(first: Side, score: Score? = none, limit: Limit = max_stake) -> Position {
   claim result.phase == :playing and result.turn == first and result.cube.stake == 1
-  claim result.score == score
+  claim result.score == score and result.cube.limit == limit
   claim result.tooth(first) == Tooth { looseness: 0, soreness: 0 }
   claim result.tooth(first.other()) == Tooth { looseness: 1, soreness: 0 }
 
   ahead = Tooth { looseness: head_start }
   (left, right) = if first == :left { (Tooth {}, ahead) } else { (ahead, Tooth {}) }
-  Position(left, right, first, score: score)
+  Position(left, right, first, Cube(limit), score: score)
 }
 
 pub fn Position.new(
@@ -97,7 +97,7 @@ pub fn Position.allows(self, move: Move) -> Bool {
 
 pub fn Position.after(self, move: Move) -> Position {
   require @allows(move)
-  claim result.score == @score
+  claim result.score == @score and result.cube.limit == @cube.limit
 
   // Nobody's stake goes up unless they agree to it, and then they get the cube.
   claim if move == :accept {

@@ -1,4 +1,5 @@
 // One race from its opening, with every move that has been made in it.
+import ./cube { Limit, max_stake }
 import ./position { Move, Position }
 import ./score { Score }
 import ./side { Side }
@@ -36,8 +37,10 @@ pub type Race {
   pub readonly position: Position,
 }
   // The steps lead from the opening to the position, without a gap.
-  claim (@steps.first()?.before else @position) == Position.opening(@first, score: @position.score)
+  claim (@steps.first()?.before else @position)
+    == Position.opening(@first, score: @position.score, limit: @position.cube.limit)
   claim every step in @steps { step.before.score == @position.score }
+  claim every step in @steps { step.before.cube.limit == @position.cube.limit }
   claim are_linked(@steps)
   claim if @steps.last() is some(last) { @position == last.after() }
   // The siblings take turns. Leaving out offers and answers, every second move is the first's.
@@ -73,15 +76,15 @@ pub proof fn whose_turn(race: Race, at: Size) {
   if at > 0 { whose_turn(race, at - 1) }
 }
 
-// A sibling who is about to roll may double just if the stake is under 64, and either they were the
-// last to accept or nobody has accepted yet. In a match to a target, the race also mustn't be the
-// quiet one, and the present stake mustn't be enough to win them the match.
+// A sibling who is about to roll may double just if twice the stake is within the limit, and either
+// they were the last to accept or nobody has accepted yet. In a match to a target, the race also
+// mustn't be the quiet one, and the present stake mustn't be enough to win them the match.
 pub proof fn who_may_double(race: Race) {
   spec mover = race.position.turn
   claim race.position.allows(:double)
     == (race.position.phase == :playing
       and race.position.tooth(mover).soreness < 5
-      and race.position.cube.stake < 64
+      and 2 * race.position.cube.stake <= race.position.cube.limit
       and (last_to_accept(race.steps) else mover) == mover
       and if race.position.score is some(score) {
         not score.is_quiet and race.position.cube.stake < score.needs(mover)
@@ -104,10 +107,11 @@ pub proof fn offers_mind_the_score(race: Race, score: Score) {
   }
 }
 
-pub fn Race.new(first: Side, score: Score? = none) -> Race {
+pub fn Race.new(first: Side, score: Score? = none, limit: Limit = max_stake) -> Race {
   claim result.first == first and result.steps.is_empty() and result.position.score == score
+  claim result.position.cube.limit == limit
 
-  Race { first, steps: [], position: Position.opening(first, score: score) }
+  Race { first, steps: [], position: Position.opening(first, score: score, limit: limit) }
 }
 
 // Returns false, and changes nothing, if the move isn't allowed now.

@@ -51,3 +51,14 @@ test "an ouch costs the next turn, and the chance to double in it" {
   expect race.position.tooth(:left) == Tooth { looseness: 4, soreness: 0 }
   expect race.position.turn == :right and not race.play(:rest)
 }
+
+test "under every limit, the stake doubles for as long as it fits, and stays a power of two" {
+  limit: Limit = each(4..=64)
+  var race = Race(:left, limit: limit)
+  for stake in [2, 4, 8, 16, 32, 64].filter(stake => stake <= limit) {
+    expect race.play(:double) and race.play(:accept) and race.play(wiggle(1, 0))
+    expect race.position.cube.stake == stake
+  }
+
+  expect not race.play(:double) and race.play(wiggle(1, 0)) and not race.play(:double)
+}

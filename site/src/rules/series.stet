@@ -1,18 +1,21 @@
 // A match, which is a fixed number of races or goes on to a target. (`match` itself is a keyword.)
+import ./cube { Limit, max_stake }
 import ./position { Move, Position }
 import ./race { Race }
 import ./score { Score, Target }
 import ./side { Side }
 
 pub type RaceCount = Int where 1 <= it <= 7
-pub type Length = races(RaceCount) | first_to(Target)
+
+// Only a match of so many races has a stake limit to agree on.
+pub type Length = races(RaceCount, Limit) | first_to(Target)
 
 pub type Series {
   pub readonly length: Length,
   pub readonly finished: List<Race>,
   pub readonly current: Race,
 }
-  claim if @length is :races(count) { @finished.size < count }
+  claim if @length is :races(count, _) { @finished.size < count }
   claim every race in @finished { race.is_over() }
   // The siblings take turns to go first.
   claim every index, race in @finished { race.first == first_in(index) }
@@ -22,6 +25,9 @@ pub type Series {
     is_score_after(race.position.score, @length, @finished[..index])
   }
   claim is_score_after(@current.position.score, @length, @finished)
+  // Every race is played under the match's limit.
+  claim every race in @finished { race.position.cube.limit == @length.limit() }
+  claim @current.position.cube.limit == @length.limit()
 
 spec fn first_in(index: Int) -> Side {
   if index % 2 == 0 { :left } else { :right }
@@ -56,12 +62,17 @@ pub spec fn reached(opening: Position, moves: [Move]) -> Position? {
 // Returns how the race after these opens. That's none if any of them breaks a rule or is
 // unfinished, or if they leave no race to play.
 pub spec fn opening_after(length: Length, earlier: [List<Move>]) -> Position? {
-  latest = earlier.last() else return Position.opening(:left, score: length.opening_score())
+  latest = earlier.last()
+    else return Position.opening(:left, score: length.opening_score(), limit: length.limit())
   end = try reached(try opening_after(length, earlier[..earlier.size - 1]), latest)
   winner = try end.winner()
   first = first_in(earlier.size)
   match length {
-    :races(count) => if earlier.size < count { Position.opening(first) } else { none }
+    :races(count, limit) => if earlier.size < count {
+      Position.opening(first, limit: limit)
+    } else {
+      none
+    }
     :first_to(_) =>
       Position.opening(first, score: try (try end.score).after(winner, end.cube.stake))
   }
@@ -75,7 +86,7 @@ pub spec fn is_legal(length: Length, races: [List<Move>]) -> Bool {
 }
 
 spec fn opening_of(race: Race) -> Position {
-  Position.opening(race.first, score: race.position.score)
+  Position.opening(race.first, score: race.position.score, limit: race.position.cube.limit)
 }
 
 spec fn is_played_from(race: Race, moves: [Move]) -> Bool {
@@ -86,8 +97,16 @@ fn Length.opening_score(self) -> Score? {
   if self is :first_to(target) { Score(target) } else { none }
 }
 
+pub fn Length.limit(self) -> Limit {
+  if self is :races(_, limit) { limit } else { max_stake }
+}
+
 pub fn Series.new(length: Length) -> Series {
-  Series { length, finished: [], current: Race(:left, score: length.opening_score()) }
+  Series {
+    length,
+    finished: [],
+    current: Race(:left, score: length.opening_score(), limit: length.limit()),
+  }
 }
 
 // Plays out each race's moves in turn. Returns none if any of them breaks a rule.
@@ -163,7 +182,7 @@ fn Series.start_next_race(edit self) -> Bool {
   if not @has_next_race() { return false }
   proof if @length is :first_to(target) { one_short_stays(target, @finished) }
   first: Side = if @race_number() % 2 == 0 { :left } else { :right }
-  @finished.push(replace(edit @current, Race(first, score: @next_score())))
+  @finished.push(replace(edit @current, Race(first, score: @next_score(), limit: @length.limit())))
   true
 }
 
@@ -179,12 +198,12 @@ pub fn Series.race_number(self) -> Int { @finished.size + 1 }
 
 pub fn Series.is_over(self) -> Bool {
   claim result == match @length {
-    :races(count) => @decided_races().size == count
+    :races(count, _) => @decided_races().size == count
     :first_to(target) => @buttons_won(:left) >= target or @buttons_won(:right) >= target
   }
 
   @current.is_over() and match @length {
-    :races(count) => @race_number() == count
+    :races(count, _) => @race_number() == count
     :first_to(_) => @next_score() is none
   }
 }
@@ -215,6 +234,20 @@ pub fn Series.leader(self) -> Side? {
   Side.all.first_where(side => @lead(side) > 0)
 }
 
+// No stake, no offer and no prize is ever above the limit that the siblings agreed on.
+pub proof fn nothing_goes_over_the_limit(series: Series, count: RaceCount, limit: Limit) {
+  require series.length == :races(count, limit)
+
+  claim every race in series.finished + [series.current] {
+    race.position.cube.stake <= limit
+      and (every side: Side { race.buttons_won(side) <= limit })
+      and every step in race.steps {
+        step.before.cube.stake <= limit
+          and if step.move == :double { 2 * step.before.cube.stake <= limit }
+      }
+  }
+}
+
 // A match to a target has just one sibling at the target when it ends, and a tooth has come out.
 pub proof fn a_target_has_a_winner(series: Series, target: Target) {
   require series.length == :first_to(target) and series.is_over()
@@ -240,7 +273,7 @@ pub proof fn one_quiet_race_at_most(series: Series, earlier: Size, later: Size) 
 pub fn Series.hangs_on_accepting(self) -> Bool {
   position = @position()
   (lead, stake) = (@lead(position.actor()), position.cube.stake)
-  is_last_race = @length is :races(count) and @race_number() == count
+  is_last_race = @length is :races(count, _) and @race_number() == count
   position.phase == :offered and is_last_race and -2 * stake <= lead < stake
 }
 
@@ -260,5 +293,5 @@ pub proof fn hangs_by_its_endings(now: Series, conceded: Series, won: Series) {
 
   prove conceded.lead(side) == now.lead(side) - now.position().cube.stake
   prove won.lead(side) == now.lead(side) + 2 * now.position().cube.stake
-  prove conceded.is_over() == (now.length is :races(count) and now.race_number() == count)
+  prove conceded.is_over() == (now.length is :races(count, _) and now.race_number() == count)
 }

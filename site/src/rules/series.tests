@@ -1,12 +1,12 @@
 import random
 import ./dice { Roll, Treat }
-import ./moves { apple, longest_match, through_the_quiet_race, toffee, wiggle }
+import ./moves { apple, conceded_race, longest_match, through_the_quiet_race, toffee, wiggle }
 
 const conceded: List<Move> = [:double, :concede]
 
 test "each race starts afresh, with the other sibling first" {
   for count, first in [Side.left, Side.right, Side.left] {
-    series = replay(:races(3), List.filled(count, conceded) + [[]]) else panic("refused")
+    series = replay(:races(3, 64), List.filled(count, conceded) + [[]]) else panic("refused")
     expect series.position() == Position.opening(first)
     expect series.race_number() == count + 1 and not series.is_over()
   }
@@ -16,20 +16,28 @@ test "buttons decide a match, and not races" {
   redoubled: List<Move> = [
     :double, :accept, apple(2, 0), :double, :accept, apple(2, 0), :double, :concede,
   ]
-  series = replay(:races(3), [conceded, redoubled, conceded]) else panic("refused")
+  series = replay(:races(3, 64), [conceded, redoubled, conceded]) else panic("refused")
   expect (series.buttons_won(:left), series.buttons_won(:right)) == (2, 4)
   expect series.is_over() and series.leader() == :right and series.lead(:left) == -2
 }
 
 test "a match can be level" {
-  series = replay(:races(2), [conceded, conceded]) else panic("refused")
+  series = replay(:races(2, 64), [conceded, conceded]) else panic("refused")
   expect series.is_over() and series.leader() is none
 }
 
 test "a record that breaks a rule is refused" {
-  expect replay(:races(1), [conceded, []]) is none
-  expect replay(:races(3), [[apple(2, 0)], []]) is none
-  expect replay(:races(3), [[:double, :accept, :double]]) is none
+  expect replay(:races(1, 64), [conceded, []]) is none
+  expect replay(:races(3, 64), [[apple(2, 0)], []]) is none
+  expect replay(:races(3, 64), [[:double, :accept, :double]]) is none
+}
+
+test "a record with an offer over its limit is refused, in whichever race" {
+  earlier = List.filled(each(0, 1, 2), conceded)
+  to_eight = conceded_race(Side.all[earlier.size % 2], :left, doublings: 2)
+  races = earlier + [to_eight[..to_eight.size - 1].list()]
+  expect replay(:races(3, 8), races)?.position().phase == :offered
+  expect replay(:races(3, 7), races) is none and replay(:races(3, 4), races) is none
 }
 
 fn to_target(target: Target, races: List<List<Move>>) -> Series {
