@@ -17,8 +17,9 @@ const thinking_time = 1500ms
 live saved = storage.slot("match", Record {})
 live replayed = series.replay(@setup.length(), @saved.value.races)
 
-// A target is only solved when a match has one, and not again for each move.
-live button_odds = Odds()
+// A limit or a target is only solved when a match has it, and not again for each move.
+live limit = @setup.length().limit()
+live button_odds = Odds(@limit)
 live target = @setup.target
 
 pub live odds = if @target is some(target) {

@@ -1,4 +1,5 @@
 // Reads the solver's answers for any position, including one in the middle of an offer.
+import ../rules/cube { Limit, max_stake }
 import ../rules/dice { Treat }
 import ../rules/position { Position }
 import ../rules/score { Score, Target }
@@ -8,17 +9,22 @@ import ./solver { Solution }
 
 pub type StakeWorth = Int where 0 <= it <= 64_000_000
 
-pub type Odds { solution: Solution, scores: Scores }
+pub type Odds { limit: Limit, solution: Solution, scores: Scores }
 
-// These are only for races that are played for buttons.
-pub fn Odds.new() -> Odds { Odds { solution: solver.solve(), scores: Scores() } }
+// These are only for races that are played for buttons, under this limit.
+pub fn Odds.new(limit: Limit = max_stake) -> Odds {
+  Odds { limit, solution: solver.solve(limit), scores: Scores() }
+}
 
 // Adds every score of a match to this target, which for 7 is some twenty times the work.
 pub fn Odds.with_target(self, target: Target) -> Odds {
-  Odds { solution: @solution, scores: scores.solve(@solution, target) }
+  require @limit == max_stake
+
+  Odds { limit: @limit, solution: @solution, scores: scores.solve(@solution, target) }
 }
 
 pub fn Odds.covers(self, position: Position) -> Bool {
+  if position.cube.limit != @limit { return false }
   score = position.score else return true
   @scores.has(score)
 }
@@ -137,6 +143,7 @@ pub proof fn seats_are_alike(odds: Odds, one: Position, swapped: Position, side:
   require swapped.tooth(:left) == one.tooth(:right) and swapped.tooth(:right) == one.tooth(:left)
   require swapped.turn != one.turn and swapped.phase == one.phase
   require swapped.cube.stake == one.cube.stake and swapped.cube.owner == one.cube.owner?.other()
+  require swapped.cube.limit == one.cube.limit
   require odds.covers(one)
     and swapped.score == one.score.map(score => Score {
       left_needs: score.right_needs,

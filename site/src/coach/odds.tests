@@ -28,8 +28,8 @@ test "the head start makes a race almost even" {
 
 type Doublings = Int where 0 <= it <= 6
 
-fn cube_after(doublings: Doublings, first_to_accept: Side) -> Cube {
-  var cube = Cube()
+fn cube_after(doublings: Doublings, first_to_accept: Side, limit: Limit = 64) -> Cube {
+  var cube = Cube(limit)
   for _ in 0..doublings {
     cube = cube.accepted_by(cube.owner?.other() else first_to_accept)
   }
@@ -68,6 +68,24 @@ test "every position is worth what its best move is" {
   for left in teeth {
     for right in teeth {
       expect_worth_its_best_move(odds, Position(left, right, :left, cube))
+    }
+  }
+}
+
+test "under every limit and with every cube, a position is worth what its best move is" {
+  set_time_limit(120s)
+  limit: Limit = each(4..=64)
+  odds = Odds(limit)
+  teeth = all_teeth()
+  var rng = random.new(u64(limit))
+  for doublings in 0..=6 {
+    if 1 << doublings > limit { break }
+    for side in Side.all {
+      cube = cube_after(doublings, side, limit: limit)
+      for _ in 0..100 {
+        (left, right) = (teeth[rng.below(teeth.size)], teeth[rng.below(teeth.size)])
+        expect_worth_its_best_move(odds, Position(left, right, :left, cube))
+      }
     }
   }
 }

@@ -1,4 +1,5 @@
 import random
+import ../rules/cube { Limit }
 import ../rules/race { Race }
 import ../rules/score { Score }
 import ../rules/side { Side }
@@ -8,11 +9,11 @@ import ./notes { Note }
 import ./positions { hanging }
 
 // The rival plays both sides of 200 races, and every move has to be allowed.
-fn notes_on_games(rival: Rival) -> List<Note> {
-  odds = Odds()
+fn notes_on_games(rival: Rival, limit: Limit = 64) -> List<Note> {
+  odds = Odds(limit)
   var rng = random.new(7), found = List<Note>()
   for _ in 0..200 {
-    var race = Race(Side.left)
+    var race = Race(Side.left, limit: limit)
     while not race.is_over() {
       expect race.play(rival.choose(odds, race.position).with_dice(rng.below(6), rng.below(6)))
     }
@@ -59,6 +60,29 @@ test "Mabel accepts an even race, and even Pip concedes a lost one" {
   odds = Odds()
   expect Rival.mabel.choose(odds, Position.opening(:left).after(:double)) == :accept
   expect Rival.pip.choose(odds, Position(hanging, hanging, :left).after(:double)) == :concede
+}
+
+test "Otto gives nothing away under a limit either" {
+  set_time_limit(120s)
+  found = notes_on_games(:otto, limit: each(4, 10))
+  expect found.all(note => (note.doubling?.cost else 0) == 0 and (note.treat?.cost else 0) == 0)
+}
+
+test "Pip and Mabel double and answer at their usual chances, within the limit" {
+  set_time_limit(120s)
+  (rival, doubles_at, accepts_at) = each((Rival.pip, 0.56, 0.08), (Rival.mabel, 0.88, 0.38))
+  odds = Odds()
+  for note in notes_on_games(rival, limit: 4) {
+    (position, side) = (note.position, note.actor())
+    chance = odds.chance(position, side)
+    if position.phase == :offered {
+      expect (note.choice == :accept) == (chance >= accepts_at)
+    } else {
+      may_double = position.cube.stake < 4 and position.cube.owner != side.other()
+      expect (note.choice == :double)
+        == (may_double and position.can_roll() and chance >= doubles_at)
+    }
+  }
 }
 
 // The rival plays both sides of 30 matches to 5, and every move has to be allowed.

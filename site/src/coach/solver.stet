@@ -2,7 +2,7 @@
 //
 // A tooth never returns to a state that it has been in, so the solver can start at the finish and
 // work backward, weighing every fall of the dice. Nothing is sampled or estimated.
-import ../rules/cube { Cube, Stake }
+import ../rules/cube { Cube, Limit, Stake }
 import ../rules/dice { Treat }
 import ../rules/side { Side }
 import ../rules/tooth { Tooth, goal, ouch_level }
@@ -112,10 +112,11 @@ fn Solution.offer(self, grip: Int, rise: Rise) -> Offer {
 
 // Playing for buttons, both siblings have the same solution. Doubling leads to a higher stake, so
 // the stakes are solved from the top.
-pub fn solve() -> Solution {
+pub fn solve(limit: Limit) -> Solution {
   spreads = all_options()
   var solution = Solution { tables: List.filled(grip_count, solve_cube(spreads, none, none).0) }
   for grip in reverse 0..max_grip {
+    if not cube.can_double(1 << grip, limit) { continue }
     offer = solution.offer(grip, Rise { base: 0.0, scale: 2.0 })
     (holder, other) = solve_cube(spreads, offer, if grip == 0 { offer } else { none })
     solution.at_grip(grip) = holder

@@ -38,6 +38,11 @@ pub fn pulled_race(first: Side, winner: Side) -> List<Move> {
   if first == winner { moves[1..].list() } else { moves }
 }
 
+// Whoever goes first doubles at once, falls behind, and is offered 4.
+pub fn redouble() -> List<Move> {
+  [:double, :accept, wiggle(1, 0), apple(5, 0), wiggle(1, 0), :double]
+}
+
 // Juno collects twice, and then Sam pulls through. In a match to 3, that third race is the quiet
 // one.
 pub fn through_the_quiet_race() -> List<List<Move>> {

@@ -1,0 +1,93 @@
+// The coach under a stake limit. The figures are the ticket's, and weren't taken from this solver.
+import json
+import test_tabs { BrowserTab, css, wait }
+import ../opening { open_match }
+import ../record { Record, Setup }
+import ../rules/moves { redouble, toffee, wiggle }
+import ../rules/position { Move }
+
+with test_tabs
+
+const best = toffee(8, 0)
+const slow = wiggle(1, 0)
+
+// Juno accepts the redouble, and Sam pulls through for 4 buttons.
+const lost_race: List<Move> = redouble() + [Move.accept, best, slow, best, slow, best]
+
+fn open_review(setup: Setup) -> BrowserTab {
+  tab = open_match([lost_race], setup: setup)
+  tab.click("Coach’s review")
+  tab
+}
+
+// Returns the verdicts and the options on the card for Sam's offer and Juno's answer.
+fn redouble_card(tab: BrowserTab) -> Text {
+  tab.texts(css(".moment:nth-of-type(2) .call :is(.tag, dt, dd)")).join(" ")
+}
+
+fn junos_card(tab: BrowserTab) -> Text { tab.texts(css(".report.left dd")).join(" ") }
+
+test "the tip on a redouble goes by the limit" {
+  tab = open_match([redouble()], setup: Setup { limit: 4 })
+  tab.click("Ask the coach")
+  expect tab.texts(css(".tip p")) == ["Your chance is 24%. I’d concede."]
+
+  tab.store(:local, "match", json.encode(Record { setup: Setup { limit: 8 }, races: [redouble()] }))
+  tab.click("Ask the coach")
+  expect tab.texts(css(".tip p")) == ["Your chance is 24%. I’d accept."]
+}
+
+test "under a limit of 4 the redouble should be conceded, since nobody can double after it" {
+  tab = open_review(Setup { limit: each(4, 7) })
+  expect tab.is_visible("Sam’s tooth came out, for 4 buttons")
+  expect redouble_card(tab)
+    == "Just right Double +2.00 Wait +1.59 Should have conceded Accept −2.07 Concede −2.00"
+  expect junos_card(tab) == "−0.50 −0.92 +0.11 0.00 −2.70 −4"
+  for side in ["left", "right"] {
+    expect tab.texts(css(".strip.{side} .advice")) == ["1", "2", "3", "4"]
+  }
+
+  // Juno's second turn is barred too, as Sam held the cube then.
+  expect tab.texts(css(".strip.left [aria-label$='Can’t double']")) == ["2", "3", "4"]
+  expect tab.texts(css(".strip.right [aria-label$='Can’t double']")) == ["3", "4"]
+}
+
+test "under a limit of 8 the same redouble should be accepted" {
+  tab = open_review(Setup { limit: each(8, 10, 15) })
+  expect redouble_card(tab)
+    == "Just right Double +1.75 Wait +1.51 Right to accept Accept −1.75 Concede −2.00"
+  expect junos_card(tab) == "−0.32 −0.77 +0.14 +0.01 −3.06 −4"
+  expect tab.texts(css(".strip.left [aria-label$='Can’t double']")) == ["2"]
+}
+
+test "a match that was saved before there were limits is graded as it was then" {
+  tab = open_match([[]], setup: Setup { limit: 4 })
+  setup = `{"left_name":"Juno","right_name":"Sam","race_count":3}`
+  tab.store(:local, "match", `{"setup":` + setup + `,"races":` + json.encode([lost_race]) + "}")
+  tab.reload()
+  expect tab.is_visible("Race 1 of 3")
+  tab.click("Coach’s review")
+  expect redouble_card(tab).starts_with("Just right Double +1.81 Wait +1.52 ")
+  expect junos_card(tab) == "−0.33 −0.81 +0.14 0.00 −2.99 −4"
+}
+
+test "an open review follows another tab's match to its limit, or to its target" {
+  tab = open_review(Setup { limit: 4 })
+  tab.store(:local, "match", json.encode(Record { setup: Setup { limit: 8 }, races: [lost_race] }))
+  expect junos_card(tab) == "−0.32 −0.77 +0.14 +0.01 −3.06 −4"
+  tab.store(:local, "match", json.encode(Record {
+    setup: Setup { limit: 8, target: 3 },
+    races: [[:double, :accept, best, :double, :accept, slow, best, slow, best]],
+  }))
+
+  expect junos_card(tab) == "50.00 −4.91 −1.16 +19.74 0.00 +36.34 100.00%"
+}
+
+test "Otto concedes under a limit of 4 a redouble that he'd accept under 8" {
+  // This is the redouble with the seats swapped, as it would come in the second race.
+  races: List<List<Move>> = [[:double, :concede], redouble()]
+  (limit, news) = each((4, "Otto concedes."), (8, "Otto accepts, and now holds the cube."))
+  tab = open_match(races, setup: Setup { rival: :otto, limit })
+  wait(2s)
+  expect tab.is_visible(news)
+}
