@@ -281,6 +281,8 @@ test "a new match can be started over one that can't be read" {
       "\{",
       `{"setup":{"race_count":0},"races":[[]]}`,
       `{"setup":{"target":9},"races":[[]]}`,
+      `{"setup":{"limit":3},"races":[[]]}`,
+      `{"setup":{"limit":65},"races":[[]]}`,
     ),
   )
   tab.reload()

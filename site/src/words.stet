@@ -1,5 +1,6 @@
 // How the page words numbers, treats and the score.
 import ./record { Setup }
+import ./rules/cube { max_stake }
 import ./rules/dice { Roll, Treat }
 import ./rules/series { Series }
 
@@ -45,6 +46,7 @@ expect [-1.0, -0.001, 0.666].map(average) == ["−1.00", "0.00", "+0.67"]
 
 pub fn race_title(played: Series) -> Text {
   match played.length {
+    :races(count, limit) if limit < max_stake => "Race {played.race_number()} of {count}, limit {limit}"
     :races(count, _) => "Race {played.race_number()} of {count}"
     :first_to(target) => "Race {played.race_number()}, first to {target}"
   }

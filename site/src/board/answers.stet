@@ -1,7 +1,6 @@
 // The buttons beside the prompt, which are for everything but rolling.
 import ../coach/notes { Choice }
 import ../game
-import ../rules/cube { max_stake }
 import ../screens
 import ./story
 
@@ -29,7 +28,7 @@ view CubeChoices(stake: Int) {
   } else if game.position.allows(:double) {
     <span>"Pick a treat, or first"</span>
     <ChoiceButton choice={:double} label="Double to {2 * stake}"/>
-  } else if stake == max_stake {
+  } else if not game.position.cube.can_go_higher() {
     <span>"Pick a treat. The stake can go no higher."</span>
   } else if game.position.cube.owner is some(owner) and game.position.may_double(owner) {
     <span>"Pick a treat. {game.name(owner)} holds the cube."</span>

@@ -1,6 +1,5 @@
 // The middle of the table: a saucer with the stake in it, and the cube on its holder's side.
 import ../game
-import ../rules/cube { max_stake }
 import ../rules/position { Position }
 import ../rules/side { Side }
 import ../words
@@ -26,7 +25,7 @@ pub view Stake() {
         "Won by {game.name(winner)}"
       } else if game.position.phase == :offered {
         "{game.name(game.position.turn)} offers {proposed_stake(game.position)}"
-      } else if @cube.stake == max_stake {
+      } else if not @cube.can_go_higher() {
         "That’s the limit"
       } else {
         {story.who_may_double(game.position, game.setup)}
