@@ -2,7 +2,7 @@
 import widgets/dialog
 import widgets/shortcuts
 import ./keys
-import ./rules/cube { max_stake }
+import ./rules/cube { max_stake, min_limit }
 import ./rules/tooth { goal, ouch_level }
 
 pub view Help(on.close) {
@@ -22,7 +22,13 @@ pub view Help(on.close) {
     <p>
       "Each race starts at one button. Before you roll, you may offer to double the stake. Your "
       "sibling can concede, and lose the stake as it stands, or accept and take the cube. Only the "
-      "cube’s holder may double next, up to {max_stake}. The most buttons wins the match."
+      "cube’s holder may double next, up to the limit. The most buttons wins the match."
+    </p>
+    <h3>"The stake limit"</h3>
+    <p>
+      "Before a match of so many races, agree on the most that one race can cost, from {min_limit} to "
+      "{max_stake} buttons. Nobody may offer a double that would go over it, so a limit of 10 stops "
+      "the stake at 8. The coach knows the limit. A match to a target has none to set."
     </p>
     <h3>"First to 3, 5 or 7"</h3>
     <p>

@@ -1,8 +1,10 @@
 // The first screen, which explains the game and sets up a match.
+import unicode
 import ./art/face { Face }
 import ./coach/rivals { Rival }
 import ./game
 import ./record { Setup }
+import ./rules/cube { Limit, max_stake, min_limit }
 import ./rules/score { Target }
 import ./rules/series { RaceCount }
 import ./rules/tooth { Tooth, goal, ouch_level }
@@ -15,10 +17,15 @@ const targets: List<Target> = [3, 5, 7]
 
 pub view Welcome() {
   var setup = game.setup
+  var typed_limit = "{game.setup.length().limit()}"
+
+  // A match to a target hides the field, and ignores whatever it holds.
+  live limit: Limit? = if @setup.target is none { parse_limit(@typed_limit) } else { max_stake }
 
   fn start() {
     if @setup.problem() is not none { return }
-    game.start(@setup)
+    agreed = @limit else return
+    game.start(Setup { ..@setup, limit: agreed })
     screens.show(:board)
   }
 
@@ -37,11 +44,36 @@ pub view Welcome() {
     </div>
     <div class="details">
       <Details setup={edit @setup}/>
-      <button class="chunky gold" disabled={@setup.problem() is not none}>"Start wobbling"</button>
+      if @setup.target is none {
+        <label class="limit">
+          "Stake limit" <input inputmode="numeric" value={edit @typed_limit}/>
+        </label>
+      }
+      <button class="chunky gold" disabled={@setup.problem() is not none or @limit is none}>
+        "Start wobbling"
+      </button>
     </div>
     if @setup.problem() is some(problem) { <p class="danger" role="alert">{problem}</p> }
+    <LimitNotice limit={@limit}/>
     if game.has_started { <p class="muted">"A new match replaces the last one."</p> }
   </form>
+}
+
+fn parse_limit(typed: Str) -> Limit? { Limit.of(try unicode.trim(typed).to_int()) }
+
+view LimitNotice(limit: Limit?) {
+  if limit is some(agreed) {
+    highest = cube.highest_stake(agreed)
+    if highest < agreed {
+      <p class="muted" role="status">
+        "The stake only ever doubles, so it will stop at {highest}."
+      </p>
+    }
+  } else {
+    <p class="danger" role="alert">
+      "The limit must be a whole number from {min_limit} to {max_stake}."
+    </p>
+  }
 }
 
 view Basics() {

@@ -45,6 +45,7 @@ button.rival[aria-pressed="true"] { border-color: var(--ink); background: var(--
 
 .details { display: flex; flex-wrap: wrap; align-items: end; gap: 12px }
 .details label { flex: 0 1 150px }
+.details .limit { flex-basis: 90px }
 .length { display: grid; justify-items: start; gap: 6px }
 .length small { color: var(--soft-ink); font-size: .85rem }
 .details .chunky { margin-inline-start: auto }

@@ -2,14 +2,23 @@
 import ./side { Side }
 
 pub const max_stake = 64
+pub const min_limit = 4
 
 // A number of buttons, which is always a power of two.
 pub type Stake = Int where it is 1 | 2 | 4 | 8 | 16 | 32 | 64
 
 // The most that a race may cost. It needn't be a stake: under a limit of 10, doubling stops at 8.
-pub type Limit = Int where 4 <= it <= max_stake
+pub type Limit = Int where min_limit <= it <= max_stake
 
 pub fn can_double(stake: Stake, limit: Limit) -> Bool { 2 * stake <= limit }
+
+pub fn highest_stake(limit: Limit) -> Stake {
+  claim result <= limit < 2 * result
+
+  var stake: Stake = 1
+  while can_double(stake, limit) { stake *= 2 }
+  stake
+}
 
 // The owner is whoever last accepted a double. Until someone has, the cube is in the middle.
 pub type Cube { pub readonly stake: Stake, pub readonly owner: Side?, pub readonly limit: Limit }

@@ -1,0 +1,114 @@
+// Agreeing on a stake limit, on the first screen.
+import json
+import test_tabs { css, open_tab, role, wait }
+import ./opening { open_match }
+import ./record { Record }
+import ./rules/moves { conceded_race }
+import ./rules/side { Side }
+
+with test_tabs
+
+const refusal = "The limit must be a whole number from 4 to 64."
+
+test "the limit starts at 64, and a match of any count of races starts with the one that's typed" {
+  (length, typed, title) = each(
+    ("1 race", "4", "Race 1 of 1, limit 4"),
+    ("3 races", " 8 ", "Race 1 of 3, limit 8"),
+    ("5 races", "63", "Race 1 of 5, limit 63"),
+    ("7 races", "64", "Race 1 of 7"),
+  )
+  tab = open_tab("/")
+  tab.click(length)
+  expect tab.value("Stake limit") == "64"
+  tab.type("Stake limit", typed)
+  tab.click("Start wobbling")
+  expect tab.texts(css(".race-number")) == [title]
+}
+
+test "no match starts with a limit that isn't a whole number from 4 to 64" {
+  tab = open_tab("/")
+  tab.type("Stake limit", each("3", "65", "-8", "−8", "4.5", "", " ", "ten", "9".repeat(30)))
+  expect tab.texts(role(:alert)) == [refusal] and tab.is_disabled("Start wobbling")
+  tab.press_in("Stake limit", "enter")
+  expect tab.is_visible(refusal) and tab.stored(:local, "match") is none
+  tab.type("Stake limit", "16")
+  expect not tab.is_visible(refusal) and not tab.is_disabled("Start wobbling")
+}
+
+test "a bad limit and a bad name are both pointed out" {
+  tab = open_tab("/")
+  tab.type("Your name", "")
+  tab.type("Stake limit", "3")
+  expect tab.texts(role(:alert)) == ["Each sibling needs a name.", refusal]
+}
+
+test "a target hides the field and its notices, and ignores what it held" {
+  set_time_limit(120s)
+  typed = each("3", "", "4", "10")
+  tab = open_tab("/")
+  tab.type("Stake limit", typed)
+  tab.click("First to 5")
+  expect tab.count(css(".limit, .setup > p")) == 0
+  tab.click("3 races")
+  expect tab.value("Stake limit") == typed
+  tab.click("First to 5")
+  tab.click("Start wobbling")
+  expect tab.is_visible("Race 1, first to 5")
+  expect tab.stored(:local, "match")
+    == json.encode(Record { setup: Setup { rival: :pip, target: 5 }, races: [[]] })
+
+  tab.click("New match")
+  tab.click("3 races")
+  expect tab.value("Stake limit") == "64"
+}
+
+test "the first screen says where the stake will stop, if that's short of the limit" {
+  tab = open_tab("/")
+  for (typed, highest) in [("5", 4), ("10", 8), ("31", 16), ("63", 32)] {
+    tab.type("Stake limit", typed)
+    expect tab.texts(css(".setup > p"))
+      == ["The stake only ever doubles, so it will stop at {highest}."]
+  }
+
+  for typed in ["4", "8", "16", "32", "64"] {
+    tab.type("Stake limit", typed)
+    expect tab.count(css(".setup > p")) == 0
+  }
+}
+
+test "a rematch keeps the limit, and the first screen starts at it" {
+  limit: Limit = each(16, 10)
+  races = List.filled_by(3, i => conceded_race(Side.all[i % 2], :left))
+  tab = open_match(races, setup: Setup { limit })
+  for label in ["Coach’s review", "Rematch", "Start the rematch"] {
+    tab.click(label)
+    wait(1s)
+  }
+
+  expect tab.is_visible("Race 1 of 3, limit {limit}")
+  tab.click("New match")
+  expect tab.value("Stake limit") == "{limit}"
+
+  // Only starting a match changes its limit.
+  tab.type("Stake limit", "4")
+  tab.click("Back to the match")
+  expect tab.is_visible("Race 1 of 3, limit {limit}")
+}
+
+test "the first screen fits 320 pixels, whatever the field holds" {
+  tab = open_tab("/")
+  tab.resize(320, 700)
+  tab.click("A real one")
+  for typed in ["64", "10", "3", "9".repeat(60)] {
+    tab.type("Stake limit", typed)
+    expect not tab.overflows_horizontally(css("html, .setup, .details"))
+  }
+}
+
+test "the rules explain the limit" {
+  tab = open_tab("/")
+  tab.click("Rules")
+  for words in ["The stake limit", "from 4 to 64 buttons", "a limit of 10 stops the stake at 8"] {
+    expect tab.has_text(css("dialog"), words)
+  }
+}
