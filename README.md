@@ -75,7 +75,7 @@ Each turn, pick a treat and roll its two dice. The first tooth to get 24 loose c
 
 **The race**
 - The stake is always a power of two: one button, doubled once for each offer that was accepted in the race.
-- Once a double has been accepted, the next offer in that race only ever comes from whoever accepted last. They may make it before any of their rolls, until the stake is 64. Before that, either sibling may. In a match to a target, the only further bars are the quiet race and a stake that would already win them the match.
+- Once a double has been accepted, the next offer in that race only ever comes from whoever accepted last. They may make it before any of their rolls, as long as the doubled stake is within the limit. Before that, either sibling may. In a match to a target, the only further bars are the quiet race and a stake that would already win them the match.
 - Turns alternate. Any treat may be rolled unless the ice pack is due, and an offer may get either answer but nothing else.
 - An offer and its answer leave both teeth as they were, and the roll with whoever offered. Only accepting changes the stake.
 - Nobody answers their own offer, wins by conceding, or moves the other's tooth. A roll moves a tooth by its dice and never tightens it, and a move that's refused changes nothing.
@@ -83,14 +83,15 @@ Each turn, pick a treat and roll its two dice. The first tooth to get 24 loose c
 
 **The match**
 - The siblings take turns to go first, the score is the sum of the races, and the most buttons wins.
+- Every race is played under the match's limit, and no stake, offer or prize is ever above it. A match to a target has 64, whatever limit was saved with it.
 - A match to a target ends just when a sibling has that many buttons. It's never drawn, and never ends by a concession.
 - Its quiet race is the one after the first time that anyone is one button short. There's one at most, and no double is ever offered in it.
 - A saved match is taken back, move for move, if it's legal, and refused if it isn't. Adding an allowed move or the next race keeps it legal, and its JSON reads back the same.
 - The rule behind the coach's warning picks out just the offers where conceding loses the match, and winning the doubled stake doesn't. Adding the warning to her tip is only tested.
 - Once the match is over, the sibling who is picked for the table to cheer is the one with the most buttons, and nobody in a draw.
-- The computer always chooses a move that's allowed, and none of Otto's gives anything away by the coach's figures. Pip and Mabel choose as they would for buttons, whenever the score allows that choice.
+- The computer always chooses a move that's allowed, and none of Otto's gives anything away by the coach's figures. In a match to a target, Pip and Mabel choose as they would for buttons, whenever the score allows that choice.
 
-**The coach.** These hold in both kinds of match, for whatever odds the solver finds. That those are the true odds is only tested. So is that the page has solved each score that its match reaches, and that a hundredth of the stake comes to a two-hundredth of the gap in match chances.
+**The coach.** These hold in both kinds of match, for whatever odds the solver finds. That those are the true odds is only tested. So is that the page has solved its match's limit and each score that it reaches, and that a hundredth of the stake comes to a two-hundredth of the gap in match chances.
 - Every offer is called early, late or just right. Every answer and every treat gets a grade, and so does every roll that passed up a double. No race makes the grading panic.
 - She has no hindsight. If two races are the same up to a decision, it gets the same grade in both, however its dice or any later ones fell.
 - An offer is early or late just as described above, and "late" goes by that same sibling's previous roll. A wait, an answer or a treat is a mistake just if another choice was better by over a hundredth of the stake.
@@ -103,15 +104,16 @@ The proofs stop at those lists and sums, and at the saved record. None covers wh
 
 ## What's only tested
 
-- **The odds.** The page solves the whole game, working back from the finish. For every pair of teeth, tests check that the winning chance is what the best treat leads to, and that with every cube the position is worth what its best move is. Others compare endings that were worked out by hand. The solver holds each value to within one stake, so a slip there would show in these tests, and not as a panic.
+- **The odds.** The page solves the whole game, working back from the finish. For every pair of teeth, tests check that the winning chance is what the best treat leads to, and that with every cube the position is worth what its best move is. Under each lower limit, they check the second of those on a sample of teeth. Others compare endings that were worked out by hand, and the owner's figures for limits of 4 and 8. The solver holds each value to within one stake, so a slip there would show in these tests, and not as a panic.
 - **The match chances.** At every score of a match to 3, 5 or 7, and with every cube, tests check on a sample of teeth that the match chance is what the best move leads to. On random matches, they work out each cost and each mistake from match chances alone, and which choices the score changes. Others compare figures that the owner worked out separately.
+- That the limit typed on the first screen is the one that's saved, and that a rematch keeps it.
 - The numbers on the dice, and that the page rolls every face.
 - The luck, which sum goes on which line of a report card, and that the lines add up to the score or the match chance. They do so to within each grade's rounding, which is a millionth of the stake.
 - The coach's last word on a match, including when she praises.
 - Pip's and Mabel's habits, and which treat the coach names when several win equally many buttons.
 - **All that the page shows and does,** including the wording of a tip and the list of every move. Page tests read back its figures and its chart, and every card, marker and count in the reviews of 16 random matches. They play whole matches, and try double clicks, held keys, reloads, two tabs moving at once, a match replaced by another tab, full or unreadable storage and a phone of 320 pixels, where they measure that nothing in a chart, a treat or the list of every move overlaps. Nothing tests how the sounds sound.
 
-Speed is only measured by hand. In Chromium on a desktop, solving a match to 7 takes about 0.7 seconds and 55 MB. That's done when its odds are first needed, and a match of so many races never does it.
+Speed is only measured by hand. In Chromium on a desktop, solving a match to 7 takes about 0.7 seconds and 55 MB. That's done when its odds are first needed, and a match of so many races never does it. Such a match solves only its own limit, and a lower limit is less work.
 
 ## The code
 
