@@ -46,7 +46,8 @@ expect [-1.0, -0.001, 0.666].map(average) == ["−1.00", "0.00", "+0.67"]
 
 pub fn race_title(played: Series) -> Text {
   match played.length {
-    :races(count, limit) if limit < max_stake => "Race {played.race_number()} of {count}, limit {limit}"
+    :races(count, limit) if limit < max_stake =>
+      "Race {played.race_number()} of {count}, limit {limit}"
     :races(count, _) => "Race {played.race_number()} of {count}"
     :first_to(target) => "Race {played.race_number()}, first to {target}"
   }
