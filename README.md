@@ -87,20 +87,24 @@ Each turn, pick a treat and roll its two dice. The first tooth to get 24 loose c
 - A match to a target ends just when a sibling has that many buttons. It's never drawn, and never ends by a concession.
 - Its quiet race is the one after the first time that anyone is one button short. There's one at most, and no double is ever offered in it.
 - A saved match is taken back, move for move, if it's legal, and refused if it isn't. Adding an allowed move or the next race keeps it legal, and its JSON reads back the same.
-- The rule behind the coach's warning picks out just the offers where conceding loses the match, and winning the doubled stake doesn't. Adding the warning to her tip is only tested.
-- Once the match is over, the sibling who is picked for the table to cheer is the one with the most buttons, and nobody in a draw.
+- The coach's warning is due just when conceding would end the match in a loss, and winning the doubled stake wouldn't. So it's only for the last race, even if a low limit lets an earlier concession put the match out of reach. Adding the warning to her tip is only tested.
+- Once the match is over, the table picks the sibling with the most buttons to cheer, and nobody in a draw.
 - The computer always chooses a move that's allowed, and none of Otto's gives anything away by the coach's figures. In a match to a target, Pip and Mabel choose as they would for buttons, whenever the score allows that choice.
 
-**The coach.** These hold in both kinds of match, for whatever odds the solver finds. That those are the true odds is only tested. So is that the page has solved its match's limit and each score that it reaches, and that a hundredth of the stake comes to a two-hundredth of the gap in match chances.
-- Every offer is called early, late or just right. Every answer and every treat gets a grade, and so does every roll that passed up a double. No race makes the grading panic.
+**The coach.** In both kinds of match, it's proved that she and Otto follow the odds that they're given. It's only tested that those odds are true, and that the page has them ready for the match's limit and score. In a match to a target, turning a share of the stake into points of match chance is only tested too.
+- Every offer is called early, late or just right. Every answer and every treat gets a grade, and so does every roll that passed up a double. Grading a race never crashes.
 - She has no hindsight. If two races are the same up to a decision, it gets the same grade in both, however its dice or any later ones fell.
 - An offer is early or late just as described above, and "late" goes by that same sibling's previous roll. A wait, an answer or a treat is a mistake just if another choice was better by over a hundredth of the stake.
 - She never faults both doubling and waiting, or both accepting and conceding. The choice that she advises costs nothing. Her odds favor neither seat.
-- The lists behind the review hold each call once, for the right sibling and turn. The cards have every offer, answer and missed double, and the chart's markers have every offer and missed double. A report card counts just its own sibling's calls, and her first word is on the last offer and its answer.
-- The sums behind a report card charge a sibling's choice as a mistake just if it cost over a hundredth of the stake, and the rest as close calls. So nothing is left out or charged twice, and a sibling who made no mistake is charged for none. Turning a cost into percentage points is only tested.
+- The review's cards list every offer, answer and missed double once, under the right sibling and turn. The chart's markers do the same for offers and missed doubles.
+- What she says at the table as a race ends is about its last offer, and the answer to it.
+- A report card counts just its own sibling's calls. It charges a choice as a mistake just if it cost over a hundredth of the stake, and the rest as close calls. So nothing is left out or charged twice, and a sibling who made no mistake is charged for none.
 - Once a match to a target is over, the match chance for a report card is 100 for its winner and 0 for its loser.
 
-The proofs stop at those lists and sums, and at the saved record. None covers what a view draws or the browser's storage. Of the handlers, it's proved that a rematch only follows a yes. The compiler checks that just one function saves the match, and that only the first screen and a rematch call the one that starts a match. It's tests that show that a save leaves another tab's change alone, and that a rematch erases only the match that it asked about.
+**Replacing a match**
+- Only the first screen or a rematch starts a new match, and a rematch only follows a yes. It's only tested that a rematch erases just the match that it asked about, and that a save leaves another tab's change alone.
+
+These proofs cover what the page works out. How it shows the results, which move a button or a key makes, and the browser's storage are only tested.
 
 ## What's only tested
 
