@@ -138,3 +138,55 @@ test "the coach's warning goes by the stake, and only follows a tip to concede" 
   expect tip_after([to_last_roll + [Move.double]], setup: Setup { race_count: 1 })
     == "Your chance is 33%. I’d accept."
 }
+
+const risk_warning = " That’s best for buttons, but risks a match that’s already yours."
+
+// Returns the first two races of a match, after which Juno leads by 1 to 5 buttons.
+fn leading_by(lead: Int) -> List<List<Move>> {
+  (doublings, second) = match lead {
+    1 => (1, conceded_race(:right, :right))
+    2 => (0, conceded_race(:right, :left))
+    3 => (1, conceded_race(:right, :left))
+    4 => (1, conceded_race(:right, :left, doublings: 1))
+    5 => (2, conceded_race(:right, :left))
+    else => panic("no such lead")
+  }
+
+  [conceded_race(:left, :left, doublings: doublings), second]
+}
+
+const good_start: List<Move> = [toffee(6, 0), wiggle(1, 0)]
+const redoubled: List<Move> = good_start + [Move.double, Move.accept, apple(2, 0), Move.double]
+
+test "the coach warns if accepting risks a match that's already won, and still calls it right" {
+  (lead, warning) = each((2, ""), (3, risk_warning), (4, risk_warning), (5, ""))
+  tab = open_match(leading_by(lead) + [redoubled])
+  tab.click("Ask the coach")
+  expect tab.texts(css(".tip p")) == ["Your chance is 75%. I’d accept.{warning}"]
+  tab.close()
+
+  pulled_by_sam = [toffee(8, 0), toffee(1, 0), toffee(8, 0), toffee(1, 0), toffee(8, 0)]
+  ended = open_match(leading_by(lead) + [redoubled + [Move.accept] + pulled_by_sam])
+  expect ended.texts(css(".first-word > span"))[1] == "Juno accepted: Right to accept"
+}
+
+test "the coach warns if doubling risks a match that's already won, counting the races to come" {
+  (race_count, risky_lead) = each((3, 2), (5, 4))
+  for lead in risky_lead - 1..=risky_lead + 1 {
+    warning: Str = if lead == risky_lead { risk_warning } else { "" }
+    expect tip_after(leading_by(lead) + [good_start], setup: Setup { race_count })
+      == "Your chance is 76%. I’d double now.{warning}"
+  }
+}
+
+test "the coach doesn't warn of a risk if the race is certain" {
+  slow = wiggle(1, 0)
+  certain = [toffee(8, 0), slow, toffee(8, 0), slow, toffee(7, 0), slow]
+  expect tip_after(leading_by(2) + [certain]) == "Your chance is 100%. I’d double now."
+}
+
+test "the coach doesn't warn of a risk in a match to a target" {
+  set_time_limit(120s)
+  expect tip_after(leading_by(2) + [[toffee(8, 0), wiggle(1, 0)]], setup: Setup { target: 5 })
+    .ends_with("in the match. I’d double now.")
+}
