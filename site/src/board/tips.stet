@@ -1,6 +1,7 @@
 // The coach at the side of the table, who only speaks during a race if she's asked.
 import ../art/fairy { Fairy }
 import ../coach/calls
+import ../coach/notes { Choice }
 import ../coach/odds { Odds }
 import ../coach/rivals { Rival }
 import ../game
@@ -59,6 +60,16 @@ view FirstWord() {
 
 // The coach advises what Otto would do, since that's proved to give nothing away.
 fn tip(odds: Odds, played: Series) -> Text {
+  spec now = played.position()
+
+  // She warns just when following her would leave a safe match unsafe, unless the race is certain.
+  claim if Rival.otto.choose(odds, now) returns choice {
+    result.ends_with("That’s best for buttons, but risks a match that’s already yours.")
+      == (played.is_safe_for(now.actor(), now.cube.stake)
+        and not played.is_safe_for(now.actor(), stake_after(now, choice))
+        and words.percent(odds.chance(now, now.actor())) != "100%")
+  }
+
   position = played.position()
   deed: Text = match Rival.otto.choose(odds, position) {
     :roll(treat) => "just go for the {words.treat_name(treat).lower_ascii()}"
@@ -70,6 +81,12 @@ fn tip(odds: Odds, played: Series) -> Text {
   }
 
   "Your chance is {chances_of(odds, position, position.actor())}. I’d {deed}."
+}
+
+// Returns the stake that a choice leaves, if any offer that it makes is accepted.
+spec fn stake_after(position: Position, choice: Choice) -> Int {
+  next = position.after(choice.with_dice(0, 0))
+  (if next.phase == :offered { next.after(:accept) } else { next }).cube.stake
 }
 
 fn chances_of(odds: Odds, position: Position, side: Side) -> Text {

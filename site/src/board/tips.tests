@@ -1,9 +1,12 @@
+import random
 import test_tabs { css, wait }
 import ../coach/positions { to_last_roll }
 import ../opening { open_match }
 import ../record { Setup }
+import ../rules/dice { Treat }
 import ../rules/moves { apple, conceded_race, toffee, wiggle }
 import ../rules/position { Move }
+import ../rules/series
 
 with test_tabs
 
@@ -189,4 +192,53 @@ test "the coach doesn't warn of a risk in a match to a target" {
   set_time_limit(120s)
   expect tip_after(leading_by(2) + [[toffee(8, 0), wiggle(1, 0)]], setup: Setup { target: 5 })
     .ends_with("in the match. I’d double now.")
+}
+
+// Sam doubles on a whim, seldom concedes and picks any treat.
+fn whim(position: Position, edit rng: random.Rng) -> Choice {
+  if position.phase == :offered {
+    return if rng.below(5) == 0 { :concede } else { :accept }
+  }
+
+  if position.allows(:rest) { return :rest }
+  if position.allows(:double) and rng.below(3) == 0 { return :double }
+  :roll(Treat.all[rng.below(3)])
+}
+
+// This goes by who really wins, so it also covers what follows a tip that's certain.
+test "a sibling who has a safe match, and follows tips that have no warning, wins it" {
+  set_time_limit(120s)
+  (race_count, limit) = each((3, 64), (5, 64), (7, 4))
+  odds = Odds(limit)
+  var rng = random.new(26), unwarned_wins = 0, warned_losses = 0
+  for _ in 0..60 {
+    var races: List<List<Move>> = [[]], was_safe = false, was_warned = false
+    loop {
+      played = series.replay(:races(race_count, limit), races) else panic("refused")
+      position = played.position()
+      if played.is_over() {
+        has_won = played.leader() == :left
+        expect has_won or was_warned or not was_safe
+        if was_safe and not was_warned { unwarned_wins += 1 }
+        if was_warned and not has_won { warned_losses += 1 }
+        break
+      }
+
+      if played.has_next_race() {
+        races.push([])
+        continue
+      }
+
+      is_asked = position.actor() == :left and not position.allows(:rest)
+      if is_asked {
+        was_safe = was_safe or played.lead(:left) > position.cube.stake + race_count - races.size
+        was_warned = was_warned or tip(odds, played).ends_with(risk_warning)
+      }
+
+      choice = if is_asked { Rival.otto.choose(odds, position) } else { whim(position, edit rng) }
+      races[races.size - 1].push(choice.with_dice(rng.below(6), rng.below(6)))
+    }
+  }
+
+  expect unwarned_wins > 0 and warned_losses > 0
 }
