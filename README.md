@@ -31,6 +31,7 @@ Each turn, pick a treat and roll its two dice. The first tooth to get 24 loose c
 ## What the coach and the table say
 
 - **In a match of so many races, the coach and Otto play for every button, whatever the score,** and the first screen says so. When her tip is to concede, she adds "That saves buttons, but loses the match." if conceding would end the match with that sibling behind, while winning the doubled stake would leave them level or ahead.
+- **In such a match, she warns before a safe match is risked.** It's safe for a sibling whose lead is more than the present stake plus one button for each later race. When her tip is to double or to accept, and the match is safe but wouldn't be at the doubled stake, she adds "That's best for buttons, but risks a match that's already yours." She leaves that out if she gives the chance as 100%.
 - **A report card charges as mistakes only the choices that cost over a hundredth of the stake.** A double or wait and the treat of the same turn are judged separately. "Close calls" is what the other sibling's remaining choices cost, less what one's own did. The lines add up to the buttons, before rounding. "Every move", and who made the better choices, go by all costs.
 - **The coach says "Keep choosing like that"** only to a sibling who chose better and isn't ahead, and whose own mistakes cost at most a quarter of a button per finished race.
 - **She says "You chose equally well"** only if the siblings' costs are level, within a twentieth of a button, and each one's own mistakes are within that limit for praise. Other level siblings get "Your mistakes canceled out, so the dice did the talking."
@@ -87,7 +88,8 @@ Each turn, pick a treat and roll its two dice. The first tooth to get 24 loose c
 - A match to a target ends just when a sibling has that many buttons. It's never drawn, and never ends by a concession.
 - Its quiet race is the one after the first time that anyone is one button short. There's one at most, and no double is ever offered in it.
 - A saved match is taken back, move for move, if it's legal, and refused if it isn't. Adding an allowed move or the next race keeps it legal, and its JSON reads back the same.
-- The coach's warning is due just when conceding would end the match in a loss, and winning the doubled stake wouldn't. So it's only for the last race, even if a low limit lets an earlier concession put the match out of reach. Adding the warning to her tip is only tested.
+- The coach's warning on conceding is due just when conceding would end the match in a loss, and winning the doubled stake wouldn't. So it's only for the last race, even if a low limit lets an earlier concession put the match out of reach. Adding that warning to her tip is only tested.
+- A sibling's match is safe just when they'd win it even after losing this race at its stake, and each later race for one button. A tip ends with the warning of a risk just when the choice that she advises would leave a safe match unsafe, unless the chance reads 100%. That such a race is then really won is only tested.
 - Once the match is over, the table picks the sibling with the most buttons to cheer, and nobody in a draw.
 - The computer always chooses a move that's allowed, and none of Otto's gives anything away by the coach's figures. In a match to a target, Pip and Mabel choose as they would for buttons, whenever the score allows that choice.
 
@@ -115,7 +117,7 @@ These proofs cover what the page works out. How it shows the results, which move
 - The luck, which sum goes on which line of a report card, and that the lines add up to the score or the match chance. They do so to within each grade's rounding, which is a millionth of the stake.
 - The coach's last word on a match, including when she praises.
 - Pip's and Mabel's habits, and which treat the coach names when several win equally many buttons.
-- **All that the page shows and does,** including the wording of a tip and the list of every move. Page tests read back its figures and its chart, and every card, marker and count in the reviews of 16 random matches. They play whole matches, and try double clicks, held keys, reloads, two tabs moving at once, a match replaced by another tab, full or unreadable storage and a phone of 320 pixels, where they measure that nothing in a chart, a treat or the list of every move overlaps. Nothing tests how the sounds sound.
+- **All that the page shows and does,** including the rest of a tip's wording and the list of every move. Page tests read back its figures and its chart, and every card, marker and count in the reviews of 16 random matches. They play whole matches, and try double clicks, held keys, reloads, two tabs moving at once, a match replaced by another tab, full or unreadable storage and a phone of 320 pixels, where they measure that nothing in a chart, a treat or the list of every move overlaps. Nothing tests how the sounds sound.
 
 Speed is only measured by hand. In Chromium on a desktop, solving a match to 7 takes about 0.7 seconds and 55 MB. That's done when its odds are first needed, and a match of so many races never does it. Such a match solves only its own limit, and a lower limit is less work.
 

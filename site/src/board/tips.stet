@@ -58,6 +58,8 @@ view FirstWord() {
   </p>
 }
 
+const gamble_warning = "That’s best for buttons, but risks a match that’s already yours"
+
 // The coach advises what Otto would do, since that's proved to give nothing away.
 fn tip(odds: Odds, played: Series) -> Text {
   spec now = played.position()
@@ -71,16 +73,22 @@ fn tip(odds: Odds, played: Series) -> Text {
   }
 
   position = played.position()
+  (side, stake) = (position.actor(), position.cube.stake)
+  is_gamble = played.is_safe_for(side, stake)
+    and not played.is_safe_for(side, 2 * stake)
+    and words.percent(odds.chance(position, side)) != "100%"
   deed: Text = match Rival.otto.choose(odds, position) {
     :roll(treat) => "just go for the {words.treat_name(treat).lower_ascii()}"
+    :double if is_gamble => "double now. {gamble_warning}"
     :double => "double now"
+    :accept if is_gamble => "accept. {gamble_warning}"
     :accept => "accept"
     :concede if played.hangs_on_accepting() => "concede. That saves buttons, but loses the match"
     :concede => "concede"
     :rest => panic("nobody is asked about the ice pack")
   }
 
-  "Your chance is {chances_of(odds, position, position.actor())}. I’d {deed}."
+  "Your chance is {chances_of(odds, position, side)}. I’d {deed}."
 }
 
 // Returns the stake that a choice leaves, if any offer that it makes is accepted.

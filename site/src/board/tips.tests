@@ -211,7 +211,7 @@ test "a sibling who has a safe match, and follows tips that have no warning, win
   (race_count, limit) = each((3, 64), (5, 64), (7, 4))
   odds = Odds(limit)
   var rng = random.new(26), unwarned_wins = 0, warned_losses = 0
-  for _ in 0..60 {
+  for _ in 0..400 {
     var races: List<List<Move>> = [[]], was_safe = false, was_warned = false
     loop {
       played = series.replay(:races(race_count, limit), races) else panic("refused")
