@@ -8,10 +8,6 @@ A dice race between two loose teeth, where the real skill is knowing when to dou
 
 It's written in Stet. Stet's pages are experimental, and this one has only been tried in Chromium.
 
-## A question for the owner
-
-**Should a limit of 10 let the stake go from 8 to 10?** The ticket for the stake limit says that a double that would overshoot goes just to the limit. But SPEC.md says that the stake is always a power of two, and the ticket doesn't lift that rule. So the rule stands: such a double can't be offered, and a limit of 10 stops the stake at 8. The two agree for limits of 4, 8, 16, 32 and 64. To allow a stake of 10, SPEC.md has to change first.
-
 ## How to play
 
 Each turn, pick a treat and roll its two dice. The first tooth to get 24 loose comes out, and wins the stake.
@@ -44,7 +40,7 @@ Each turn, pick a treat and roll its two dice. The first tooth to get 24 loose c
 ## The stake limit
 
 - **A match of so many races has a limit, a whole number from 4 to 64.** No stake and no offer is ever above it. The first screen starts at the last match's limit, or else 64, and won't start a match with anything else in the field.
-- **Doubling goes on while the doubled stake is within the limit.** After that the table says "That's the limit", and the prompt "The stake can go no higher." If the limit isn't a power of two, the first screen says where the stake will stop.
+- **Doubling goes on while the doubled stake is within the limit.** After that the table says "That's the limit", and the prompt "The stake can go no higher." The stake stays a power of two, so a limit of 10 stops it at 8, and the first screen says so.
 - **The table names a limit under 64,** as in "Race 2 of 3, limit 8".
 - **The coach and Otto go by the exact average buttons under the limit.** Pip and Mabel double and accept at the same winning chances as ever. Where their habits leave them to pick the best treat, it's the best under the limit.
 - **A reload and Rematch keep the limit.** A match that was saved without one has 64, and one that goes over its limit is refused.
