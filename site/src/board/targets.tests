@@ -141,3 +141,12 @@ test "Otto concedes a double at this score that he'd accept for buttons" {
     tab.close()
   }
 }
+
+test "a sure loss of the match is 0%, with no minus sign" {
+  (best, slow) = (toffee(8, 0), wiggle(1, 0))
+  moves: List<Move> = [slow, :double, :accept, best, slow, best, slow, toffee(6, 0), :double]
+  tab = open_match([moves], setup: to_three)
+  tab.click("Show the odds")
+  expect tab.texts(css(".chances strong"))
+    == ["Juno 0% in this race, and 0% in the match", "Sam 100% in this race, and 100% in the match"]
+}
