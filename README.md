@@ -33,6 +33,7 @@ Each turn, pick a treat and roll its two dice. The first tooth to get 24 loose c
 - **She says "You chose equally well"** only if the siblings' costs are level, within a twentieth of a button, and each one's own mistakes are within that limit for praise. Other level siblings get "Your mistakes canceled out, so the dice did the talking."
 - **Rematch asks first,** since only one match is kept, and it erases only the match that it asked about. Escape keeps the review, and the question closes if another tab replaces the match. "Next race" doesn't ask.
 - **Once the match is over, the table cheers its winner,** with the faces, the lit panel and the headline's color. A draw favors neither. The saucer goes to the last race's winner.
+- **A chance reads 0% or 100% only if it's certain,** and never has a minus sign.
 - **While an offer awaits its answer,** the table says who offers what, as in "Juno offers 2".
 - **From 320 pixels wide, the page never scrolls sideways, and every number in a chart can be read.** A race that doesn't fit scrolls sideways inside its chart, and a marker's label stands on end where it might otherwise cover another marker.
 - **On a phone, "Every move" leaves nothing out,** and at 390 pixels wide a move takes at most 100 pixels.

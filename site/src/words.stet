@@ -10,9 +10,10 @@ pub table treat_name(treat: Treat) -> Str {
   :toffee => "Sticky toffee"
 }
 
-// A chance is only shown as 0% or 100% if it's certain.
+// A chance is only shown as 0% or 100% if it's certain, give or take a rounding error.
 pub fn percent(chance: F64) -> Text {
-  if 1e-9 < chance < 0.005 { return "<1%" }
+  if chance <= 1e-9 { return "0%" }
+  if chance < 0.005 { return "<1%" }
   if 0.995 <= chance < 1.0 - 1e-9 { return ">99%" }
   "{(chance * 100.0).to_fixed(0)}%"
 }
