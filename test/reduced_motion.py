@@ -4,10 +4,11 @@ from driver.browser import open_tab
 from driver.screens import every_screen
 
 # Returns each element's name and all of its styles, apart from those that say how it moves.
+# They're sorted, since Chromium lists custom properties in an order that varies.
 STYLES = """() => [...document.querySelectorAll('body *')].map(element => {
   const style = getComputedStyle(element)
   const names = [...style].filter(name => !/^(animation|transition|scroll-behavior)/.test(name))
-  const values = names.map(name => style.getPropertyValue(name))
+  const values = names.sort().map(name => style.getPropertyValue(name))
   return [`${element.localName}.${[...element.classList].join('.')}`, values.join()]
 })"""
 
