@@ -4,6 +4,7 @@ A dice race between two loose teeth, where the real skill is knowing when to dou
 
     stet run --watch    # serves it at http://127.0.0.1:8080, and needs Node 22.15 or later
     stet test           # some of the tests need Chromium
+    stet test --scripts # also tries the display settings, and needs Python 3.10 or later
     stet prove
 
 It's written in Stet. Stet's pages are experimental, and this one has only been tried in Chromium.
@@ -37,6 +38,10 @@ Each turn, pick a treat and roll its two dice. The first tooth to get 24 loose c
 - **While an offer awaits its answer,** the table says who offers what, as in "Juno offers 2".
 - **From 320 pixels wide, the page never scrolls sideways, and every number in a chart can be read.** A race that doesn't fit scrolls sideways inside its chart, and a marker's label stands on end where it might otherwise cover another marker.
 - **On a phone, "Every move" leaves nothing out,** and at 390 pixels wide a move takes at most 100 pixels.
+
+## Display settings
+
+- **With "Reduce motion" on, nothing moves,** and the page shows what others see once the movement has ended. So the winner has a gap, and their tooth is out of their mouth.
 
 ## The stake limit
 
@@ -115,6 +120,7 @@ These proofs cover what the page works out. How it shows the results, which move
 - The coach's last word on a match, including when she praises.
 - Pip's and Mabel's habits, and which treat the coach names when several win equally many buttons.
 - **All that the page shows and does,** including the rest of a tip's wording and the list of every move. Page tests read back its figures and its chart, and every card, marker and count in the reviews of 16 random matches. They play whole matches, and try double clicks, held keys, reloads, two tabs moving at once, a match replaced by another tab, full or unreadable storage and a phone of 320 pixels, where they measure that nothing in a chart, a treat or the list of every move overlaps. Nothing tests how the sounds sound.
+- **The display settings.** Scripts in test/ go through every screen of the built page, with each setting emulated in Chromium. With reduced motion, they compare every style with what others see at rest.
 
 Speed is only measured by hand. In Chromium on a desktop, solving a match to 7 takes about 0.7 seconds and 55 MB. That's done when its odds are first needed, and a match of so many races never does it. Such a match solves only its own limit, and a lower limit is less work.
 

@@ -79,6 +79,7 @@ dialog.help { width: min(640px, 100vw - 20px); max-width: none }
 .help h3 { margin-block: 14px 2px }
 .help .shortcuts { margin-top: 6px }
 
+/* An animation is skipped to its end, and not removed, since its last frame may be the news. */
 @media (prefers-reduced-motion: reduce) {
-  *, ::before, ::after { animation: none !important; transition: none !important }
+  *, ::before, ::after, ::backdrop { animation-duration: 0s !important; animation-delay: 0s !important; transition: none !important }
 }
