@@ -135,3 +135,25 @@ class Tab:
             else animation.finish()
           }
         }""")
+
+    def picture(self, element):
+        """Returns rows of pixels, each as its luminance. `element` is a JavaScript expression."""
+        clip = self.run("""() => {
+          const element = %s
+          element.scrollIntoView({ block: 'center', inline: 'center', behavior: 'instant' })
+          const { x, y, width, height } = element.getBoundingClientRect()
+          const box = { x: x + scrollX, y: y + scrollY, width, height, scale: 1 }
+          return Object.fromEntries(Object.entries(box).map(([k, v]) => [k, Math.round(v)]))
+        }""" % element)
+        png = self.send("Page.captureScreenshot", clip=clip)["data"]
+        return self.run("""async png => {
+          const bytes = Uint8Array.from(atob(png), letter => letter.charCodeAt(0))
+          const image = await createImageBitmap(new Blob([bytes]))
+          const canvas = new OffscreenCanvas(image.width, image.height).getContext('2d')
+          canvas.drawImage(image, 0, 0)
+          const { data } = canvas.getImageData(0, 0, image.width, image.height)
+          const light = at => (data[at] / 255) ** 2.2
+          const luminance = at => .2126 * light(at) + .7152 * light(at + 1) + .0722 * light(at + 2)
+          return Array.from({ length: image.height }, (_, y) =>
+            Array.from({ length: image.width }, (_, x) => luminance(4 * (y * image.width + x))))
+        }""", png)
