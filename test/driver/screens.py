@@ -18,7 +18,10 @@ OUCH = [toffee(8, 3), apple(2, 0), toffee(8, 0), toffee(1, 4), toffee(4, 0), tof
 REDOUBLES = ["double", "accept", wiggle(1, 0)] * 5 + ["double"]
 CONCEDED = ["double", "concede"]
 
-# Its chart has turns with two digits, and each kind of marker.
+# Juno's second turn is too close to call, and her third is a double that Sam should accept.
+CLOSE_CALLS = [toffee(6, 1), apple(4, 2), apple(3, 0), apple(2, 0), "double", "concede"]
+
+# Its chart has turns with two digits.
 LONG_RACE = [wiggle(1, 0)] * 24 + ["double", "accept", toffee(8, 0), wiggle(1, 0), toffee(4, 0)]
 
 
@@ -46,6 +49,10 @@ def every_screen(tab, **names):
     tab.click("Back to the match")
     tab.click("New match")
     yield "the first screen, during a match"
+
+    tab.open_match([CLOSE_CALLS], **names)
+    tab.click("Coach’s review")
+    yield "the review of close calls"
 
     tab.open_match([LONG_RACE], race_count=1, **names)
     tab.click("Coach’s review")
