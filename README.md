@@ -42,6 +42,7 @@ Each turn, pick a treat and roll its two dice. The first tooth to get 24 loose c
 ## Display settings
 
 - **With "Reduce motion" on, nothing moves,** and the page shows what others see once the movement has ended. So the winner has a gap, and their tooth is out of their mouth.
+- **In a high-contrast theme, light or dark, every mark still shows.** The chart's five calls are a dashed box, an empty one, one with a bar along its foot, one with a thick rim and a solid one, on the turns and in the key. The lit panel gets an outline, and the dice keep their green and red.
 
 ## The stake limit
 
@@ -120,7 +121,7 @@ These proofs cover what the page works out. How it shows the results, which move
 - The coach's last word on a match, including when she praises.
 - Pip's and Mabel's habits, and which treat the coach names when several win equally many buttons.
 - **All that the page shows and does,** including the rest of a tip's wording and the list of every move. Page tests read back its figures and its chart, and every card, marker and count in the reviews of 16 random matches. They play whole matches, and try double clicks, held keys, reloads, two tabs moving at once, a match replaced by another tab, full or unreadable storage and a phone of 320 pixels, where they measure that nothing in a chart, a treat or the list of every move overlaps. Nothing tests how the sounds sound.
-- **The display settings.** Scripts in test/ go through every screen of the built page, with each setting emulated in Chromium. With reduced motion, they compare every style with what others see at rest.
+- **The display settings.** Scripts in test/ go through every screen of the built page, with each setting emulated in Chromium. With reduced motion, they compare every style with what others see at rest. In high contrast, they take away each mark and each fill in turn, and check that the picture plainly changes.
 
 Speed is only measured by hand. In Chromium on a desktop, solving a match to 7 takes about 0.7 seconds and 55 MB. That's done when its odds are first needed, and a match of so many races never does it. Such a match solves only its own limit, and a lower limit is less work.
 

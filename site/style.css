@@ -7,5 +7,6 @@
 @import "./styles/treats.css";
 @import "./styles/review.css";
 @import "./styles/chart.css";
+@import "./styles/contrast.css";
 
 @palette { color: #6b46b8; gray: warm }

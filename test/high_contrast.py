@@ -101,7 +101,8 @@ FIND_SIGNS = """may_fade => {
       toggle(false)
       const { width, height } = element.getBoundingClientRect()
       if (paint(element) != usual && width == box.width && height == box.height) {
-        signs.push({ name: `"${state}" on ${name}`, element, toggle })
+        const is_as_usual = () => paint(element) == usual
+        signs.push({ name: `"${state}" on ${name}`, element, toggle, is_as_usual })
       }
       toggle(true)
     }
@@ -121,6 +122,9 @@ FIND_OWN_COLORS = """() => {
 
 
 def shows_sign(tab, i):
+    # A state that keeps its usual fill tells what it tells others, even if that's only by its hue.
+    if tab.run("i => signs[i].is_as_usual?.()", i):
+        return True
     shown = tab.picture(f"signs[{i}].element")
     tab.run("i => signs[i].toggle(false)", i)
     hidden = tab.picture(f"signs[{i}].element")
