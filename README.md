@@ -36,13 +36,14 @@ Each turn, pick a treat and roll its two dice. The first tooth to get 24 loose c
 - **Once the match is over, the table cheers its winner,** with the faces, the lit panel and the headline's color. A draw favors neither. The saucer goes to the last race's winner.
 - **A chance reads 0% or 100% only if it's certain,** and never has a minus sign.
 - **While an offer awaits its answer,** the table says who offers what, as in "Juno offers 2".
-- **From 320 pixels wide, the page never scrolls sideways, and every number in a chart can be read.** A race that doesn't fit scrolls sideways inside its chart, and a marker's label stands on end where it might otherwise cover another marker.
-- **On a phone, "Every move" leaves nothing out,** and at 390 pixels wide a move takes at most 100 pixels.
+- **From 320 pixels wide, and with a font of up to 24 pixels, the page never scrolls sideways, and every number in a chart can be read.** A race that doesn't fit scrolls sideways inside its chart, and a marker's label stands on end where it might otherwise cover another marker.
+- **On a phone, "Every move" leaves nothing out,** and at 390 pixels wide with the usual font, a move takes at most 100 pixels.
 
 ## Display settings
 
 - **With "Reduce motion" on, nothing moves,** and the page shows what others see once the movement has ended. So the winner has a gap, and their tooth is out of their mouth.
 - **In a high-contrast theme, light or dark, every mark still shows.** The chart's five calls are a dashed box, an empty one, one with a bar along its foot, one with a thick rim and a solid one, on the turns and in the key. The lit panel gets an outline, and the dice keep their green and red.
+- **With the browser's font at up to 24 pixels, every screen fits from 320 pixels wide,** with all its buttons in reach, on a touch screen too. A larger font may not fit. The title gets its own line where it has to, and the names beside the faces and the track keep their usual size, so that no more of them is cut off.
 
 ## The stake limit
 
@@ -121,12 +122,12 @@ These proofs cover what the page works out. How it shows the results, which move
 - The coach's last word on a match, including when she praises.
 - Pip's and Mabel's habits, and which treat the coach names when several win equally many buttons.
 - **All that the page shows and does,** including the rest of a tip's wording and the list of every move. Page tests read back its figures and its chart, and every card, marker and count in the reviews of 16 random matches. They play whole matches, and try double clicks, held keys, reloads, two tabs moving at once, a match replaced by another tab, full or unreadable storage and a phone of 320 pixels, where they measure that nothing in a chart, a treat or the list of every move overlaps. Nothing tests how the sounds sound.
-- **The display settings.** Scripts in test/ go through every screen of the built page, with each setting emulated in Chromium. With reduced motion, they compare every style with what others see at rest. In high contrast, they take away each mark and each fill in turn, and check that the picture plainly changes.
+- **The display settings.** Scripts in test/ go through every screen of the built page, with each setting emulated in Chromium. With reduced motion, they compare every style with what others see at rest. In high contrast, they take away each mark and each fill in turn, and check that the picture plainly changes. With fonts of up to 24 pixels, at a sample of widths, they check that nothing is off the screen, and that no word is cut off or covered that isn't at the usual size. No real high-contrast theme or phone has been tried.
 
 Speed is only measured by hand. In Chromium on a desktop, solving a match to 7 takes about 0.7 seconds and 55 MB. That's done when its odds are first needed, and a match of so many races never does it. Such a match solves only its own limit, and a lower limit is less work.
 
 ## The code
 
-site/src/rules has the game, and site/src/coach the solvers for a race and for a match's scores, the grades, the lists that the review shows and the computer siblings. Neither has any vars or views. site/src/game.stet holds the match, board/ and review/ are the main screens, and art/ has the drawings.
+site/src/rules has the game, and site/src/coach the solvers for a race and for a match's scores, the grades, the lists that the review shows and the computer siblings. Neither has any vars or views. site/src/game.stet holds the match, board/ and review/ are the main screens, and art/ has the drawings. test/ has the scripts for display settings, and test/driver/screens.py lists the screens that they visit, so add any new one there.
 
 The page uses Stet's look, icons, dialog, tabs, tooltips, shortcuts and data table. It leaves out toasts, since the news of each move has a fixed place above the treats. The chart is drawn by hand, as this copy of Stet has no part for charts. It scrolls in place of using the zoomable frame, which would start with the whole race shrunk too small to read.

@@ -21,8 +21,10 @@ HARD_TO_READ = """names => {
   const screen = document.querySelector('dialog[open]') ?? document.querySelector('main')
   const [found, taken] = [new Set(), []]
   const name_of = element => [element.localName, ...element.classList].join('.')
-  const place = (name, box) => {
+  const place = (name, rectangle) => {
+    const box = rectangle.toJSON()
     for (const [other_name, other] of taken) {
+      if (other.bottom < box.top) continue
       const across = Math.min(box.right, other.right) - Math.max(box.left, other.left)
       const down = Math.min(box.bottom, other.bottom) - Math.max(box.top, other.top)
       if (across > 1 && down > 1) found.add(`${name} runs into ${other_name}`)
@@ -69,8 +71,11 @@ HARD_TO_READ = """names => {
 
 NAMES = {"left_name": "WWWWWWWWWWWW", "right_name": "Josephine"}
 
-# The layout is tightest just above each width at which it changes.
-WIDTHS = [320, 360, 390, 481, 641, 801, 861, 1100]
+# The fonts to try at each width. The layout is tightest just above a width at which it changes.
+FONTS = {324: [17], **{width: [20, 24] for width in [320, 360, 390, 481, 641, 801, 861, 1100]}}
+
+# On a touch screen, the buttons are larger, and all of the text grows with the font.
+TOUCH_FONTS = {320: [20, 24], 400: [24], 641: [24]}
 
 faults = []
 
@@ -86,22 +91,23 @@ def check_short_race(tab):
         faults.extend(f"after {label}: {fault}" for fault in tab.run(OUT_OF_REACH))
 
 
-def check_every_screen(tab):
+def check_every_screen(tab, fonts_by_width, is_touch):
     """A larger font may hide only what the usual one does, such as the end of a very wide name."""
     tab.set_display(is_motion_reduced=True)
     for screen in every_screen(tab, **NAMES):
-        for width in WIDTHS:
+        for width, fonts in fonts_by_width.items():
             usual = None
-            for font in [16, 20, 24]:
-                tab.set_display(width=width, font=font, is_motion_reduced=True)
+            for font in [16, *fonts]:
+                tab.set_display(width=width, font=font, is_motion_reduced=True, is_touch=is_touch)
                 hard = tab.run(HARD_TO_READ, list(NAMES.values()))
                 usual = hard if usual is None else usual
                 for fault in tab.run(OUT_OF_REACH) + [it for it in hard if it not in usual]:
-                    faults.append(f"{screen}, {width} wide, font {font}: {fault}")
+                    faults.append(f"{screen}{' by touch' * is_touch}, {width} wide, font {font}: {fault}")
 
 
 with open_tab() as tab:
     check_short_race(tab)
-    check_every_screen(tab)
+    check_every_screen(tab, FONTS, is_touch=False)
+    check_every_screen(tab, TOUCH_FONTS, is_touch=True)
 
 assert not faults, "\n".join(["", *faults])

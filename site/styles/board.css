@@ -6,7 +6,9 @@
 .sibling.active { background-color: var(--side-tint) }
 .sibling .face { flex: 0 1 min(230px, 29vh); min-width: 0 }
 .sibling .facts { flex: 1 0 136px; align-self: center; display: grid; gap: 2px; min-width: 0 }
-.sibling h2 { overflow: hidden; color: var(--side); font-size: 1.5rem; text-overflow: ellipsis; white-space: nowrap }
+
+/* Here and on the track, a name doesn't grow with the font, since more of it would then be cut off. */
+.sibling h2 { overflow: hidden; color: var(--side); font-size: min(1.5rem, 24px); text-overflow: ellipsis; white-space: nowrap }
 .winnings { font-weight: 700 }
 
 .soreness { margin-block: 12px; color: var(--soft-ink); font-size: .85rem }
@@ -14,7 +16,7 @@
 .pips span { flex: 1; height: 14px; border: var(--outline); border-radius: 7px; background: #fff; transition: background .3s .3s }
 .pips .lit { background: var(--sore) }
 
-.last-turn { --die: 42px; display: flex; align-items: center; gap: 6px; height: var(--die); color: var(--soft-ink) }
+.last-turn { --die: 42px; display: flex; align-items: center; gap: 6px; min-height: var(--die); color: var(--soft-ink) }
 .last-turn .treat-picture { width: calc(var(--die) - 6px) }
 .last-turn .die { border: var(--outline); box-shadow: 0 3px 0 var(--ink); animation: tumble .5s ease-out }
 .last-turn .die.sore { animation-duration: .6s }
@@ -27,7 +29,7 @@
 
 .track { display: grid; grid-template-columns: fit-content(22%) 1fr 3.6em; gap: 12px 22px; padding: 14px 18px }
 .lane { display: grid; grid-column: 1 / -1; grid-template-columns: subgrid; align-items: center }
-.lane strong { overflow: hidden; color: var(--side); text-overflow: ellipsis; white-space: nowrap }
+.lane strong { overflow: hidden; color: var(--side); font-size: min(1em, 16px); text-overflow: ellipsis; white-space: nowrap }
 .lane .count { font-weight: 700; text-align: end; white-space: nowrap }
 
 .squares {
@@ -48,6 +50,7 @@
 .covered svg { position: absolute; top: -8px; right: -17px; width: 34px; max-width: none }
 
 .prompt { display: flex; align-items: center; justify-content: space-between; gap: 8px 16px; min-height: 62px; padding-inline: 4px }
+.prompt [role="status"] { overflow-wrap: anywhere }
 .prompt h2 { color: var(--side, var(--ink)); font-size: 1.45rem }
 .prompt p { font-size: 1rem }
 .answers { display: flex; align-items: center; gap: 10px; color: var(--soft-ink) }
@@ -65,8 +68,8 @@
   .stage { grid-template-columns: minmax(0, 1fr) 30% minmax(0, 1fr) }
   .sibling, .sibling.right { flex-direction: column-reverse; align-items: center; gap: 6px; padding: 8px 6px 0 }
   .sibling .face { flex: none; width: clamp(96px, 22vw, 170px) }
-  .sibling .facts { flex: none; gap: 0; width: min(100%, 136px); text-align: center }
-  .sibling h2 { font-size: 1.1rem }
+  .sibling .facts { flex: none; gap: 0; width: clamp(96px, 100%, 136px); text-align: center }
+  .sibling h2 { font-size: min(1.1rem, 17.6px) }
   .winnings { font-size: .8rem }
   .soreness { margin: 0 4px 6px; font-size: .75rem }
   .pips span { height: 11px }
@@ -74,7 +77,7 @@
   .track { gap: 10px 18px; padding: 10px }
 }
 
-@media (max-width: 640px) {
+@media (max-width: max(640px, 40rem)) {
   .prompt { flex-direction: column; gap: 4px; min-height: 112px; text-align: center }
   .prompt h2 { font-size: 1.15rem }
   .prompt p { font-size: .85rem; line-height: 1.2 }

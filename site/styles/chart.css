@@ -2,9 +2,9 @@
 .chart { display: grid; grid-template-columns: minmax(0, 1fr); gap: 16px }
 
 /* A turn's column is never narrower than a pin, with a little to spare. */
-.course { display: grid; grid-template-columns: minmax(calc(var(--columns) * 28px), 1fr); gap: 16px; overflow-x: auto }
+.course { display: grid; grid-template-columns: minmax(calc(var(--columns) * 1.75rem), 1fr); gap: 16px; overflow-x: auto }
 
-.plot { position: relative; height: 220px; container-type: inline-size }
+.plot { position: relative; height: 13.75rem; container-type: inline-size }
 .plot svg { overflow: visible; width: 100%; height: 100% }
 .plot stop { stop-color: var(--side-tint) }
 .plot polyline { fill: none; stroke: var(--ink); stroke-width: 3; stroke-linecap: round; stroke-linejoin: round; vector-effect: non-scaling-stroke }
@@ -17,8 +17,8 @@
   display: grid;
   flex: none;
   place-items: center;
-  width: 24px;
-  height: 24px;
+  width: 1.5rem;
+  height: 1.5rem;
   border: 2px solid var(--tone);
   border-radius: 50%;
   color: #fff;
@@ -35,7 +35,7 @@
 
 .marker .room {
   position: absolute;
-  bottom: 28px;
+  bottom: 1.75rem;
   left: 50%;
   display: flex;
   justify-content: center;
@@ -44,7 +44,7 @@
   container-type: inline-size;
 }
 
-.marker.high .room { top: 28px; bottom: auto }
+.marker.high .room { top: 1.75rem; bottom: auto }
 
 /* A label that has too little room stands on end. "Just right" needs more than "Early" or "Late". */
 @container (width < 3.4rem) { .marker .tag { padding: 9px 0; writing-mode: vertical-rl } }
@@ -53,7 +53,7 @@
 .strip { display: grid; grid-template-columns: repeat(var(--columns), minmax(0, 1fr)); row-gap: 2px; font-size: .8rem }
 .strip strong { position: sticky; left: 0; grid-column: 1 / -1; justify-self: start; color: var(--side) }
 .strip.right strong { grid-row: 2 }
-.strip .advice { font-weight: 700; line-height: 22px; text-align: center }
+.strip .advice { font-weight: 700; line-height: 1.375rem; text-align: center }
 
 .advice { border: 1.5px solid transparent; border-radius: 6px }
 .advice.barred { border: 1.5px dashed #c9bda9; color: var(--soft-ink) }
@@ -64,4 +64,4 @@
 
 .chart figcaption { display: flex; flex-wrap: wrap; gap: 4px 16px; margin: 0; color: var(--soft-ink); font-size: .85rem }
 .chart figcaption span { display: flex; align-items: center; gap: 6px }
-.chart figcaption i { width: 22px; height: 16px }
+.chart figcaption i { flex: none; width: 22px; height: 16px }

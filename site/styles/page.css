@@ -39,8 +39,8 @@ h1, h2, h3, p, figure, dl, dd { margin: 0 }
   outline: none;
 }
 
-.masthead { display: flex; align-items: center; gap: 2px; min-height: 40px }
-.masthead h1 { margin-inline-end: auto; font-size: clamp(1rem, 3.6vw, 1.5rem) }
+.masthead { display: flex; flex-wrap: wrap; align-items: center; justify-content: end; gap: 2px; min-height: 40px }
+.masthead h1 { flex: 1; font-size: clamp(1rem, 3.6vw, 1.5rem) }
 
 .sheet { border: var(--outline); border-radius: 18px; background: var(--sheet) }
 
@@ -78,6 +78,12 @@ dialog.help { width: min(640px, 100vw - 20px); max-width: none }
 .help header { display: flex; align-items: center; justify-content: space-between }
 .help h3 { margin-block: 14px 2px }
 .help .shortcuts { margin-top: 6px }
+
+/* A screen is only under 20rem wide if the font is large. A touch screen has larger buttons. */
+@media (max-width: 19.9rem), (pointer: coarse) and (max-width: 21.5rem) {
+  .masthead h1 { flex-basis: 100% }
+  dialog { padding: 16px }
+}
 
 /* An animation is skipped to its end, and not removed, since its last frame may be the news. */
 @media (prefers-reduced-motion: reduce) {

@@ -18,7 +18,7 @@
 .summary > header { display: flex; grid-column: 1 / -1; flex-wrap: wrap; align-items: center; justify-content: center; gap: 10px 20px }
 .summary .fairy { width: 124px; padding: 8px 6px 0; border-radius: 50%; background: #fff3cf }
 .verdict { flex: 1 1 280px; color: #fff }
-.verdict h2, .report h3, .report dt, .race h2 { overflow-wrap: anywhere }
+.verdict, .report h3, .report dt, .race h2, .scene, .call header { overflow-wrap: anywhere }
 .verdict h2 { font-size: clamp(1.4rem, 3vw, 2rem) }
 .verdict p { margin-top: 4px; color: #e6dcff; font-size: 1.1rem }
 .units { grid-column: 1 / -1; color: #e6dcff; font-size: .9rem; text-align: center }
@@ -26,6 +26,7 @@
 .report { display: grid; grid-template-rows: auto 1fr auto; gap: 8px; padding: 12px 16px }
 .report h3 { color: var(--side); font-size: 1.25rem }
 .report .calls { display: flex; flex-wrap: wrap; align-content: start; gap: 4px }
+.report .tag, .call .tag { white-space: normal }
 .report dl { display: block }
 .report dl div { display: flex; justify-content: space-between; font-variant-numeric: tabular-nums }
 .report dt { color: inherit }
@@ -36,7 +37,7 @@
 .race { display: grid; grid-template-columns: minmax(0, 1fr); gap: 14px; padding-top: 16px }
 .race h2 { font-size: 1.3rem }
 
-.moment { display: grid; grid-template-columns: 220px 1fr 1fr; gap: 14px; padding-top: 14px; border-top: 2px dotted var(--rule) }
+.moment { display: grid; grid-template-columns: 13.75rem 1fr 1fr; gap: 14px; padding-top: 14px; border-top: 2px dotted var(--rule) }
 .moment h3 { display: flex; align-items: center; gap: 8px; font-size: 1rem }
 .snapshot { margin-top: 8px; font-size: .85rem }
 .snapshot strong { color: var(--side) }
@@ -58,6 +59,9 @@
 .race summary { font: 700 1.1rem var(--font-heading) }
 .log { margin-bottom: 8px }
 .log tr { --row-background: var(--sheet) }
+.log td, .log .tag { white-space: normal }
+.log .numeric { white-space: nowrap }
+.log [data-label="Sibling"] { overflow-wrap: anywhere }
 .log .tag { display: inline-block; margin-inline-end: 4px }
 
 /* At this width the table turns its rows into cards. Only a card's figures need their labels. */
@@ -70,7 +74,7 @@
     padding-block: 5px;
   }
 
-  .log tbody td { margin: 0; padding: 0; font-size: .875rem; line-height: 20px }
+  .log tbody td { margin: 0; padding: 0; font-size: .875rem; line-height: 1.25rem }
   .log tbody td::before { content: none }
   .log tbody td + .numeric::before { all: unset; content: attr(data-label) / ""; margin-inline-end: 5px; color: var(--soft-ink) }
   .log [data-label="No."] { grid-area: number }
@@ -83,6 +87,11 @@
   .log .tag { padding: 0 7px; font-size: .78rem; vertical-align: top }
 }
 
-@media (max-width: 800px) {
+/* With a large font on a phone, a move's figures each take a line. */
+@media (max-width: 19.9rem) {
+  .log tbody tr { grid-template: "number sibling" "number move" "number coach" "number chance" "number cost" "number luck" / 2em 1fr }
+}
+
+@media (max-width: max(800px, 50rem)) {
   .summary, .moment { display: flex; flex-direction: column; gap: 10px }
 }

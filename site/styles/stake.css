@@ -31,6 +31,6 @@
 
 @media (max-width: 640px) {
   .stake { gap: 4px; padding: 4px }
-  .stake .amount { font-size: .95rem }
+  .stake .amount { font-size: min(.95rem, 5vw) }
   .race-number, .holder { font-size: .75rem; line-height: 1.2 }
 }

@@ -47,6 +47,7 @@ button.rival[aria-pressed="true"] { border-color: var(--ink); background: var(--
 .details label { flex: 0 1 150px }
 .details .limit { flex-basis: 90px }
 .length { display: grid; justify-items: start; gap: 6px }
+.length .segmented { flex-wrap: wrap }
 .length small { color: var(--soft-ink); font-size: .85rem }
 .details .chunky { margin-inline-start: auto }
 

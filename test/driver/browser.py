@@ -96,10 +96,12 @@ class Tab:
         assert "exceptionDetails" not in reply, reply["exceptionDetails"]
         return reply["result"].get("value")
 
-    def set_display(self, width=1100, font=16, contrast=None, is_motion_reduced=False):
+    def set_display(self, width=1100, font=16, contrast=None, is_motion_reduced=False,
+                    is_touch=False):
         """`contrast` is "light" or "dark" for a high-contrast theme."""
         self.send("Emulation.setDeviceMetricsOverride",
                   width=width, height=800, deviceScaleFactor=1, mobile=False)
+        self.send("Emulation.setTouchEmulationEnabled", enabled=is_touch)
         self.send("Page.setFontSizes", fontSizes={"standard": font})
         self.send("Emulation.setEmulatedMedia", features=[
             {"name": "forced-colors", "value": "active" if contrast else "none"},

@@ -51,6 +51,7 @@ def every_screen(tab, **names):
     yield "the first screen, during a match"
 
     tab.open_match([CLOSE_CALLS], **names)
+    yield "the coach's word on a wrong answer"
     tab.click("Coach’s review")
     yield "the review of close calls"
 
