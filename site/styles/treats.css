@@ -45,7 +45,7 @@ button.treat[aria-disabled="true"] { translate: 0 3px; box-shadow: 0 1px 0 var(-
 /* The width in rem brings this layout in sooner if the font is large. */
 @media (max-width: max(800px, 50rem)) {
   .treats { grid-template-columns: minmax(0, 1fr); gap: 9px }
-  button.treat { --die: 22px; grid-template-columns: 34px minmax(0, 1fr) auto; gap: 3px 6px; padding: 7px 9px }
+  button.treat { --die: clamp(22px, 5vw, 1.375rem); grid-template-columns: 34px minmax(0, 1fr) auto; gap: 3px 6px; padding: 7px 9px }
   .treat strong { font-size: .95rem }
   .risks { grid-area: 2 / 2; flex-wrap: wrap; min-height: 0 }
   .risks .tag { padding: 1px 6px; font-size: .72rem }
