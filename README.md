@@ -93,7 +93,7 @@ Each turn, pick a treat and roll its two dice. The first tooth to get 24 loose c
 - Its quiet race is the one after the first time that anyone is one button short. There's one at most, and no double is ever offered in it.
 - A saved match is taken back, move for move, if it's legal, and refused if it isn't. Adding an allowed move or the next race keeps it legal, and its JSON reads back the same.
 - The coach's warning on conceding is due just when conceding would end the match in a loss, and winning the doubled stake wouldn't. So it's only for the last race, even if a low limit lets an earlier concession put the match out of reach. Adding that warning to her tip is only tested.
-- A sibling's match is safe just when they'd win it even after losing this race at its stake, and each later race for one button. A tip ends with the warning of a risk just when the choice that she advises would leave a safe match unsafe, unless the chance reads 100%. That such a race is then really won is only tested.
+- A match of so many races is safe for a sibling just when they'd win it even after losing this race at its stake, and each later race for one button. A tip ends with the warning of a risk just when the choice that she advises would leave a safe match unsafe, unless the chance reads 100%. That a chance only reads 100% if the race is then really won is only tested.
 - Once the match is over, the table picks the sibling with the most buttons to cheer, and nobody in a draw.
 - The computer always chooses a move that's allowed, and none of Otto's gives anything away by the coach's figures. In a match to a target, Pip and Mabel choose as they would for buttons, whenever the score allows that choice.
 

@@ -321,7 +321,6 @@ pub proof fn safe_by_its_endings(now: Series, end: Series, side: Side) {
 
   lose_a_button_each(races, at + 1, side)
   prove end.lead(side) == lead_in(races, side)
-  prove now.lead(side) == lead_in(races[..at], side)
   prove lead_in(races[..at + 1], side)
     == now.lead(side) + races[at].buttons_won(side) - races[at].buttons_won(side.other())
 }
