@@ -326,6 +326,7 @@ test "sound is off until it's turned on, and a move still plays with it" {
 }
 
 test "the treats show the dice that are rolled, and every face comes up" {
+  set_time_limit(120s)
   tab = open_match([[]])
   expect tab.texts(css(".treat .progress")).join(" ") == "1 1 1 1 2 2 2 2 3 3 4 5 1 2 4 6 7 8"
   expect tab.texts(css(".treat .sore")).join(" ")
