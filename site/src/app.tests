@@ -1,7 +1,6 @@
-import json
 import test_tabs { css, open_tab, wait }
-import ./opening { open_match }
-import ./record { Record, Setup }
+import ./helpers { is_stored, open_match, store_match }
+import ./record { Setup }
 import ./rules/moves { apple, toffee }
 import ./rules/position { Move }
 
@@ -82,12 +81,11 @@ test "two tabs share one match, and only one of them passes a turn" {
 
 test "if two tabs move at once, the first move stands and the second is dropped" {
   tab = open_match([[]])
-  first = json.encode(Record { setup: Setup {}, races: [[toffee(7, 3)]] })
-  tab.store(:local, "match", first, is_heard: false)
+  store_match(tab, [[toffee(7, 3)]], is_heard: false)
   expect tab.is_visible("Juno’s turn")
   tab.click("Double to 2")
   wait(1s)
-  expect tab.stored(:local, "match") == first
+  expect is_stored(tab, [[toffee(7, 3)]])
   expect tab.is_visible("Sam’s turn") and tab.texts(css(".lane .count")) == ["7 / 24", "1 / 24"]
 }
 
@@ -312,8 +310,7 @@ test "a new match can be started and played after the storage fills up, and is s
   wait(1s)
   tab.set_storage_full(false)
   tab.press("a")
-  expect tab.stored(:local, "match")
-    == json.encode(Record { setup: Setup {}, races: [[:double, :accept]] })
+  expect is_stored(tab, [[:double, :accept]])
 }
 
 test "sound is off until it's turned on, and a move still plays with it" {
@@ -332,12 +329,11 @@ test "the treats show the dice that are rolled, and every face comes up" {
   expect tab.texts(css(".treat .sore")).join(" ")
     == "−2 −1 −1 −1 0 0 0 0 +1 +1 +1 +2 0 +1 +2 +2 +3 +4"
 
-  opening = tab.stored(:local, "match") else panic("nothing is saved")
   var rolls = List<List<Text>>()
   for _ in 0..80 {
     tab.click("Sticky toffee")
     rolls.push(tab.texts(css(".last-turn .die")))
-    tab.store(:local, "match", opening)
+    store_match(tab, [[]])
     wait(1s)
   }
 

@@ -1,5 +1,5 @@
 import test_tabs { css, wait }
-import ./opening { open_match }
+import ./helpers { open_match, press }
 
 with test_tabs
 
@@ -19,8 +19,7 @@ test "a race can be played from the keyboard, which can't make a move that's bar
     ("c", "Sam wins 2 buttons"),
     ("n", "Juno goes second"),
   ] {
-    tab.press(key)
-    wait(1s)
+    press(tab, key)
     expect tab.has_text(css(".prompt"), prompt)
   }
 }
@@ -31,16 +30,14 @@ test "keys make no moves behind the rules or the first screen" {
   tab.press("d")
   tab.click("Got it")
   tab.click("New match")
-  tab.press("d")
-  wait(1s)
+  press(tab, "d")
   tab.click("Back to the match")
   expect tab.is_visible("Juno’s turn")
 }
 
 test "asking for a race after the last one doesn't lose the match" {
   tab = open_match(List.filled(3, [:double, :concede]))
-  tab.press("n")
-  wait(1s)
+  press(tab, "n")
   expect tab.is_visible("Juno wins the match by 1 button")
 }
 

@@ -1,8 +1,7 @@
 // Whole sessions, from the first screen to the review.
-import json
 import test_tabs { BrowserTab, css, open_tab, wait }
-import ./opening { open_match }
-import ./record { Record, Setup }
+import ./helpers { open_match, store_match, widest_names }
+import ./record { Setup }
 import ./rules/moves { conceded_race, through_the_quiet_race, wiggle }
 import ./rules/position { Move }
 import ./rules/side { Side }
@@ -69,7 +68,7 @@ test "every screen fits a small phone, even with a wide name" {
   set_time_limit(120s)
   tab = open_tab("/")
   tab.resize(340, 700)
-  tab.type("Your name", "WWWWWWWWWWWW")
+  tab.type("Your name", widest_names.left_name)
   tab.click("1 race")
   expect not tab.overflows_horizontally(css("html"))
   tab.click("Start wobbling")
@@ -102,18 +101,14 @@ fn expect_fit(tab: BrowserTab) {
 
 test "the longest match fits 320 pixels after each of its last moves, and on every screen" {
   set_time_limit(120s)
-  setup = Setup { left_name: "WWWWWWWWWWWW", right_name: "MMMMMMMMMMMM", race_count: 7 }
+  setup = Setup { ..widest_names, race_count: 7 }
   races = List.filled_by(7, i => conceded_race(Side.all[i % 2], :right, doublings: 5))
   tab = open_match(races[..6].list(), setup: setup)
   tab.resize(320, 700)
   tab.click("Show the odds")
   expect_fit(tab)
   for count in 0..=races[6].size {
-    tab.store(:local, "match", json.encode(Record {
-      setup,
-      races: races[..6] + [races[6][..count].list()],
-    }))
-
+    store_match(tab, races[..6] + [races[6][..count].list()], setup: setup)
     if tab.is_visible("Ask the coach") { tab.click("Ask the coach") }
     expect_fit(tab)
   }
@@ -129,7 +124,7 @@ test "the longest match fits 320 pixels after each of its last moves, and on eve
 
 test "a match to a target fits 320 pixels with wide names, both chances and a tip" {
   set_time_limit(120s)
-  setup = Setup { left_name: "WWWWWWWWWWWW", right_name: "MMMMMMMMMMMM", target: 3 }
+  setup = Setup { ..widest_names, target: 3 }
   tab = open_match([[]], setup: setup)
   tab.resize(320, 700)
   tab.click("Show the odds")
@@ -140,7 +135,7 @@ test "a match to a target fits 320 pixels with wide names, both chances and a ti
     earlier + [[Move.double]],
     earlier,
   ] {
-    tab.store(:local, "match", json.encode(Record { setup, races }))
+    store_match(tab, races, setup: setup)
     if tab.is_visible("Ask the coach") { tab.click("Ask the coach") }
     expect_fit(tab)
   }

@@ -1,8 +1,7 @@
 // What a tab shows once another tab has replaced its match.
-import json
 import test_tabs { BrowserTab, css, wait }
-import ./opening { open_match }
-import ./record { Record, Setup }
+import ./helpers { open_match, open_review, store_match }
+import ./record { Setup }
 import ./rules/position { Move }
 import ./rules/score { Target }
 
@@ -10,31 +9,27 @@ with test_tabs
 
 const conceded: List<Move> = [:double, :concede]
 
-fn replace_match(tab: BrowserTab, races: List<List<Move>>) {
-  tab.store(:local, "match", json.encode(Record { setup: Setup {}, races }))
-  wait(1s)
-}
-
 test "a review that was closed by a new match doesn't open again when a race ends" {
-  tab = open_match([conceded])
-  tab.click("Coach’s review")
-  replace_match(tab, [[:double]])
+  tab = open_review([conceded])
+  store_match(tab, [[:double]])
+  wait(1s)
   tab.click("Concede 1")
   expect tab.texts(css(".prompt h2")) == ["Juno wins 1 button"]
 }
 
 test "a review shows the latest race if the one that was chosen has gone" {
-  tab = open_match(List.filled(3, conceded))
-  tab.click("Coach’s review")
+  tab = open_review(List.filled(3, conceded))
   tab.click("Race 3")
-  replace_match(tab, [conceded, conceded])
+  store_match(tab, [conceded, conceded])
+  wait(1s)
   expect tab.texts(css(".race h2")) == ["Juno conceded 1 button to Sam"]
 }
 
 test "a tip that Juno asked for isn't given to Sam in another race" {
   tab = open_match([[]])
   tab.click("Ask the coach")
-  replace_match(tab, [conceded, []])
+  store_match(tab, [conceded, []])
+  wait(1s)
   expect tab.is_visible("Sam’s turn") and tab.is_visible("Ask the coach")
 }
 
@@ -65,10 +60,12 @@ test "whichever match replaces another, the tab shows only what was asked for an
   first = matches[each(0..matches.size)]
   tab = open_match(first)
   for second in matches.filter(races => races != first) {
-    replace_match(tab, first)
+    store_match(tab, first)
+    wait(1s)
     var is_reviewing = look_closer(tab, first.size)
     for races in [second, [conceded, conceded]] {
-      replace_match(tab, races)
+      store_match(tab, races)
+      wait(1s)
       is_reviewing = is_reviewing and races[0] == conceded
       expect tab.count(css(".stage")) == if is_reviewing { 0 } else { 1 }
       expect tab.count(css(".race h2")) == if is_reviewing { 1 } else { 0 }
@@ -88,7 +85,7 @@ test "a tab follows another from one kind of match to the next, at the table or 
   if is_reviewing { tab.click("Coach’s review") }
   targets: List<Target?> = [3, 5, 3, none, 5, none]
   for target in targets {
-    tab.store(:local, "match", json.encode(Record { setup: Setup { target }, races: [conceded] }))
+    store_match(tab, [conceded], setup: Setup { target })
     wait(1s)
     expect tab.count(css("[role=alert]")) == 0
     if is_reviewing {

@@ -1,8 +1,6 @@
 // Agreeing on a stake limit, on the first screen.
-import json
 import test_tabs { css, open_tab, role, wait }
-import ./opening { open_match }
-import ./record { Record }
+import ./helpers { is_stored, open_match }
 import ./rules/moves { conceded_race }
 import ./rules/side { Side }
 
@@ -54,8 +52,7 @@ test "a target hides the field and its notices, and ignores what it held" {
   tab.click("First to 5")
   tab.click("Start wobbling")
   expect tab.is_visible("Race 1, first to 5")
-  expect tab.stored(:local, "match")
-    == json.encode(Record { setup: Setup { rival: :pip, target: 5 }, races: [[]] })
+  expect is_stored(tab, [[]], setup: Setup { rival: :pip, target: 5 })
 
   tab.click("New match")
   tab.click("3 races")

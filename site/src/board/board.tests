@@ -1,8 +1,6 @@
 // Whom the table cheers, and what it says of the cube.
-import json
 import test_tabs { BrowserTab, css }
-import ../opening { open_match }
-import ../record { Record, Setup }
+import ../helpers { one_race, open_match, store_match }
 import ../rules/moves { conceded_race, toffee, wiggle }
 import ../rules/position { Move }
 import ../rules/side { Side }
@@ -44,10 +42,6 @@ test "a drawn match favors neither sibling" {
   expect_no_favorite(tab)
 }
 
-fn show(tab: BrowserTab, races: List<List<Move>>) {
-  tab.store(:local, "match", json.encode(Record { setup: Setup {}, races }))
-}
-
 // Each race is given by how many buttons Juno gains in it.
 const gains = [-2, -1, 1, 2]
 
@@ -68,10 +62,10 @@ test "the table cheers a race's winner until the match is over, and then whoever
   for first in gains {
     for second in gains {
       earlier = [race_for(first, :left), race_for(second, :right)]
-      show(tab, earlier)
+      store_match(tab, earlier)
       expect_cheers_for(tab, winner_of(second))
       for (third, moves) in endings {
-        show(tab, earlier + [moves])
+        store_match(tab, earlier + [moves])
         lead = first + second + third
         if lead == 0 { expect_no_favorite(tab) } else { expect_cheers_for(tab, winner_of(lead)) }
         expect seats(tab, ".pot.won.SIDE") == [winner_of(third)]
@@ -81,7 +75,7 @@ test "the table cheers a race's winner until the match is over, and then whoever
 }
 
 test "the table says who offers what, while an offer awaits its answer" {
-  tab = open_match([[toffee(8, 0), wiggle(1, 0), :double]], setup: Setup { race_count: 1 })
+  tab = open_match([[toffee(8, 0), wiggle(1, 0), :double]], setup: one_race)
   expect tab.texts(css(".holder")) == ["Juno offers 2"]
 }
 
@@ -89,12 +83,12 @@ test "the line under the stake is true after every move, up to the highest stake
   tab = open_match([[]])
   (names, opener) = (["Juno", "Sam"], each(0, 1))
   var moves = List.filled(opener, wiggle(1, 0))
-  show(tab, [moves])
+  store_match(tab, [moves])
   expect tab.texts(css(".holder")) == ["Either may double"]
   for i, stake in [2, 4, 8, 16, 32, 64] {
     (offerer, answerer) = (names[(opener + i) % 2], names[(opener + i + 1) % 2])
     holding: Text = if stake == 64 { "That’s the limit" } else { "Only {answerer} may double" }
-    show(tab, [moves + conceded])
+    store_match(tab, [moves + conceded])
     expect tab.texts(css(".holder")) == ["Won by {offerer}"]
     for (move, line) in [
       (Move.double, "{offerer} offers {stake}"),
@@ -102,7 +96,7 @@ test "the line under the stake is true after every move, up to the highest stake
       (wiggle(1, 0), holding),
     ] {
       moves.push(move)
-      show(tab, [moves])
+      store_match(tab, [moves])
       expect tab.texts(css(".holder")) == [line]
     }
   }

@@ -1,8 +1,7 @@
 // The table in a match with a stake limit.
-import json
 import test_tabs { BrowserTab, css, wait }
-import ../opening { open_match }
-import ../record { Record, Setup }
+import ../helpers { open_match, press, store_match, widest_names }
+import ../record { Setup }
 import ../rules/moves { redouble, wiggle }
 import ../rules/position { Move }
 
@@ -10,11 +9,6 @@ with test_tabs
 
 const slow = wiggle(1, 0)
 const to_eight: List<Move> = [:double, :accept, slow, :double, :accept, slow, :double, :accept]
-
-fn press(tab: BrowserTab, key: Str) {
-  tab.press(key)
-  wait(1s)
-}
 
 fn expect_at_the_limit(tab: BrowserTab, stake: Int) {
   expect tab.texts(css(".amount, .holder, .answers"))
@@ -52,7 +46,7 @@ test "a reload keeps the limit, and a saved match that goes over its limit isn't
   expect tab.is_visible("Race 1 of 3, limit 8")
   expect_at_the_limit(tab, 8)
 
-  tab.store(:local, "match", json.encode(Record { setup: Setup { limit: 4 }, races: [to_eight] }))
+  store_match(tab, [to_eight], setup: Setup { limit: 4 })
   tab.reload()
   expect tab.is_visible("Start wobbling") and not tab.is_visible("Back to the match")
 }
@@ -62,11 +56,7 @@ test "under a limit between two stakes, the stake stops at the lower, which is a
   expect tab.is_visible("Sam’s turn")
   expect_at_the_limit(tab, 8)
 
-  tab.store(:local, "match", json.encode(Record {
-    setup: Setup { limit: 16 },
-    races: [to_eight + [slow]],
-  }))
-
+  store_match(tab, [to_eight + [slow]], setup: Setup { limit: 16 })
   expect tab.is_visible("Double to 16")
 }
 
@@ -77,7 +67,7 @@ test "a limit that was saved beside a target has no effect" {
 }
 
 test "the table fits 320 pixels with a limit and wide names" {
-  setup = Setup { left_name: "WWWWWWWWWWWW", right_name: "MMMMMMMMMMMM", limit: each(8, 48) }
+  setup = Setup { ..widest_names, limit: each(8, 48) }
   tab = open_match([to_eight], setup: setup)
   tab.resize(320, 700)
   expect not tab.overflows_horizontally(css("html, .stake, .prompt"))

@@ -1,8 +1,6 @@
 // The siblings' faces, as Chromium draws them.
-import json
 import test_tabs { BrowserTab, css, wait }
-import ../opening { open_match }
-import ../record { Record, Setup }
+import ../helpers { open_match, store_match }
 import ../rules/moves { apple, toffee, wiggle }
 
 with test_tabs
@@ -19,7 +17,7 @@ test "with reduced motion, the winner's tooth is out of their mouth until the ne
   tab.set_reduced_motion(true)
   expect full_mouths(tab) == [:left, :right]
   short_race = [toffee(8, 0), wiggle(1, 0), toffee(8, 2), apple(3, 2), toffee(8, 0)]
-  tab.store(:local, "match", json.encode(Record { setup: Setup {}, races: [short_race] }))
+  store_match(tab, [short_race])
   expect tab.is_visible("Juno chewed a toffee, and out it came!") and full_mouths(tab) == [:right]
   tab.reload()
   expect full_mouths(tab) == [:right]

@@ -1,28 +1,14 @@
 // The table, and the coach beside it, in a match to a target.
-import json
 import test_tabs { BrowserTab, css, wait }
-import ../opening { open_match }
-import ../record { Record, Setup }
+import ../helpers { ask_the_coach, open_match, press, store_match, to_seven, to_three }
+import ../record { Setup }
 import ../rules/moves { longest_match, through_the_quiet_race, toffee, wiggle }
 import ../rules/position { Move }
 
 with test_tabs
 
-const to_three = Setup { target: 3 }
-const to_seven = Setup { target: 7 }
-
 // Returns the line under the stake, and the prompt.
 fn cube_lines(tab: BrowserTab) -> List<Text> { tab.texts(css(".holder, .answers > span")) }
-
-fn ask(tab: BrowserTab) -> Text {
-  tab.click("Ask the coach")
-  tab.texts(css(".tip p")).join("")
-}
-
-fn press(tab: BrowserTab, key: Str) {
-  tab.press(key)
-  wait(1s)
-}
 
 fn expect_no_double(tab: BrowserTab) {
   before = tab.stored(:local, "match")
@@ -37,7 +23,7 @@ test "the tip and the odds give the chance in the race and in the match" {
   expect cube_lines(tab) == ["Either may double", "Pick a treat, or first"]
   press(tab, "d")
   expect cube_lines(tab) == ["Juno offers 2"]
-  expect ask(tab) == "Your chance is 15% in this race, and 43% in the match. I’d concede."
+  expect ask_the_coach(tab) == "Your chance is 15% in this race, and 43% in the match. I’d concede."
   tab.click("Show the odds")
   expect tab.texts(css(".chances strong"))
     == ["Juno 85% in this race, and 57% in the match", "Sam 15% in this race, and 43% in the match"]
@@ -61,9 +47,10 @@ test "neither sibling can double in the quiet race, by button or by key" {
 test "after the quiet race only the trailer may double, and then nobody" {
   tab = open_match(through_the_quiet_race() + [[]], setup: to_three)
   expect cube_lines(tab) == ["Only Sam may double", "Pick a treat, or first"]
-  expect ask(tab) == "Your chance is 51% in this race, and 49% in the match. I’d double now."
+  expect ask_the_coach(tab)
+    == "Your chance is 51% in this race, and 49% in the match. I’d double now."
   press(tab, "d")
-  expect ask(tab) == "Your chance is 49% in this race, and 51% in the match. I’d concede."
+  expect ask_the_coach(tab) == "Your chance is 49% in this race, and 51% in the match. I’d concede."
   press(tab, "c")
   press(tab, "n")
   expect tab.is_visible("Race 5, first to 3")
@@ -96,11 +83,7 @@ test "a stake of 4 ends a match to 3, whoever wins it" {
   doubled: List<Move> = [:double, :accept, best, :double, :accept]
   tab = open_match([doubled], setup: to_three)
   expect cube_lines(tab) == ["Nobody may double", "Pick a treat. Nobody may double."]
-  tab.store(:local, "match", json.encode(Record {
-    setup: to_three,
-    races: [doubled + [slow, best, slow, best]],
-  }))
-
+  store_match(tab, [doubled + [slow, best, slow, best]], setup: to_three)
   press(tab, "n")
   expect tab.is_visible("Juno wins the match by 4 buttons") and not tab.is_visible("Next race")
 }
@@ -113,11 +96,7 @@ test "only race 12 of the longest match is quiet, and a reload shows how it ende
   expect tab.is_visible("Race 13, first to 7") and tab.is_visible("Juno wins the match by 1 button")
   expect tab.texts(css(".winnings")) == ["7 buttons won", "6 buttons won"]
   for count in 0..13 {
-    tab.store(:local, "match", json.encode(Record {
-      setup: to_seven,
-      races: races[..count] + [[]],
-    }))
-
+    store_match(tab, races[..count] + [[]], setup: to_seven)
     expect tab.is_visible("Quiet race: no doubling") == (count + 1 == 12)
   }
 }

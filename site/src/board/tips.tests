@@ -1,26 +1,22 @@
 import random
 import test_tabs { css, wait }
 import ../coach/positions { to_last_roll }
-import ../opening { open_match }
+import ../helpers { ask_the_coach, one_race, open_match, to_five }
 import ../record { Setup }
 import ../rules/dice { Treat }
-import ../rules/moves { apple, conceded_race, toffee, wiggle }
+import ../rules/moves { apple, conceded_race, redouble, toffee, wiggle }
 import ../rules/position { Move }
-import ../rules/series
 
 with test_tabs
 
 test "the coach gives one tip each time she's asked" {
   tab = open_match([to_last_roll])
-  tab.click("Ask the coach")
-  expect tab.texts(css(".tip p")) == ["Your chance is 67%. I’d double now."]
+  expect ask_the_coach(tab) == "Your chance is 67%. I’d double now."
   tab.click("Double to 2")
   wait(1s)
-  tab.click("Ask the coach")
-  expect tab.texts(css(".tip p")) == ["Your chance is 33%. I’d accept."]
+  expect ask_the_coach(tab) == "Your chance is 33%. I’d accept."
   tab.click("Accept, and play for 2")
-  tab.click("Ask the coach")
-  expect tab.texts(css(".tip p")) == ["Your chance is 67%. I’d just go for the sticky toffee."]
+  expect ask_the_coach(tab) == "Your chance is 67%. I’d just go for the sticky toffee."
 }
 
 test "the odds stay hidden until they're switched on, and then stay on" {
@@ -33,11 +29,9 @@ test "the odds stay hidden until they're switched on, and then stay on" {
 
 test "the coach says to double a huge lead, even one that could wait a turn" {
   tab = open_match([[toffee(8, 1), toffee(7, 2), toffee(8, 2), toffee(7, 3)]])
-  tab.click("Ask the coach")
-  expect tab.texts(css(".tip p")) == ["Your chance is 94%. I’d double now."]
+  expect ask_the_coach(tab) == "Your chance is 94%. I’d double now."
   tab.click("Double to 2")
-  tab.click("Ask the coach")
-  expect tab.texts(css(".tip p")) == ["Your chance is 6%. I’d concede."]
+  expect ask_the_coach(tab) == "Your chance is 6%. I’d concede."
 }
 
 test "the coach keeps her verdicts to herself until the race is over" {
@@ -67,14 +61,12 @@ test "the coach's first word is on the last offer, if there was one" {
 
 test "the coach doesn't advise a double that she'd call early" {
   tab = open_match([[]])
-  tab.click("Ask the coach")
-  expect tab.has_text(css(".tip p"), "Your chance is 51%. I’d just go for the")
+  expect ask_the_coach(tab).starts_with("Your chance is 51%. I’d just go for the")
 }
 
 test "the coach doesn't advise a double that's a shade worse than waiting" {
   tab = open_match([[toffee(6, 1), apple(4, 2)]])
-  tab.click("Ask the coach")
-  tip = tab.texts(css(".tip p"))
+  tip = ask_the_coach(tab)
   tab.click("Double to 2")
   wait(1s)
   tab.click("Concede 1")
@@ -85,7 +77,7 @@ test "the coach doesn't advise a double that's a shade worse than waiting" {
   expect tab.texts(css(".call:nth-child(2) dd")) == ["+0.55", "+0.56"]
   expect tab.texts(css(".report.left .tag")) == ["Just right ×1"]
   expect tab.texts(css(".report.left dd"))[3] == "−0.01"
-  expect tip == ["Your chance is 68%. I’d just go for the gentle wiggle."]
+  expect tip == "Your chance is 68%. I’d just go for the gentle wiggle."
   expect tab.attribute(css(".strip.left :last-child"), "aria-label")
     == "Turn 2: Wait, but it’s close"
 }
@@ -94,18 +86,9 @@ const strong_double: List<Move> = [toffee(8, 0), wiggle(1, 0), :double]
 const plain_tip = "Your chance is 15%. I’d concede."
 const warning_tip = "Your chance is 15%. I’d concede. That saves buttons, but loses the match."
 
-fn tip_after(races: List<List<Move>>, setup: Setup = Setup {}) -> Text {
-  tab = open_match(races, setup: setup)
-  tab.click("Ask the coach")
-  said = tab.texts(css(".tip p")).join("")
-  tab.close()
-  said
-}
-
 test "the coach warns that conceding loses a one-race match, and still calls it right" {
-  tab = open_match([strong_double], setup: Setup { race_count: 1 })
-  tab.click("Ask the coach")
-  expect tab.texts(css(".tip p")) == [warning_tip]
+  tab = open_match([strong_double], setup: one_race)
+  expect ask_the_coach(tab) == warning_tip
   tab.click("Concede 1")
   expect tab.texts(css(".first-word > span"))[1] == "Sam conceded 1: Right to concede"
 }
@@ -114,19 +97,27 @@ test "the coach warns in the last race if accepting could still draw or win the 
   juno_first = conceded_race(:left, :left)
 
   // Juno leads by 2, and then the score is level.
-  expect tip_after([juno_first, conceded_race(:right, :left), strong_double]) == warning_tip
-  expect tip_after([juno_first, conceded_race(:right, :right), strong_double]) == warning_tip
+  expect ask_the_coach(open_match([juno_first, conceded_race(:right, :left), strong_double]))
+    == warning_tip
+  expect ask_the_coach(open_match([juno_first, conceded_race(:right, :right), strong_double]))
+    == warning_tip
 }
 
 test "the coach doesn't warn if the match is lost anyway, or if conceding doesn't lose it" {
   juno_first = conceded_race(:left, :left)
 
   // Juno leads by 3, then Sam leads by 1, and then it's the first race of three.
-  expect tip_after([juno_first, conceded_race(:right, :left, doublings: 1), strong_double])
-    == plain_tip
-  expect tip_after([juno_first, conceded_race(:right, :right, doublings: 1), strong_double])
-    == plain_tip
-  expect tip_after([strong_double]) == plain_tip
+  expect ask_the_coach(open_match([
+    juno_first,
+    conceded_race(:right, :left, doublings: 1),
+    strong_double,
+  ])) == plain_tip
+  expect ask_the_coach(open_match([
+    juno_first,
+    conceded_race(:right, :right, doublings: 1),
+    strong_double,
+  ])) == plain_tip
+  expect ask_the_coach(open_match([strong_double])) == plain_tip
 }
 
 test "the coach's warning goes by the stake, and only follows a tip to concede" {
@@ -136,9 +127,9 @@ test "the coach's warning goes by the stake, and only follows a tip to concede" 
 
   // Juno trails by 4, which winning Sam's redouble would just make up.
   races = [conceded_race(:left, :right, doublings: 1), conceded_race(:right, :right, doublings: 1)]
-  expect tip_after(races + [redouble])
+  expect ask_the_coach(open_match(races + [redouble]))
     .ends_with("I’d concede. That saves buttons, but loses the match.")
-  expect tip_after([to_last_roll + [Move.double]], setup: Setup { race_count: 1 })
+  expect ask_the_coach(open_match([to_last_roll + [Move.double]], setup: one_race))
     == "Your chance is 33%. I’d accept."
 }
 
@@ -164,8 +155,7 @@ const redoubled: List<Move> = good_start + [Move.double, Move.accept, apple(2, 0
 test "the coach warns if accepting risks a match that's already won, and still calls it right" {
   (lead, warning) = each((2, ""), (3, risk_warning), (4, risk_warning), (5, ""))
   tab = open_match(leading_by(lead) + [redoubled])
-  tab.click("Ask the coach")
-  expect tab.texts(css(".tip p")) == ["Your chance is 75%. I’d accept.{warning}"]
+  expect ask_the_coach(tab) == "Your chance is 75%. I’d accept.{warning}"
   tab.close()
 
   pulled_by_sam = [toffee(8, 0), toffee(1, 0), toffee(8, 0), toffee(1, 0), toffee(8, 0)]
@@ -177,7 +167,7 @@ test "the coach warns if doubling risks a match that's already won, counting the
   (race_count, risky_lead) = each((3, 2), (5, 4))
   for lead in risky_lead - 1..=risky_lead + 1 {
     warning: Str = if lead == risky_lead { risk_warning } else { "" }
-    expect tip_after(leading_by(lead) + [good_start], setup: Setup { race_count })
+    expect ask_the_coach(open_match(leading_by(lead) + [good_start], setup: Setup { race_count }))
       == "Your chance is 76%. I’d double now.{warning}"
   }
 }
@@ -185,12 +175,13 @@ test "the coach warns if doubling risks a match that's already won, counting the
 test "the coach doesn't warn of a risk if the race is certain" {
   slow = wiggle(1, 0)
   certain = [toffee(8, 0), slow, toffee(8, 0), slow, toffee(7, 0), slow]
-  expect tip_after(leading_by(2) + [certain]) == "Your chance is 100%. I’d double now."
+  expect ask_the_coach(open_match(leading_by(2) + [certain]))
+    == "Your chance is 100%. I’d double now."
 }
 
 test "the coach doesn't warn of a risk in a match to a target" {
   set_time_limit(120s)
-  expect tip_after(leading_by(2) + [[toffee(8, 0), wiggle(1, 0)]], setup: Setup { target: 5 })
+  expect ask_the_coach(open_match(leading_by(2) + [[toffee(8, 0), wiggle(1, 0)]], setup: to_five))
     .ends_with("in the match. I’d double now.")
 }
 

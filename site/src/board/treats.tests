@@ -1,6 +1,6 @@
 // The treats' layout, as Chromium draws it.
 import test_tabs { BrowserTab, css }
-import ../opening { open_match }
+import ../helpers { expect_apart, open_match }
 import ../rules/moves { apple, toffee }
 import ../rules/position { Move }
 
@@ -35,8 +35,6 @@ test "at every width, each treat shows all of its parts, and none covers another
     expect not tab.overflows_horizontally(css("html, .treat, .treat strong, .risks, .faces small"))
     parts = tab.bounding_boxes(css(".treat :is(.treat-picture, strong, .tag, small, .die)"))
     expect parts.size == 3 * 16 + 5
-    for i, part in parts {
-      expect parts[..i].filter(earlier => earlier.overlaps(part)) == []
-    }
+    expect_apart(parts)
   }
 }

@@ -1,20 +1,12 @@
 // The chart's layout, as Chromium draws it.
-import json
 import test_tabs { BoundingBox, BrowserTab, css }
-import ../opening { open_match }
-import ../record { Record, Setup }
+import ../helpers { expect_apart, one_race, open_review, store_match }
 import ../rules/moves { conceded_race, toffee, wiggle }
 import ../rules/position { Move }
 import ../rules/race { Race }
 import ./random_matches { random_race }
 
 with test_tabs
-
-fn expect_apart(boxes: [BoundingBox]) {
-  for i, box in boxes {
-    expect boxes[..i].filter(earlier => earlier.overlaps(box)) == []
-  }
-}
 
 // No number leaves its cell or its pin, no part covers another, and none hangs off either end.
 fn expect_readable(tab: BrowserTab) {
@@ -34,8 +26,7 @@ fn expect_readable(tab: BrowserTab) {
 
 test "a race of 23 turns each can be read on a phone" {
   set_time_limit(120s)
-  tab = open_match([List.filled(46, wiggle(1, 0))], setup: Setup { race_count: 1 })
-  tab.click("Coach’s review")
+  tab = open_review([List.filled(46, wiggle(1, 0))], setup: one_race)
   tab.resize(each(320, 390), 700)
   expect tab.texts(css(".marker .pin")).join(" ") == "14 15 16 17 18 19 19 20 20 21 21 22"
   expect_readable(tab)
@@ -58,8 +49,7 @@ fn longest_race() -> List<Move> {
 
 test "every chart can be read at every width, however long or crowded its race" {
   set_time_limit(120s)
-  tab = open_match([[:double, :concede]])
-  tab.click("Coach’s review")
+  tab = open_review([[:double, :concede]])
   tab.resize(each(320, 390, 700, 1100), 700)
   var races: List<List<Move>> = [
     [:double, :concede],
@@ -71,7 +61,7 @@ test "every chart can be read at every width, however long or crowded its race" 
   }
 
   for moves in races {
-    tab.store(:local, "match", json.encode(Record { setup: Setup {}, races: [moves] }))
+    store_match(tab, [moves])
     expect_readable(tab)
   }
 }

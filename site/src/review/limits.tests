@@ -1,8 +1,8 @@
 // The coach under a stake limit. The figures are the ticket's, and weren't taken from this solver.
 import json
 import test_tabs { BrowserTab, css, wait }
-import ../opening { open_match }
-import ../record { Record, Setup }
+import ../helpers { ask_the_coach, open_match, open_review, store_match }
+import ../record { Setup }
 import ../rules/moves { redouble, toffee, wiggle }
 import ../rules/position { Move }
 
@@ -14,12 +14,6 @@ const slow = wiggle(1, 0)
 // Juno accepts the redouble, and Sam pulls through for 4 buttons.
 const lost_race: List<Move> = redouble() + [Move.accept, best, slow, best, slow, best]
 
-fn open_review(setup: Setup) -> BrowserTab {
-  tab = open_match([lost_race], setup: setup)
-  tab.click("Coach’s review")
-  tab
-}
-
 // Returns the verdicts and the options on the card for Sam's offer and Juno's answer.
 fn redouble_card(tab: BrowserTab) -> Text {
   tab.texts(css(".moment:nth-of-type(2) .call :is(.tag, dt, dd)")).join(" ")
@@ -29,16 +23,14 @@ fn junos_card(tab: BrowserTab) -> Text { tab.texts(css(".report.left dd")).join(
 
 test "the tip on a redouble goes by the limit" {
   tab = open_match([redouble()], setup: Setup { limit: 4 })
-  tab.click("Ask the coach")
-  expect tab.texts(css(".tip p")) == ["Your chance is 24%. I’d concede."]
+  expect ask_the_coach(tab) == "Your chance is 24%. I’d concede."
 
-  tab.store(:local, "match", json.encode(Record { setup: Setup { limit: 8 }, races: [redouble()] }))
-  tab.click("Ask the coach")
-  expect tab.texts(css(".tip p")) == ["Your chance is 24%. I’d accept."]
+  store_match(tab, [redouble()], setup: Setup { limit: 8 })
+  expect ask_the_coach(tab) == "Your chance is 24%. I’d accept."
 }
 
 test "under a limit of 4 the redouble should be conceded, since nobody can double after it" {
-  tab = open_review(Setup { limit: each(4, 7) })
+  tab = open_review([lost_race], setup: Setup { limit: each(4, 7) })
   expect tab.is_visible("Sam’s tooth came out, for 4 buttons")
   expect redouble_card(tab)
     == "Just right Double +2.00 Wait +1.59 Should have conceded Accept −2.07 Concede −2.00"
@@ -53,7 +45,7 @@ test "under a limit of 4 the redouble should be conceded, since nobody can doubl
 }
 
 test "under a limit of 8 the same redouble should be accepted" {
-  tab = open_review(Setup { limit: each(8, 10, 15) })
+  tab = open_review([lost_race], setup: Setup { limit: each(8, 10, 15) })
   expect redouble_card(tab)
     == "Just right Double +1.75 Wait +1.51 Right to accept Accept −1.75 Concede −2.00"
   expect junos_card(tab) == "−0.32 −0.77 +0.14 +0.01 −3.06 −4"
@@ -72,14 +64,14 @@ test "a match that was saved before there were limits is graded as it was then" 
 }
 
 test "an open review follows another tab's match to its limit, or to its target" {
-  tab = open_review(Setup { limit: 4 })
-  tab.store(:local, "match", json.encode(Record { setup: Setup { limit: 8 }, races: [lost_race] }))
+  tab = open_review([lost_race], setup: Setup { limit: 4 })
+  store_match(tab, [lost_race], setup: Setup { limit: 8 })
   expect junos_card(tab) == "−0.32 −0.77 +0.14 +0.01 −3.06 −4"
-  tab.store(:local, "match", json.encode(Record {
+  store_match(
+    tab,
+    [[:double, :accept, best, :double, :accept, slow, best, slow, best]],
     setup: Setup { limit: 8, target: 3 },
-    races: [[:double, :accept, best, :double, :accept, slow, best, slow, best]],
-  }))
-
+  )
   expect junos_card(tab) == "50.00 −4.91 −1.16 +19.74 0.00 +36.34 100.00%"
 }
 

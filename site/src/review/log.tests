@@ -1,21 +1,19 @@
 // The layout of "Every move", as Chromium draws it.
 import test_tabs { BoundingBox, BrowserTab, css }
 import ../coach/positions { to_last_roll }
-import ../opening { open_match }
+import ../helpers { expect_apart, open_match, widest_names }
 import ../record { Setup }
 import ../rules/moves { conceded_race, wiggle }
 import ../rules/position { Move }
 
 with test_tabs
 
-const wide_names = Setup { left_name: "WWWWWWWWWWWW", right_name: "MMMMMMMMMMMM" }
-
 // The first has the longest move with the two longest comments, and the second the widest figures.
 fn wordy_races() -> List<List<Move>> {
   [to_last_roll + [wiggle(1, -2), wiggle(1, -2)], conceded_race(:left, :right, doublings: 5)]
 }
 
-fn open_log(moves: List<Move>, width: Int, setup: Setup = wide_names) -> BrowserTab {
+fn open_log(moves: List<Move>, width: Int, setup: Setup = widest_names) -> BrowserTab {
   tab = open_match([moves], setup: setup)
   tab.resize(width, 700)
   tab.click("Coach’s review")
@@ -25,7 +23,8 @@ fn open_log(moves: List<Move>, width: Int, setup: Setup = wide_names) -> Browser
 
 test "at 390 pixels, a move takes at most 100, and says all that it does on a desktop" {
   set_time_limit(120s)
-  (race, setup) = each((0, wide_names), (1, wide_names), (0, Setup { ..wide_names, target: 3 }))
+  (race, setup) =
+    each((0, widest_names), (1, widest_names), (0, Setup { ..widest_names, target: 3 }))
   moves = wordy_races()[race]
   tab = open_log(moves, 1100, setup: setup)
   on_a_desktop = tab.texts(css(".log td")).filter(text => not text.is_empty())
@@ -46,8 +45,6 @@ test "no part of a move is cut off or covers another, on any phone or tablet" {
     cells = tab.bounding_boxes(css(".log td"))
       .filter(box => box.height > 0.0)
       .map(box => BoundingBox { ..box, width: box.width - 0.1, height: box.height - 0.1 })
-    for i, cell in cells {
-      expect cells[..i].filter(earlier => earlier.overlaps(cell)) == []
-    }
+    expect_apart(cells)
   }
 }

@@ -1,14 +1,13 @@
 // Plays matches at random, and reads each whole review back. The proofs stop at the lists that the
 // views loop over, so this works out who did what, and in which turn, without those lists.
-import json
 import random
 import test_tabs { BrowserTab, css }
 import ../coach/grade { Verdict }
 import ../coach/notes { Choice }
 import ../coach/odds { Odds }
 import ../coach/rivals { Rival }
-import ../opening { open_match }
-import ../record { Record, Setup }
+import ../helpers { open_review, store_match }
+import ../record { Setup }
 import ../rules/dice { Treat }
 import ../rules/position { Move }
 import ../rules/race { Race }
@@ -107,8 +106,7 @@ test "a review shows each call once, for the right sibling and turn" {
   set_time_limit(120s)
   odds = Odds()
   races = random_match(each(0..match_count))
-  tab = open_match(races.map(race => race.steps.map(step => step.move)))
-  tab.click("Coach’s review")
+  tab = open_review(races.map(race => race.steps.map(step => step.move)))
   for i, race in races {
     tab.click("Race {i + 1}")
     expect_cards_and_markers(tab, expected_calls(odds, race))
@@ -179,15 +177,14 @@ fn expected_ending(odds: Odds, races: [Race]) -> Text {
 test "the coach's last word fits what each sibling gave away in the finished races" {
   set_time_limit(120s)
   odds = Odds()
-  tab = open_match([[:double, :concede]])
-  tab.click("Coach’s review")
+  tab = open_review([[:double, :concede]])
   var endings = Set<Text>()
   for seed in 0..120 {
     races = List.filled_by(1 + seed % 4, i => careful_race(odds, 4 * seed + i, Side.all[i % 2]))
 
     // The race that's under way doesn't count, and nor does its early double.
     moves = races.map(race => race.steps.map(step => step.move)) + [[Move.double]]
-    tab.store(:local, "match", json.encode(Record { setup: Setup { race_count: 7 }, races: moves }))
+    store_match(tab, moves, setup: Setup { race_count: 7 })
     ending = expected_ending(odds, races)
     expect tab.texts(css(".verdict p"))[0].ends_with(ending)
     endings.add(ending)

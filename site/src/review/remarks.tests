@@ -1,3 +1,5 @@
+import ../helpers { to_five }
+
 const worth_accepting = Prospects { waiting: 333_333, accepted: 666_667 }
 const worth_conceding = Prospects { waiting: 666_667, accepted: 1_333_333 }
 const likely_loss = Prospects { waiting: -333_333, accepted: -666_667 }
@@ -51,8 +53,6 @@ test "level siblings only chose equally well if each one's mistakes are within t
       == "Your mistakes canceled out, so the dice did the talking."
   }
 }
-
-const to_five = Setup { target: 5 }
 
 test "in a match to a target, costs that differ by under half a point are level" {
   expect overall(slips(499_999), slips(0), 1, :right, to_five).starts_with("You chose equally well")

@@ -1,33 +1,20 @@
-import json
 import test_tabs { BrowserTab, css, open_tab, role, wait }
-import ../opening { open_match }
+import ../helpers { is_stored, one_race, open_review, store_match }
 import ../record { Record, Setup }
 import ../rules/moves { toffee }
 import ../rules/position { Move }
 
 with test_tabs
 
-const one_race = Setup { race_count: 1 }
 const played: List<Move> = [toffee(6, 1), toffee(4, 2), :double, :concede]
-const finished = Record { setup: one_race, races: [played] }
-
-fn open_review() -> BrowserTab {
-  tab = open_match(finished.races, setup: one_race)
-  tab.click("Coach’s review")
-  wait(1s)
-  tab
-}
 
 fn open_question() -> BrowserTab {
-  tab = open_review()
+  tab = open_review([played], setup: one_race)
+  wait(1s)
   tab.click("Rematch")
   wait(1s)
   expect tab.has_text(css("dialog"), "This match’s review will be lost.")
   tab
-}
-
-fn is_saved(tab: BrowserTab, record: Record) -> Bool {
-  tab.stored(:local, "match") == json.encode(record)
 }
 
 test "Keep the review, or Escape, leaves the review open and the match saved" {
@@ -35,27 +22,30 @@ test "Keep the review, or Escape, leaves the review open and the match saved" {
   if each(true, false) { tab.click("Keep the review") } else { tab.press("escape") }
   expect tab.count(css("dialog")) == 0 and tab.count(css(".report")) == 2
   tab.reload()
-  expect tab.is_visible("Juno wins the match by 1 button") and is_saved(tab, finished)
+  expect tab.is_visible("Juno wins the match by 1 button")
+    and is_stored(tab, [played], setup: one_race)
 }
 
 test "Start the rematch begins a match of the same length, between the same siblings" {
   tab = open_question()
   tab.click("Start the rematch")
   expect tab.is_visible("Race 1 of 1") and tab.texts(css(".sibling h2")) == ["Juno", "Sam"]
-  expect is_saved(tab, Record { setup: one_race, races: [[]] })
+  expect is_stored(tab, [[]], setup: one_race)
 }
 
 test "pressing Enter twice on Rematch starts nothing" {
-  tab = open_review()
+  tab = open_review([played], setup: one_race)
+  wait(1s)
   tab.press_in("Rematch", "enter")
   tab.press("enter")
   wait(1s)
-  expect is_saved(tab, finished)
+  expect is_stored(tab, [played], setup: one_race)
 }
 
 test "a double click on Rematch starts nothing, even if the answer appears under the pointer" {
   set_time_limit(120s)
-  tab = open_review()
+  tab = open_review([played], setup: one_race)
+  wait(1s)
 
   // The question is in the middle of the window, so some height puts its answer over Rematch.
   var hits = 0
@@ -64,7 +54,7 @@ test "a double click on Rematch starts nothing, even if the answer appears under
     button = tab.bounding_box("Rematch")
     tab.double_click("Rematch")
     wait(1s)
-    expect is_saved(tab, finished)
+    expect is_stored(tab, [played], setup: one_race)
     answer = tab.bounding_box("Start the rematch")
     middle = test_tabs.BoundingBox {
       x: button.x + button.width / 2.0,
@@ -106,19 +96,19 @@ const replacements: List<Record> = [
 test "the question closes for good, whichever match replaces the one that it was about" {
   tab = open_question()
   newer = replacements[each(0..replacements.size)]
-  for record in [newer, finished] {
-    tab.store(:local, "match", json.encode(record))
+  for record in [newer, Record { setup: one_race, races: [played] }] {
+    store_match(tab, record.races, setup: record.setup)
     wait(1s)
     expect tab.count(css("dialog")) == 0 and tab.count(role(:alert)) == 0
-    expect is_saved(tab, record)
+    expect is_stored(tab, record.races, setup: record.setup)
   }
 }
 
 test "agreeing to lose one match doesn't erase another that the tab hasn't heard of" {
   tab = open_question()
   newer = replacements[each(0..replacements.size)]
-  tab.store(:local, "match", json.encode(newer), is_heard: false)
+  store_match(tab, newer.races, setup: newer.setup, is_heard: false)
   tab.click("Start the rematch")
   wait(1s)
-  expect is_saved(tab, newer)
+  expect is_stored(tab, newer.races, setup: newer.setup)
 }

@@ -1,20 +1,10 @@
-import json
-import test_tabs { BrowserTab, css, open_tab, wait }
+import test_tabs { css, open_tab, wait }
 import ../coach/positions { to_last_roll }
-import ../opening { open_match }
-import ../record { Record, Setup }
+import ../helpers { is_stored, one_race, open_match, open_review, store_match }
 import ../rules/moves { apple, toffee, wiggle }
 import ../rules/position { Move }
 
 with test_tabs
-
-const one_race = Setup { race_count: 1 }
-
-fn open_review(races: List<List<Move>>, setup: Setup = Setup {}) -> BrowserTab {
-  tab = open_match(races, setup: setup)
-  tab.click("Coach’s review")
-  tab
-}
 
 // Juno doubles with two chances in three, on a roll that decides the race.
 const last_roll_double = to_last_roll + [Move.double, Move.accept]
@@ -179,13 +169,12 @@ test "a finished match names its winner, and offers a rematch" {
 
 test "a rematch doesn't erase a match that another tab has just started" {
   tab = open_review(List.filled(3, late_double))
-  newer = json.encode(Record { setup: Setup {}, races: [[toffee(7, 3)]] })
-  tab.store(:local, "match", newer, is_heard: false)
+  store_match(tab, [[toffee(7, 3)]], is_heard: false)
   wait(1s)
   tab.click("Rematch")
   wait(1s)
   tab.click("Start the rematch")
-  expect tab.stored(:local, "match") == newer
+  expect is_stored(tab, [[toffee(7, 3)]])
   expect tab.texts(css(".lane .count")) == ["7 / 24", "1 / 24"]
 }
 

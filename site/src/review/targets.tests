@@ -1,9 +1,7 @@
 // The review of a match to a target. The figures are the ticket's, and weren't taken from this
 // solver.
-import json
 import test_tabs { BrowserTab, css, wait }
-import ../opening { open_match }
-import ../record { Record, Setup }
+import ../helpers { open_review, store_match, to_five, to_seven, to_three }
 import ../rules/moves { longest_match, through_the_quiet_race, toffee, wiggle }
 import ../rules/position { Move }
 
@@ -11,13 +9,6 @@ with test_tabs
 
 const best = toffee(8, 0)
 const slow = wiggle(1, 0)
-const to_three = Setup { target: 3 }
-
-fn open_review(races: List<List<Move>>, setup: Setup) -> BrowserTab {
-  tab = open_match(races, setup: setup)
-  tab.click("Coach’s review")
-  tab
-}
 
 // Returns each card's verdict and options, and whether it says that the score changes it.
 fn cards(tab: BrowserTab) -> List<Text> { tab.texts(css(".call :is(.tag, em, dt, dd)")) }
@@ -26,7 +17,7 @@ const changed = "The score changes this one."
 
 test "a double and a concession that are right at any score, and the card that they lead to" {
   set_time_limit(120s)
-  tab = open_review([[best, slow, :double, :concede]], Setup { target: 7 })
+  tab = open_review([[best, slow, :double, :concede]], setup: to_seven)
   expect cards(tab).join(" ")
     == "Just right Double 57.35% Wait 56.67% Right to concede Accept 39.83% Concede 42.65%"
   expect tab.texts(css(".report.left dt")) == [
@@ -49,14 +40,14 @@ test "an answer that's right for buttons is a mistake in a match to 3, however t
   accepted: List<Move> = [toffee(6, 0), slow, :double, :accept]
   won: List<Move> = [best, slow, best, slow, best]
   moves = accepted + each(won, [slow] + won)
-  tab = open_review([moves], to_three)
+  tab = open_review([moves], setup: to_three)
   expect tab.texts(css(".moment:first-of-type .call:last-child :is(.tag, em, dd)"))
     == ["Should have conceded", changed, "37.34%", "38.83%"]
   expect tab.has_text(css(".moment:first-of-type .call:last-child"), "chance of 24%")
   tab.click("Every move")
   expect tab.texts(css(".log tbody tr > :nth-child(6)"))[3] == "1.49"
 
-  tab.store(:local, "match", json.encode(Record { setup: Setup {}, races: [moves] }))
+  store_match(tab, [moves])
   expect tab.texts(css(".moment:first-of-type .call:last-child .tag")) == ["Right to accept"]
   expect not tab.has_text(css("main"), changed)
     and not tab.has_text(css("main"), "percentage points")
@@ -65,27 +56,33 @@ test "an answer that's right for buttons is a mistake in a match to 3, however t
 test "a leader's double is early because of the score, and its answer is wrong regardless" {
   set_time_limit(120s)
   races = through_the_quiet_race()[..2] + [[toffee(6, 1), slow, Move.double, Move.concede]]
-  tab = open_review(races, Setup { target: 5 })
+  tab = open_review(races, setup: to_five)
   expect cards(tab).join(" ")
     == "Early {changed} Double 73.29% Wait 74.54% Should have accepted Accept 26.71% Concede 20.99%"
 }
 
 test "the quiet race's chart says that nobody can double, on every turn" {
-  tab = open_review(through_the_quiet_race(), to_three)
+  tab = open_review(through_the_quiet_race(), setup: to_three)
   expect tab.count(css(".strip .advice")) == 6
     and tab.count(css(".strip [aria-label$='Can’t double']")) == 6
   expect cards(tab) == []
 }
 
 test "after the quiet race, the trailer misses a double by not offering it at once" {
-  tab = open_review(through_the_quiet_race() + [[best, slow, Move.double, Move.concede]], to_three)
+  tab = open_review(
+    through_the_quiet_race() + [[best, slow, Move.double, Move.concede]],
+    setup: to_three,
+  )
   expect cards(tab)[..7] == ["Missed double", changed, "Double", "49.00%", "Wait", "42.26%", "Late"]
   expect tab.texts(css(".moment h3")).map(heading => heading.replace(" ", ""))
     == ["1Sam’sturn1", "2Sam’sturn2"]
 }
 
 test "a finished match's cards end at 100 and 0, and a rematch keeps the target" {
-  tab = open_review([[:double, :accept, best, :double, :accept, slow, best, slow, best]], to_three)
+  tab = open_review(
+    [[:double, :accept, best, :double, :accept, slow, best, slow, best]],
+    setup: to_three,
+  )
   expect tab.is_visible("Juno wins the match by 4 buttons")
   expect tab.texts(css(".report.left dd"))
     == ["50.00", "−4.91", "−1.16", "+19.74", "0.00", "+36.34", "100.00%"]
@@ -101,19 +98,15 @@ test "a finished match's cards end at 100 and 0, and a rematch keeps the target"
 test "the match chance leaves out a race that's under way" {
   set_time_limit(120s)
   races: List<List<Move>> = [[best, slow, :double, :concede]]
-  tab = open_review(races, Setup { target: 7 })
+  tab = open_review(races, setup: to_seven)
   before = tab.texts(css(".report dd"))
-  tab.store(:local, "match", json.encode(Record {
-    setup: Setup { target: 7 },
-    races: races + [[best, Move.double]],
-  }))
-
+  store_match(tab, races + [[best, Move.double]], setup: to_seven)
   expect tab.texts(css(".report dd")) == before
 }
 
 test "all 13 races of the longest match can be opened at 320 pixels" {
   set_time_limit(120s)
-  tab = open_review(longest_match(), Setup { target: 7 })
+  tab = open_review(longest_match(), setup: to_seven)
   tab.resize(320, 700)
 
   // None is hidden off the side, where nobody would know to look for it.
