@@ -2,12 +2,11 @@
 import test_tabs { BrowserTab, css, wait }
 import ./helpers { open_match, open_review, store_match }
 import ./record { Setup }
+import ./rules/moves { conceded }
 import ./rules/position { Move }
 import ./rules/score { Target }
 
 with test_tabs
-
-const conceded: List<Move> = [:double, :concede]
 
 test "a review that was closed by a new match doesn't open again when a race ends" {
   tab = open_review([conceded])

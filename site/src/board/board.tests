@@ -1,13 +1,11 @@
 // Whom the table cheers, and what it says of the cube.
 import test_tabs { BrowserTab, css }
 import ../helpers { one_race, open_match, store_match }
-import ../rules/moves { conceded_race, toffee, wiggle }
+import ../rules/moves { conceded, conceded_race, toffee, wiggle }
 import ../rules/position { Move }
 import ../rules/side { Side }
 
 with test_tabs
-
-const conceded: List<Move> = [:double, :concede]
 
 // Returns the seats that match a selector, in which SIDE stands for the seat's class.
 fn seats(tab: BrowserTab, selector: Str) -> List<Side> {

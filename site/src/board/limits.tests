@@ -2,12 +2,11 @@
 import test_tabs { BrowserTab, css, wait }
 import ../helpers { open_match, press, store_match, widest_names }
 import ../record { Setup }
-import ../rules/moves { redouble, wiggle }
+import ../rules/moves { redouble, slow }
 import ../rules/position { Move }
 
 with test_tabs
 
-const slow = wiggle(1, 0)
 const to_eight: List<Move> = [:double, :accept, slow, :double, :accept, slow, :double, :accept]
 
 fn expect_at_the_limit(tab: BrowserTab, stake: Int) {
@@ -27,7 +26,7 @@ test "the table names a limit under 64, in every race" {
 }
 
 test "once a redouble has reached the limit, even the cube's holder can't double" {
-  tab = open_match([redouble()], setup: Setup { limit: 4 })
+  tab = open_match([redouble], setup: Setup { limit: 4 })
   expect tab.is_visible("Race 1 of 3, limit 4") and tab.is_visible("Sam offers 4")
   press(tab, "a")
   expect_at_the_limit(tab, 4)

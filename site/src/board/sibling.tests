@@ -1,7 +1,7 @@
 // The siblings' faces, as Chromium draws them.
 import test_tabs { BrowserTab, css, wait }
 import ../helpers { open_match, store_match }
-import ../rules/moves { apple, toffee, wiggle }
+import ../rules/moves { short_race }
 
 with test_tabs
 
@@ -16,7 +16,6 @@ test "with reduced motion, the winner's tooth is out of their mouth until the ne
   tab = open_match([[]])
   tab.set_reduced_motion(true)
   expect full_mouths(tab) == [:left, :right]
-  short_race = [toffee(8, 0), wiggle(1, 0), toffee(8, 2), apple(3, 2), toffee(8, 0)]
   store_match(tab, [short_race])
   expect tab.is_visible("Juno chewed a toffee, and out it came!") and full_mouths(tab) == [:right]
   tab.reload()

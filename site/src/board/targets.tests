@@ -2,7 +2,9 @@
 import test_tabs { BrowserTab, css, wait }
 import ../helpers { ask_the_coach, open_match, press, store_match, to_seven, to_three }
 import ../record { Setup }
-import ../rules/moves { longest_match, through_the_quiet_race, toffee, wiggle }
+import ../rules/moves {
+  best, longest_match, slow, through_the_quiet_race, toffee, wiggle, won_for_four,
+}
 import ../rules/position { Move }
 
 with test_tabs
@@ -79,11 +81,9 @@ test "the prompt only says who holds the cube while they may use it" {
 }
 
 test "a stake of 4 ends a match to 3, whoever wins it" {
-  (best, slow) = (toffee(8, 0), wiggle(1, 0))
-  doubled: List<Move> = [:double, :accept, best, :double, :accept]
-  tab = open_match([doubled], setup: to_three)
+  tab = open_match([[:double, :accept, best, :double, :accept]], setup: to_three)
   expect cube_lines(tab) == ["Nobody may double", "Pick a treat. Nobody may double."]
-  store_match(tab, [doubled + [slow, best, slow, best]], setup: to_three)
+  store_match(tab, [won_for_four], setup: to_three)
   press(tab, "n")
   expect tab.is_visible("Juno wins the match by 4 buttons") and not tab.is_visible("Next race")
 }
@@ -122,7 +122,6 @@ test "Otto concedes a double at this score that he'd accept for buttons" {
 }
 
 test "a sure loss of the match is 0%, with no minus sign" {
-  (best, slow) = (toffee(8, 0), wiggle(1, 0))
   moves: List<Move> = [slow, :double, :accept, best, slow, best, slow, toffee(6, 0), :double]
   tab = open_match([moves], setup: to_three)
   tab.click("Show the odds")

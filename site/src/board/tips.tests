@@ -4,7 +4,7 @@ import ../coach/positions { to_last_roll }
 import ../helpers { ask_the_coach, one_race, open_match, to_five }
 import ../record { Setup }
 import ../rules/dice { Treat }
-import ../rules/moves { apple, conceded_race, redouble, toffee, wiggle }
+import ../rules/moves { apple, conceded_race, slow, toffee, wiggle }
 import ../rules/position { Move }
 
 with test_tabs
@@ -121,13 +121,13 @@ test "the coach doesn't warn if the match is lost anyway, or if conceding doesn'
 }
 
 test "the coach's warning goes by the stake, and only follows a tip to concede" {
-  redouble: List<Move> = [
+  strong_redouble: List<Move> = [
     :double, :accept, wiggle(1, 0), toffee(8, 0), wiggle(1, 0), toffee(8, 0), wiggle(1, 0), :double,
   ]
 
   // Juno trails by 4, which winning Sam's redouble would just make up.
   races = [conceded_race(:left, :right, doublings: 1), conceded_race(:right, :right, doublings: 1)]
-  expect ask_the_coach(open_match(races + [redouble]))
+  expect ask_the_coach(open_match(races + [strong_redouble]))
     .ends_with("I’d concede. That saves buttons, but loses the match.")
   expect ask_the_coach(open_match([to_last_roll + [Move.double]], setup: one_race))
     == "Your chance is 33%. I’d accept."
@@ -173,7 +173,6 @@ test "the coach warns if doubling risks a match that's already won, counting the
 }
 
 test "the coach doesn't warn of a risk if the race is certain" {
-  slow = wiggle(1, 0)
   certain = [toffee(8, 0), slow, toffee(8, 0), slow, toffee(7, 0), slow]
   expect ask_the_coach(open_match(leading_by(2) + [certain]))
     == "Your chance is 100%. I’d double now."

@@ -3,16 +3,13 @@ import json
 import test_tabs { BrowserTab, css, wait }
 import ../helpers { ask_the_coach, open_match, open_review, store_match }
 import ../record { Setup }
-import ../rules/moves { redouble, toffee, wiggle }
+import ../rules/moves { best, redouble, slow, won_for_four }
 import ../rules/position { Move }
 
 with test_tabs
 
-const best = toffee(8, 0)
-const slow = wiggle(1, 0)
-
 // Juno accepts the redouble, and Sam pulls through for 4 buttons.
-const lost_race: List<Move> = redouble() + [Move.accept, best, slow, best, slow, best]
+const lost_race: List<Move> = redouble + [Move.accept, best, slow, best, slow, best]
 
 // Returns the verdicts and the options on the card for Sam's offer and Juno's answer.
 fn redouble_card(tab: BrowserTab) -> Text {
@@ -22,10 +19,10 @@ fn redouble_card(tab: BrowserTab) -> Text {
 fn junos_card(tab: BrowserTab) -> Text { tab.texts(css(".report.left dd")).join(" ") }
 
 test "the tip on a redouble goes by the limit" {
-  tab = open_match([redouble()], setup: Setup { limit: 4 })
+  tab = open_match([redouble], setup: Setup { limit: 4 })
   expect ask_the_coach(tab) == "Your chance is 24%. I’d concede."
 
-  store_match(tab, [redouble()], setup: Setup { limit: 8 })
+  store_match(tab, [redouble], setup: Setup { limit: 8 })
   expect ask_the_coach(tab) == "Your chance is 24%. I’d accept."
 }
 
@@ -67,17 +64,13 @@ test "an open review follows another tab's match to its limit, or to its target"
   tab = open_review([lost_race], setup: Setup { limit: 4 })
   store_match(tab, [lost_race], setup: Setup { limit: 8 })
   expect junos_card(tab) == "−0.32 −0.77 +0.14 +0.01 −3.06 −4"
-  store_match(
-    tab,
-    [[:double, :accept, best, :double, :accept, slow, best, slow, best]],
-    setup: Setup { limit: 8, target: 3 },
-  )
+  store_match(tab, [won_for_four], setup: Setup { limit: 8, target: 3 })
   expect junos_card(tab) == "50.00 −4.91 −1.16 +19.74 0.00 +36.34 100.00%"
 }
 
 test "Otto concedes under a limit of 4 a redouble that he'd accept under 8" {
   // This is the redouble with the seats swapped, as it would come in the second race.
-  races: List<List<Move>> = [[:double, :concede], redouble()]
+  races: List<List<Move>> = [[:double, :concede], redouble]
   (limit, news) = each((4, "Otto concedes."), (8, "Otto accepts, and now holds the cube."))
   tab = open_match(races, setup: Setup { rival: :otto, limit })
   wait(2s)

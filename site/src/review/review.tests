@@ -1,7 +1,7 @@
 import test_tabs { css, open_tab, wait }
 import ../coach/positions { to_last_roll }
 import ../helpers { is_stored, one_race, open_match, open_review, store_match }
-import ../rules/moves { apple, toffee, wiggle }
+import ../rules/moves { apple, best, toffee, wiggle }
 import ../rules/position { Move }
 
 with test_tabs
@@ -123,7 +123,6 @@ test "the coach praises the better player, even in defeat" {
 
 // Juno accepts a foolish double, rolls this twice, and loses to three perfect toffees.
 fn verdict_after(junos_roll: Move) -> List<Text> {
-  best = toffee(8, 0)
   moves: List<Move> = [best, :double, :accept, best, junos_roll, best, junos_roll, best]
   open_review([moves], setup: one_race).texts(css(".verdict p"))
 }

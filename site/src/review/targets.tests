@@ -2,13 +2,10 @@
 // solver.
 import test_tabs { BrowserTab, css, wait }
 import ../helpers { open_review, store_match, to_five, to_seven, to_three }
-import ../rules/moves { longest_match, through_the_quiet_race, toffee, wiggle }
+import ../rules/moves { best, longest_match, slow, through_the_quiet_race, toffee, won_for_four }
 import ../rules/position { Move }
 
 with test_tabs
-
-const best = toffee(8, 0)
-const slow = wiggle(1, 0)
 
 // Returns each card's verdict and options, and whether it says that the score changes it.
 fn cards(tab: BrowserTab) -> List<Text> { tab.texts(css(".call :is(.tag, em, dt, dd)")) }
@@ -79,10 +76,7 @@ test "after the quiet race, the trailer misses a double by not offering it at on
 }
 
 test "a finished match's cards end at 100 and 0, and a rematch keeps the target" {
-  tab = open_review(
-    [[:double, :accept, best, :double, :accept, slow, best, slow, best]],
-    setup: to_three,
-  )
+  tab = open_review([won_for_four], setup: to_three)
   expect tab.is_visible("Juno wins the match by 4 buttons")
   expect tab.texts(css(".report.left dd"))
     == ["50.00", "−4.91", "−1.16", "+19.74", "0.00", "+36.34", "100.00%"]

@@ -1,4 +1,4 @@
-// Helpers that let a test name a roll by the numbers on its dice.
+// The moves and races that tests share. A roll is named by the numbers on its dice.
 import ./dice { Roll, Treat }
 import ./position { Move }
 import ./race { Race }
@@ -14,6 +14,13 @@ fn showing(treat: Treat, progress: Int, soreness: Int) -> Move {
   :roll(Roll { treat, progress_face, soreness_face })
 }
 
+// Neither of these rolls makes a tooth any sorer.
+pub const best = toffee(8, 0)
+pub const slow = wiggle(1, 0)
+
+// An offer that's refused. By itself, it's a whole race that gives whoever goes first a button.
+pub const conceded: List<Move> = [:double, :concede]
+
 // The sibling on the left goes first.
 pub fn race_of(moves: [Move]) -> Race {
   var played = Race(:left)
@@ -26,22 +33,26 @@ pub fn conceded_race(first: Side, winner: Side, doublings: Int = 0) -> List<Move
   var moves = List<Move>()
 
   // The siblings take turns to offer, and the winner's offer has to come last.
-  if (first == winner) != (doublings % 2 == 0) { moves.push(wiggle(1, 0)) }
-  for _ in 0..doublings { moves += [Move.double, Move.accept, wiggle(1, 0)] }
-  moves + [Move.double, Move.concede]
+  if (first == winner) != (doublings % 2 == 0) { moves.push(slow) }
+  for _ in 0..doublings { moves += [Move.double, Move.accept, slow] }
+  moves + conceded
 }
 
 // The winner rolls three perfect toffees, and the other sibling only wiggles.
 pub fn pulled_race(first: Side, winner: Side) -> List<Move> {
-  (best, slow) = (toffee(8, 0), wiggle(1, 0))
   moves: List<Move> = [slow, best, slow, best, slow, best]
   if first == winner { moves[1..].list() } else { moves }
 }
 
 // Whoever goes first doubles at once, falls behind, and is offered 4.
-pub fn redouble() -> List<Move> {
-  [:double, :accept, wiggle(1, 0), apple(5, 0), wiggle(1, 0), :double]
-}
+pub const redouble: List<Move> = [:double, :accept, slow, apple(5, 0), slow, :double]
+
+// Whoever goes first wins 4 buttons, after a double by each sibling.
+pub const won_for_four: List<Move> =
+  [Move.double, Move.accept, best, Move.double, Move.accept] + [slow, best, slow, best]
+
+// Whoever goes first wins in three turns, and nobody doubles.
+pub const short_race: List<Move> = [best, slow, toffee(8, 2), apple(3, 2), best]
 
 // Juno collects twice, and then Sam pulls through. In a match to 3, that third race is the quiet
 // one.

@@ -1,8 +1,8 @@
 import random
 import ./dice { Roll, Treat }
-import ./moves { apple, conceded_race, longest_match, through_the_quiet_race, toffee, wiggle }
-
-const conceded: List<Move> = [:double, :concede]
+import ./moves {
+  apple, conceded, conceded_race, longest_match, through_the_quiet_race, won_for_four,
+}
 
 test "each race starts afresh, with the other sibling first" {
   for count, first in [Side.left, Side.right, Side.left] {
@@ -58,11 +58,10 @@ test "nobody may double in the quiet race, and afterward only a sibling who need
 }
 
 test "a match to a target ends once it's reached or passed" {
-  (best, slow) = (toffee(8, 0), wiggle(1, 0))
-  moves: List<Move> = [:double, :accept, best, :double, :accept, slow, best, slow, best]
-  series = to_target(3, [moves])
+  series = to_target(3, [won_for_four])
   expect series.is_over() and not series.has_next_race() and series.lead(:left) == 4
-  expect to_target(5, [moves]).has_next_race() and replay(:first_to(3), [moves, []]) is none
+  expect to_target(5, [won_for_four]).has_next_race()
+  expect replay(:first_to(3), [won_for_four, []]) is none
 }
 
 test "the longest match has one quiet race, and can't have a double in it or a race after it" {
