@@ -1,9 +1,9 @@
 import random
 import test_tabs { css, wait }
+import ../coach/playouts { on_a_whim }
 import ../coach/positions { to_last_roll }
 import ../helpers { ask_the_coach, one_race, open_match, to_five }
 import ../record { Setup }
-import ../rules/dice { Treat }
 import ../rules/moves { apple, conceded_race, slow, toffee, wiggle }
 import ../rules/position { Move }
 
@@ -184,17 +184,6 @@ test "the coach doesn't warn of a risk in a match to a target" {
     .ends_with("in the match. I’d double now.")
 }
 
-// Sam doubles on a whim, seldom concedes and picks any treat.
-fn whim(position: Position, edit rng: random.Rng) -> Choice {
-  if position.phase == :offered {
-    return if rng.below(5) == 0 { :concede } else { :accept }
-  }
-
-  if position.allows(:rest) { return :rest }
-  if position.allows(:double) and rng.below(3) == 0 { return :double }
-  :roll(Treat.all[rng.below(3)])
-}
-
 // This goes by who really wins, so it also covers what follows a tip that's certain.
 test "a sibling who has a safe match, and follows tips that have no warning, wins it" {
   set_time_limit(120s)
@@ -225,7 +214,12 @@ test "a sibling who has a safe match, and follows tips that have no warning, win
         was_warned = was_warned or tip(odds, played).ends_with(risk_warning)
       }
 
-      choice = if is_asked { Rival.otto.choose(odds, position) } else { whim(position, edit rng) }
+      choice = if is_asked {
+        Rival.otto.choose(odds, position)
+      } else {
+        on_a_whim(position, edit rng, concedes_one_in: 5, doubles_one_in: 3)
+      }
+
       races[races.size - 1].push(choice.with_dice(rng.below(6), rng.below(6)))
     }
   }

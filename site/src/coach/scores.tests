@@ -1,22 +1,18 @@
 // Checks the coach on random matches to a target. This goes by match chances alone, as the ticket
 // does, and knows nothing of shares of the stake.
-import ../review/random_matches { random_race }
 import ../rules/dice { Treat }
 import ../rules/race { Race, Step }
 import ./grade { Grade }
 import ./notes
 import ./odds { Odds }
+import ./playouts { play_to_target, random_race }
 import ./tally
 
 fn random_match(target: Target, seed: Int) -> List<Race> {
-  var races = List<Race>(), next: Score? = Score(target)
-  while next is some(score) {
-    race = random_race(13 * seed + races.size, score.first, score: score)
-    next = score.after(race.position.turn, race.position.cube.stake)
-    races.push(race)
-  }
-
-  races
+  play_to_target(
+    target,
+    (index, score) => random_race(13 * seed + index, score.first, score: score),
+  )
 }
 
 // Returns a sibling's match chance, in points, once this race's present stake has gone to `winner`.

@@ -1,10 +1,10 @@
 // The chart's layout, as Chromium draws it.
 import test_tabs { BoundingBox, BrowserTab, css }
+import ../coach/playouts { random_race }
 import ../helpers { expect_apart, one_race, open_review, store_match }
 import ../rules/moves { conceded_race, toffee, wiggle }
 import ../rules/position { Move }
 import ../rules/race { Race }
-import ./random_matches { random_race }
 
 with test_tabs
 

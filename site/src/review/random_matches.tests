@@ -3,40 +3,20 @@
 import random
 import test_tabs { BrowserTab, css }
 import ../coach/grade { Verdict }
-import ../coach/notes { Choice }
+import ../coach/notes
 import ../coach/odds { Odds }
+import ../coach/playouts { play_out, random_race }
 import ../coach/rivals { Rival }
 import ../helpers { open_review, store_match }
 import ../record { Setup }
 import ../rules/dice { Treat }
 import ../rules/position { Move }
 import ../rules/race { Race }
-import ../rules/score { Score }
 import ../rules/side { Side }
 
 with test_tabs
 
 const names = ["Juno", "Sam"]
-
-// Doubles are rare enough that some are missed, and most are accepted so that some are redoubled.
-pub fn random_race(seed: Int, first: Side, score: Score? = none) -> Race {
-  var rng = random.new(u64(seed)), race = Race(first, score: score)
-  while not race.is_over() {
-    choice: Choice = if race.position.phase == :offered {
-      if rng.below(4) == 0 { :concede } else { :accept }
-    } else if race.position.allows(:rest) {
-      :rest
-    } else if race.position.allows(:double) and rng.below(5) == 0 {
-      :double
-    } else {
-      :roll(Treat.all[rng.below(3)])
-    }
-
-    expect race.play(choice.with_dice(rng.below(6), rng.below(6)))
-  }
-
-  race
-}
 
 // A seat is 0 on the left and 1 on the right. A column counts both siblings' turns from 0.
 data Expected { seat: Int, column: Int, deed: Text, verdict: Verdict, is_answer: Bool }
@@ -98,14 +78,14 @@ fn expect_report_card(tab: BrowserTab, side: Side, expected: [Expected], lead: I
 
 const match_count = 16
 
-fn random_match(seed: Int) -> List<Race> {
+fn three_random_races(seed: Int) -> List<Race> {
   List.filled_by(3, i => random_race(3 * seed + i, if i == 1 { :right } else { :left }))
 }
 
 test "a review shows each call once, for the right sibling and turn" {
   set_time_limit(120s)
   odds = Odds()
-  races = random_match(each(0..match_count))
+  races = three_random_races(each(0..match_count))
   tab = open_review(races.map(race => race.steps.map(step => step.move)))
   for i, race in races {
     tab.click("Race {i + 1}")
@@ -122,7 +102,7 @@ test "those matches give each sibling every kind of call" {
   odds = Odds()
   var expected = List<Expected>()
   for seed in 0..match_count {
-    for race in random_match(seed) { expected.append(expected_calls(odds, race)) }
+    for race in three_random_races(seed) { expected.append(expected_calls(odds, race)) }
   }
 
   for seat in 0..2 {
@@ -132,18 +112,14 @@ test "those matches give each sibling every kind of call" {
 
 // Both siblings play as Otto does, but one roll in three is of any treat, and may miss a double.
 fn careful_race(odds: Odds, seed: Int, first: Side) -> Race {
-  var rng = random.new(u64(seed)), race = Race(first)
-  while not race.is_over() {
-    choice: Choice = if race.position.can_roll() and rng.below(3) == 0 {
+  var seeded = random.new(u64(seed))
+  play_out(Race(first), edit seeded, (position, edit rng) => {
+    if position.can_roll() and rng.below(3) == 0 {
       :roll(Treat.all[rng.below(3)])
     } else {
-      Rival.otto.choose(odds, race.position)
+      Rival.otto.choose(odds, position)
     }
-
-    expect race.play(choice.with_dice(rng.below(6), rng.below(6)))
-  }
-
-  race
+  })
 }
 
 // Works out how the coach's last word should end, from the costs in the list of every move.
