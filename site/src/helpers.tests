@@ -58,3 +58,18 @@ pub fn expect_apart(boxes: [BoundingBox]) {
     expect boxes[..i].filter(earlier => earlier.overlaps(box)) == []
   }
 }
+
+// Bites an apple on every turn, and accepts every offer, until the match is over.
+pub fn play_to_the_end(tab: BrowserTab) {
+  for _ in 0..300 {
+    if tab.is_visible("Next race") {
+      tab.click("Next race")
+    } else if tab.is_visible("Coach’s review") {
+      return
+    } else {
+      tab.press(if tab.has_text(css(".prompt"), "accept?") { "a" } else { "2" })
+    }
+
+    wait(3s)
+  }
+}

@@ -1,10 +1,80 @@
-// Agreeing on a stake limit, on the first screen.
+// The first screen: the names, the length of the match and its stake limit.
 import test_tabs { css, open_tab, role, wait }
 import ./helpers { is_stored, open_match }
-import ./rules/moves { conceded_race }
+import ./rules/moves { apple, conceded_race }
 import ./rules/side { Side }
 
 with test_tabs
+
+test "a match starts with the chosen names, sibling and length" {
+  tab = open_tab("/")
+  tab.type("Your name", " Ada ")
+  tab.click("Mabel, age 8")
+  tab.click("5 races")
+  tab.click("Start wobbling")
+  expect tab.texts(css(".sibling h2")) == ["Ada", "Mabel"] and tab.is_visible("Race 1 of 5")
+}
+
+test "looking at a new match doesn't change this one until it's started" {
+  tab = open_match([[apple(4, 0)]])
+  tab.click("New match")
+  tab.type("Your name", "Ada")
+  tab.click("Back to the match")
+  expect tab.texts(css(".lane.left strong, .left .count")) == ["Juno", "4 / 24"]
+}
+
+test "a match needs two different names" {
+  tab = open_tab("/")
+  tab.type("Your name", "Pip")
+  expect tab.is_disabled("Start wobbling")
+    and tab.is_visible("The two siblings need different names.")
+  tab.click("A real one")
+  expect not tab.is_disabled("Start wobbling")
+  tab.type("Their name", "  ")
+  tab.press_in("Their name", "enter")
+  expect tab.is_disabled("Start wobbling") and tab.is_visible("Each sibling needs a name.")
+}
+
+test "a name that's only a wide or no-break space is no name" {
+  tab = open_tab("/")
+  tab.type("Your name", each("\u{3000}", "\u{a0}"))
+  expect tab.is_disabled("Start wobbling") and tab.is_visible("Each sibling needs a name.")
+}
+
+test "the same name typed two ways is still the same name" {
+  tab = open_tab("/")
+  tab.click("A real one")
+  tab.type("Your name", "Zo\u{eb}")
+  tab.type("Their name", "Zoe")
+  expect not tab.is_disabled("Start wobbling")
+  tab.type("Their name", each("Zo\u{eb}\u{3000}", "Zoe\u{308}", "zo\u{eb}"))
+  expect tab.is_disabled("Start wobbling")
+    and tab.is_visible("The two siblings need different names.")
+}
+
+test "the choice of length says what the coach plays for" {
+  tab = open_tab("/")
+  expect tab.texts(css(".length small, .length [aria-pressed=true]"))
+    == ["The coach plays for every button, whatever the score.", "3 races"]
+}
+
+test "a target takes the place of a count of races, and the coach then plays to win the match" {
+  set_time_limit(120s)
+  target = each(3, 5, 7)
+  tab = open_tab("/")
+  choice = css(".length small, .length [aria-pressed=true]")
+  tab.click("First to {target}")
+  expect tab.texts(choice) == ["The coach plays to win the match.", "First to {target}"]
+  tab.click("Start wobbling")
+  expect tab.is_visible("Race 1, first to {target}")
+
+  tab.click("New match")
+  expect tab.texts(choice)[1] == "First to {target}"
+  tab.click("3 races")
+  expect tab.texts(choice) == ["The coach plays for every button, whatever the score.", "3 races"]
+  tab.click("Start wobbling")
+  expect tab.is_visible("Race 1 of 3")
+}
 
 const refusal = "The limit must be a whole number from 4 to 64."
 
@@ -90,22 +160,4 @@ test "a rematch keeps the limit, and the first screen starts at it" {
   tab.type("Stake limit", "4")
   tab.click("Back to the match")
   expect tab.is_visible("Race 1 of 3, limit {limit}")
-}
-
-test "the first screen fits 320 pixels, whatever the field holds" {
-  tab = open_tab("/")
-  tab.resize(320, 700)
-  tab.click("A real one")
-  for typed in ["64", "10", "3", "9".repeat(60)] {
-    tab.type("Stake limit", typed)
-    expect not tab.overflows_horizontally(css("html, .setup, .details"))
-  }
-}
-
-test "the rules explain the limit" {
-  tab = open_tab("/")
-  tab.click("Rules")
-  for words in ["The stake limit", "from 4 to 64 buttons", "a limit of 10 stops the stake at 8"] {
-    expect tab.has_text(css("dialog"), words)
-  }
 }

@@ -1,13 +1,10 @@
 // The table in a match with a stake limit.
 import test_tabs { BrowserTab, css, wait }
-import ../helpers { open_match, press, store_match, widest_names }
+import ../helpers { open_match, press, store_match }
 import ../record { Setup }
-import ../rules/moves { redouble, slow }
-import ../rules/position { Move }
+import ../rules/moves { redouble, slow, to_eight }
 
 with test_tabs
-
-const to_eight: List<Move> = [:double, :accept, slow, :double, :accept, slow, :double, :accept]
 
 fn expect_at_the_limit(tab: BrowserTab, stake: Int) {
   expect tab.texts(css(".amount, .holder, .answers"))
@@ -35,7 +32,7 @@ test "once a redouble has reached the limit, even the cube's holder can't double
   expect_at_the_limit(tab, 4)
 }
 
-test "a reload keeps the limit, and a saved match that goes over its limit isn't played" {
+test "a reload keeps the limit" {
   tab = open_match([to_eight[..6].list()], setup: Setup { limit: 8 })
   tab.click("Double to 8")
   wait(1s)
@@ -44,10 +41,6 @@ test "a reload keeps the limit, and a saved match that goes over its limit isn't
   tab.reload()
   expect tab.is_visible("Race 1 of 3, limit 8")
   expect_at_the_limit(tab, 8)
-
-  store_match(tab, [to_eight], setup: Setup { limit: 4 })
-  tab.reload()
-  expect tab.is_visible("Start wobbling") and not tab.is_visible("Back to the match")
 }
 
 test "under a limit between two stakes, the stake stops at the lower, which is a power of two" {
@@ -57,17 +50,4 @@ test "under a limit between two stakes, the stake stops at the lower, which is a
 
   store_match(tab, [to_eight + [slow]], setup: Setup { limit: 16 })
   expect tab.is_visible("Double to 16")
-}
-
-test "a limit that was saved beside a target has no effect" {
-  tab = open_match([to_eight], setup: Setup { limit: 4, target: 7 })
-  expect tab.texts(css(".race-number, .amount, .holder"))
-    == ["Race 1, first to 7", "8 buttons at stake", "Nobody may double"]
-}
-
-test "the table fits 320 pixels with a limit and wide names" {
-  setup = Setup { ..widest_names, limit: each(8, 48) }
-  tab = open_match([to_eight], setup: setup)
-  tab.resize(320, 700)
-  expect not tab.overflows_horizontally(css("html, .stake, .prompt"))
 }

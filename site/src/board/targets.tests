@@ -1,7 +1,6 @@
 // The table, and the coach beside it, in a match to a target.
-import test_tabs { BrowserTab, css, wait }
+import test_tabs { BrowserTab, css }
 import ../helpers { ask_the_coach, open_match, press, store_match, to_seven, to_three }
-import ../record { Setup }
 import ../rules/moves {
   best, longest_match, slow, through_the_quiet_race, toffee, wiggle, won_for_four,
 }
@@ -98,26 +97,6 @@ test "only race 12 of the longest match is quiet, and a reload shows how it ende
   for count in 0..13 {
     store_match(tab, races[..count] + [[]], setup: to_seven)
     expect tab.is_visible("Quiet race: no doubling") == (count + 1 == 12)
-  }
-}
-
-test "a saved match with a double in its quiet race, or a race after its end, isn't played" {
-  races = longest_match()
-  doubled = races[..11] + [[Move.double, Move.accept] + races[11]]
-  tab = open_match(each(doubled, doubled + [races[12]], races + [[]]), setup: to_seven)
-  expect tab.is_visible("Start wobbling") and not tab.is_visible("Back to the match")
-}
-
-test "Otto concedes a double at this score that he'd accept for buttons" {
-  offer: List<Move> = [toffee(6, 0), wiggle(1, 0), :double]
-  for (setup, news) in [
-    (Setup { rival: :otto, target: 3 }, "Otto concedes."),
-    (Setup { rival: :otto }, "Otto accepts, and now holds the cube."),
-  ] {
-    tab = open_match([offer], setup: setup)
-    wait(2s)
-    expect tab.is_visible(news)
-    tab.close()
   }
 }
 

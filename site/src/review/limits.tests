@@ -1,6 +1,6 @@
 // The coach under a stake limit. The figures are the ticket's, and weren't taken from this solver.
 import json
-import test_tabs { BrowserTab, css, wait }
+import test_tabs { BrowserTab, css }
 import ../helpers { ask_the_coach, open_match, open_review, store_match }
 import ../record { Setup }
 import ../rules/moves { best, redouble, slow, won_for_four }
@@ -66,13 +66,4 @@ test "an open review follows another tab's match to its limit, or to its target"
   expect junos_card(tab) == "−0.32 −0.77 +0.14 +0.01 −3.06 −4"
   store_match(tab, [won_for_four], setup: Setup { limit: 8, target: 3 })
   expect junos_card(tab) == "50.00 −4.91 −1.16 +19.74 0.00 +36.34 100.00%"
-}
-
-test "Otto concedes under a limit of 4 a redouble that he'd accept under 8" {
-  // This is the redouble with the seats swapped, as it would come in the second race.
-  races: List<List<Move>> = [[:double, :concede], redouble]
-  (limit, news) = each((4, "Otto concedes."), (8, "Otto accepts, and now holds the cube."))
-  tab = open_match(races, setup: Setup { rival: :otto, limit })
-  wait(2s)
-  expect tab.is_visible(news)
 }

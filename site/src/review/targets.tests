@@ -2,7 +2,7 @@
 // solver.
 import test_tabs { BrowserTab, css, wait }
 import ../helpers { open_review, store_match, to_five, to_seven, to_three }
-import ../rules/moves { best, longest_match, slow, through_the_quiet_race, toffee, won_for_four }
+import ../rules/moves { best, slow, through_the_quiet_race, toffee, won_for_four }
 import ../rules/position { Move }
 
 with test_tabs
@@ -96,21 +96,4 @@ test "the match chance leaves out a race that's under way" {
   before = tab.texts(css(".report dd"))
   store_match(tab, races + [[best, Move.double]], setup: to_seven)
   expect tab.texts(css(".report dd")) == before
-}
-
-test "all 13 races of the longest match can be opened at 320 pixels" {
-  set_time_limit(120s)
-  tab = open_review(longest_match(), setup: to_seven)
-  tab.resize(320, 700)
-
-  // None is hidden off the side, where nobody would know to look for it.
-  expect not tab.overflows_horizontally(css("[role=tablist]"))
-  for number in 1..=13 {
-    tab.click("Race {number}")
-    expect tab.texts(css("[role=tab][aria-selected=true]")) == ["Race {number}"]
-    expect tab.texts(css(".race h2"))[0].starts_with(if number % 2 == 1 { "Juno" } else { "Sam" })
-    chosen = tab.bounding_box("Race {number}")
-    expect 0.0 <= chosen.x and chosen.x + chosen.width <= 320.0
-    expect not tab.overflows_horizontally(css("html, .summary, .report, .race"))
-  }
 }

@@ -64,3 +64,6 @@ pub fn through_the_quiet_race() -> List<List<Move>> {
 pub fn longest_match() -> List<List<Move>> {
   List.filled_by(13, i => pulled_race(Side.all[i % 2], Side.all[i % 2]))
 }
+
+// The stake gets to 8, and whoever went first is about to roll.
+pub const to_eight: List<Move> = [:double, :accept, slow, :double, :accept, slow, :double, :accept]
