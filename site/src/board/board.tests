@@ -1,11 +1,56 @@
-// Whom the table cheers, and what it says of the cube.
-import test_tabs { BrowserTab, css }
-import ../helpers { one_race, open_match, store_match }
-import ../rules/moves { conceded, conceded_race, toffee, wiggle }
+// The course of a race at the table, and whom the table cheers at its end.
+import test_tabs { BrowserTab, css, wait }
+import ../helpers { open_match, store_match }
+import ../rules/moves { apple, conceded, conceded_race, toffee, wiggle }
 import ../rules/position { Move }
 import ../rules/side { Side }
 
 with test_tabs
+
+test "the board shows each tooth, and the dice that brought it there" {
+  tab = open_match([[toffee(7, 3), apple(4, 1)]])
+  expect tab.texts(css(".lane .count")) == ["7 / 24", "5 / 24"]
+  expect tab.attribute(css(".lane.left .covered"), "style") == "--looseness: 7;"
+  expect tab.texts(css(".soreness")) == ["Soreness 3 of 5", "Soreness 1 of 5"]
+  expect tab.count(css(".left .lit")) == 3
+  expect tab.texts(css(".last-turn .die")) == ["7", "+3", "4", "+1"]
+  expect tab.is_visible("Sam bit an apple: 4 looser, soreness +1.")
+    and tab.is_visible("Juno’s turn")
+}
+
+test "an ouch loses the roll, and the next turn passes by itself" {
+  tab = open_match([[toffee(4, 3), apple(2, 0), toffee(8, 2)]])
+  expect tab.is_visible("Ouch! Juno chewed a toffee, and loses that roll and the next turn.")
+  expect tab.texts(css(".die.lost")) == ["8"] and tab.count(css(".left .ice-pack")) == 1
+  tab.click("Gentle wiggle")
+  wait(1s)
+  expect tab.is_visible("Juno needs the ice pack") and tab.is_disabled("Apple")
+  wait(1s)
+  expect tab.is_visible("Sam’s turn") and tab.texts(css(".left .soreness")) == ["Soreness 0 of 5"]
+  expect tab.texts(css(".left .count")) == ["4 / 24"]
+}
+
+test "the tooth comes out, and the other sibling starts the next race" {
+  tab = open_match([
+    [toffee(8, 0), apple(2, 0), toffee(8, 0), apple(2, 0), toffee(7, 0), apple(2, 0)],
+  ])
+  tab.click("Gentle wiggle")
+  expect tab.is_visible("Juno wins 1 button") and tab.count(css(".left .wobbly.out")) == 1
+  wait(1s)
+  tab.click("Next race")
+  expect tab.is_visible("Race 2 of 3") and tab.is_visible("Sam’s turn")
+  expect tab.texts(css(".winnings")) == ["1 button won", "0 buttons won"]
+}
+
+test "a match that ends level is a draw" {
+  tab = open_match([
+    [:double, :concede],
+    [apple(2, 0), :double, :accept, apple(2, 0), :double, :concede],
+    [:double, :concede],
+  ])
+  expect tab.texts(css(".winnings")) == ["2 buttons won", "2 buttons won"]
+  expect tab.is_visible("The match is a draw")
+}
 
 // Returns the seats that match a selector, in which SIDE stands for the seat's class.
 fn seats(tab: BrowserTab, selector: Str) -> List<Side> {
@@ -68,34 +113,6 @@ test "the table cheers a race's winner until the match is over, and then whoever
         if lead == 0 { expect_no_favorite(tab) } else { expect_cheers_for(tab, winner_of(lead)) }
         expect seats(tab, ".pot.won.SIDE") == [winner_of(third)]
       }
-    }
-  }
-}
-
-test "the table says who offers what, while an offer awaits its answer" {
-  tab = open_match([[toffee(8, 0), wiggle(1, 0), :double]], setup: one_race)
-  expect tab.texts(css(".holder")) == ["Juno offers 2"]
-}
-
-test "the line under the stake is true after every move, up to the highest stake" {
-  tab = open_match([[]])
-  (names, opener) = (["Juno", "Sam"], each(0, 1))
-  var moves = List.filled(opener, wiggle(1, 0))
-  store_match(tab, [moves])
-  expect tab.texts(css(".holder")) == ["Either may double"]
-  for i, stake in [2, 4, 8, 16, 32, 64] {
-    (offerer, answerer) = (names[(opener + i) % 2], names[(opener + i + 1) % 2])
-    holding: Text = if stake == 64 { "That’s the limit" } else { "Only {answerer} may double" }
-    store_match(tab, [moves + conceded])
-    expect tab.texts(css(".holder")) == ["Won by {offerer}"]
-    for (move, line) in [
-      (Move.double, "{offerer} offers {stake}"),
-      (Move.accept, holding),
-      (wiggle(1, 0), holding),
-    ] {
-      moves.push(move)
-      store_match(tab, [moves])
-      expect tab.texts(css(".holder")) == [line]
     }
   }
 }

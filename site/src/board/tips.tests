@@ -1,10 +1,15 @@
+// The tip that the coach gives when she's asked.
 import random
 import test_tabs { css, wait }
 import ../coach/playouts { on_a_whim }
 import ../coach/positions { to_last_roll }
-import ../helpers { ask_the_coach, one_race, open_match, to_five }
+import ../helpers {
+  ask_the_coach, one_race, open_match, press, store_match, to_five, to_seven, to_three,
+}
 import ../record { Setup }
-import ../rules/moves { apple, conceded_race, slow, toffee, wiggle }
+import ../rules/moves {
+  apple, best, conceded_race, redouble, slow, through_the_quiet_race, toffee, wiggle,
+}
 import ../rules/position { Move }
 
 with test_tabs
@@ -225,4 +230,38 @@ test "a sibling who has a safe match, and follows tips that have no warning, win
   }
 
   expect unwarned_wins > 0 and warned_losses > 0
+}
+
+// The owner worked out the figures and the advice in this test and the next two separately.
+test "the tip on a redouble goes by the limit" {
+  tab = open_match([redouble], setup: Setup { limit: 4 })
+  expect ask_the_coach(tab) == "Your chance is 24%. I’d concede."
+
+  store_match(tab, [redouble], setup: Setup { limit: 8 })
+  expect ask_the_coach(tab) == "Your chance is 24%. I’d accept."
+}
+
+test "in a match to a target, the tip and the odds give the chance in the race and in the match" {
+  set_time_limit(120s)
+  tab = open_match([[best, slow, :double]], setup: to_seven)
+  expect ask_the_coach(tab) == "Your chance is 15% in this race, and 43% in the match. I’d concede."
+  tab.click("Show the odds")
+  expect tab.texts(css(".chances strong"))
+    == ["Juno 85% in this race, and 57% in the match", "Sam 15% in this race, and 43% in the match"]
+}
+
+test "after the quiet race, the tip is for the trailer to double at once, and the leader to concede" {
+  tab = open_match(through_the_quiet_race() + [[]], setup: to_three)
+  expect ask_the_coach(tab)
+    == "Your chance is 51% in this race, and 49% in the match. I’d double now."
+  press(tab, "d")
+  expect ask_the_coach(tab) == "Your chance is 49% in this race, and 51% in the match. I’d concede."
+}
+
+test "a sure loss of the match is 0%, with no minus sign" {
+  moves: List<Move> = [slow, :double, :accept, best, slow, best, slow, toffee(6, 0), :double]
+  tab = open_match([moves], setup: to_three)
+  tab.click("Show the odds")
+  expect tab.texts(css(".chances strong"))
+    == ["Juno 0% in this race, and 0% in the match", "Sam 100% in this race, and 100% in the match"]
 }

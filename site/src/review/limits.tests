@@ -1,7 +1,7 @@
 // The coach under a stake limit. The figures are the ticket's, and weren't taken from this solver.
 import json
 import test_tabs { BrowserTab, css }
-import ../helpers { ask_the_coach, open_match, open_review, store_match }
+import ../helpers { open_match, open_review, store_match }
 import ../record { Setup }
 import ../rules/moves { best, redouble, slow, won_for_four }
 import ../rules/position { Move }
@@ -17,14 +17,6 @@ fn redouble_card(tab: BrowserTab) -> Text {
 }
 
 fn junos_card(tab: BrowserTab) -> Text { tab.texts(css(".report.left dd")).join(" ") }
-
-test "the tip on a redouble goes by the limit" {
-  tab = open_match([redouble], setup: Setup { limit: 4 })
-  expect ask_the_coach(tab) == "Your chance is 24%. I’d concede."
-
-  store_match(tab, [redouble], setup: Setup { limit: 8 })
-  expect ask_the_coach(tab) == "Your chance is 24%. I’d accept."
-}
 
 test "under a limit of 4 the redouble should be conceded, since nobody can double after it" {
   tab = open_review([lost_race], setup: Setup { limit: each(4, 7) })
