@@ -4,6 +4,7 @@ import json
 import test_tabs { BoundingBox, BrowserTab, css, open_blank_tab, wait }
 import ./record { Record, Setup }
 import ./rules/position { Move }
+import ./rules/side { Side }
 
 pub const one_race = Setup { race_count: 1 }
 pub const to_three = Setup { target: 3 }
@@ -52,6 +53,14 @@ pub fn ask_the_coach(tab: BrowserTab) -> Text {
   [tip] = tab.texts(css(".tip p")) else panic("she gives just one tip")
   tip
 }
+
+// Returns the figures on a sibling's report card, from top to bottom.
+pub fn report_card(tab: BrowserTab, side: Side) -> Text {
+  tab.texts(css(".report.{side.name} dd")).join(" ")
+}
+
+// Returns each call's verdict and options, and whether its card says that the score changes it.
+pub fn call_cards(tab: BrowserTab) -> List<Text> { tab.texts(css(".call :is(.tag, em, dt, dd)")) }
 
 pub fn expect_apart(boxes: [BoundingBox]) {
   for i, box in boxes {

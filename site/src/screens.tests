@@ -1,8 +1,8 @@
 // What a tab shows once another tab has replaced its match.
-import test_tabs { BrowserTab, css, wait }
-import ./helpers { open_match, open_review, store_match }
+import test_tabs { BrowserTab, css, open_tab, wait }
+import ./helpers { open_match, open_review, report_card, store_match }
 import ./record { Setup }
-import ./rules/moves { conceded }
+import ./rules/moves { conceded, late_double, lost_redouble, won_for_four }
 import ./rules/position { Move }
 import ./rules/score { Target }
 
@@ -96,4 +96,22 @@ test "a tab follows another from one kind of match to the next, at the table or 
       expect tab.has_text(css(".chances"), "in the match") == (target is not none)
     }
   }
+}
+
+test "the review closes if another tab starts a new match" {
+  tab = open_review([late_double])
+  other = open_tab("/")
+  other.click("New match")
+  other.click("Start wobbling")
+  wait(1s)
+  expect tab.is_visible("Juno’s turn")
+}
+
+// These are the owner's figures, from review/review.tests and review/summary.tests.
+test "an open review follows another tab's match to its limit, or to its target" {
+  tab = open_review([lost_redouble], setup: Setup { limit: 4 })
+  store_match(tab, [lost_redouble], setup: Setup { limit: 8 })
+  expect report_card(tab, :left) == "−0.32 −0.77 +0.14 +0.01 −3.06 −4"
+  store_match(tab, [won_for_four], setup: Setup { limit: 8, target: 3 })
+  expect report_card(tab, :left) == "50.00 −4.91 −1.16 +19.74 0.00 +36.34 100.00%"
 }

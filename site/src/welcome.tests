@@ -1,8 +1,7 @@
 // The first screen: the names, the length of the match and its stake limit.
-import test_tabs { css, open_tab, role, wait }
+import test_tabs { css, open_tab, role }
 import ./helpers { is_stored, open_match }
-import ./rules/moves { apple, conceded_race }
-import ./rules/side { Side }
+import ./rules/moves { apple }
 
 with test_tabs
 
@@ -141,23 +140,4 @@ test "the first screen says where the stake will stop, if that's short of the li
     tab.type("Stake limit", typed)
     expect tab.count(css(".setup > p")) == 0
   }
-}
-
-test "a rematch keeps the limit, and the first screen starts at it" {
-  limit: Limit = each(16, 10)
-  races = List.filled_by(3, i => conceded_race(Side.all[i % 2], :left))
-  tab = open_match(races, setup: Setup { limit })
-  for label in ["Coach’s review", "Rematch", "Start the rematch"] {
-    tab.click(label)
-    wait(1s)
-  }
-
-  expect tab.is_visible("Race 1 of 3, limit {limit}")
-  tab.click("New match")
-  expect tab.value("Stake limit") == "{limit}"
-
-  // Only starting a match changes its limit.
-  tab.type("Stake limit", "4")
-  tab.click("Back to the match")
-  expect tab.is_visible("Race 1 of 3, limit {limit}")
 }

@@ -11,4 +11,7 @@ pub const to_last_roll: List<Move> = [
   toffee(6, 0), toffee(6, 0), toffee(7, 0), toffee(8, 0), toffee(7, 0), toffee(8, 0),
 ]
 
+// Juno doubles with two chances in three, on a roll that decides the race.
+pub const last_roll_double = to_last_roll + [Move.double, Move.accept]
+
 pub fn is_near(a: F64, b: F64) -> Bool { (a - b).abs() < 1e-9 }

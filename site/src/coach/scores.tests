@@ -1,4 +1,4 @@
-// Checks the coach on random matches to a target. This goes by match chances alone, as the ticket
+// Checks the coach on random matches to a target. This goes by match chances alone, as README.md
 // does, and knows nothing of shares of the stake.
 import ../rules/dice { Treat }
 import ../rules/race { Race, Step }

@@ -1,12 +1,51 @@
-// The layout of "Every move", as Chromium draws it.
+// "Every move": what it says, and its layout as Chromium draws it.
 import test_tabs { BoundingBox, BrowserTab, css }
-import ../coach/positions { to_last_roll }
-import ../helpers { expect_apart, open_match, widest_names }
+import ../coach/positions { last_roll_double, to_last_roll }
+import ../helpers { expect_apart, open_match, open_review, widest_names }
 import ../record { Setup }
-import ../rules/moves { conceded_race, wiggle }
+import ../rules/moves { apple, conceded_race, toffee, wiggle }
 import ../rules/position { Move }
 
 with test_tabs
+
+test "the log gives each move's chance, cost and luck" {
+  tab = open_review([to_last_roll + [apple(4, 1)]])
+  tab.click("Every move")
+  expect tab.count(css(".log tbody tr")) == 7
+
+  // A double was worth 2/3 of a button, the apple was worth -1/3, and its roll won 1.
+  cells = tab.texts(css(".log tbody tr:last-child > *"))
+  expect cells[..4] == ["7", "Juno", "67%", "Apple: 4 looser, soreness +1"]
+  expect cells[5..] == ["1.00", "+1.33"]
+  expect tab.texts(css(".log tbody tr:last-child .tag"))
+    == ["Missed double", "Sticky toffee was better"]
+}
+
+test "the log names who made each move, and gives them its luck" {
+  tab = open_review([
+    [toffee(1, 4), toffee(8, 0), toffee(8, 1), :double, :accept, toffee(8, 0), :rest, toffee(8, 0)],
+  ])
+  tab.click("Every move")
+  expect tab.texts(css(".log tbody tr > :nth-child(2)"))
+    == ["Juno", "Sam", "Juno", "Sam", "Juno", "Sam", "Juno", "Sam"]
+  expect tab.texts(css(".log tbody tr > :nth-child(4)"))[2..7] == [
+    "Sticky toffee: ouch!",
+    "Double to 2",
+    "Accept",
+    "Sticky toffee: 8 looser, soreness 0",
+    "Ice pack",
+  ]
+
+  // Juno's first roll was the worst that a toffee has, and Sam's was the best.
+  luck = tab.texts(css(".log tbody tr > :nth-child(7)"))
+  expect luck[0].starts_with("−") and luck[1].starts_with("+") and luck[3..5] == ["0.00", "0.00"]
+}
+
+test "the log gives the chance of whoever makes each move" {
+  tab = open_review([last_roll_double + [toffee(8, 0)]])
+  tab.click("Every move")
+  expect tab.texts(css(".log tbody tr > :nth-child(3)"))[6..] == ["67%", "33%", "67%"]
+}
 
 // The first has the longest move with the two longest comments, and the second the widest figures.
 fn wordy_races() -> List<List<Move>> {

@@ -47,6 +47,9 @@ pub fn pulled_race(first: Side, winner: Side) -> List<Move> {
 // Whoever goes first doubles at once, falls behind, and is offered 4.
 pub const redouble: List<Move> = [:double, :accept, slow, apple(5, 0), slow, :double]
 
+// They accept it, and the other sibling pulls through for 4 buttons.
+pub const lost_redouble: List<Move> = redouble + [Move.accept, best, slow, best, slow, best]
+
 // Whoever goes first wins 4 buttons, after a double by each sibling.
 pub const won_for_four: List<Move> =
   [Move.double, Move.accept, best, Move.double, Move.accept] + [slow, best, slow, best]
@@ -67,3 +70,8 @@ pub fn longest_match() -> List<List<Move>> {
 
 // The stake gets to 8, and whoever went first is about to roll.
 pub const to_eight: List<Move> = [:double, :accept, slow, :double, :accept, slow, :double, :accept]
+
+// Juno misses a double on her second turn, and collects on her third.
+pub const late_double: List<Move> = [
+  toffee(8, 0), wiggle(1, 0), apple(4, 1), wiggle(1, 0), :double, :concede,
+]

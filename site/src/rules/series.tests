@@ -74,7 +74,7 @@ test "the longest match has one quiet race, and can't have a double in it or a r
   expect replay(:first_to(7), races + [[]]) is none
 }
 
-// This keeps the score, the cube and the quiet race in plain variables, as the ticket words them.
+// This keeps the score, the cube and the quiet race in plain variables, as README.md words them.
 test "random matches to a target follow a plain model" {
   target: Target = each(3, 5, 7)
   var rng = random.new(14)
