@@ -1,8 +1,32 @@
 // Whole sessions, from the first screen to the review.
-import test_tabs { css, open_tab }
+import test_tabs { css, open_tab, wait }
 import ./helpers { play_to_the_end }
 
 with test_tabs
+
+test "the first game in README.md plays as it's shown there" {
+  notice = "A new match replaces the last one."
+  tab = open_tab("/")
+  expect not tab.is_visible(notice)
+  tab.click("A real one")
+  tab.click("Start wobbling")
+  expect tab.is_visible("Sam goes second, and so starts one step ahead.")
+  wait(1s)
+  tab.click("Double to 2")
+  expect tab.count(css(".left .face.sly")) == 1 and tab.count(css(".right .face.worried")) == 1
+  wait(1s)
+  tab.click("Concede 1")
+  expect tab.texts(css(".first-word > span"))
+    == ["Juno doubled to 2: Early", "Sam conceded 1: Should have accepted"]
+  wait(1s)
+  tab.click("Coach’s review")
+  expect tab.texts(css(".options div")).map(option => option.replace(" ", ""))
+    == ["Double−0.30", "Wait+0.03", "Accept+0.30", "Concede−1.00"]
+  tab.click("Back to the match")
+  wait(1s)
+  tab.click("New match")
+  expect tab.is_visible(notice)
+}
 
 test "a whole match can be played against each computer sibling" {
   set_time_limit(120s)

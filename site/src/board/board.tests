@@ -30,6 +30,15 @@ test "an ouch loses the roll, and the next turn passes by itself" {
   expect tab.texts(css(".left .count")) == ["4 / 24"]
 }
 
+test "the table says when a sibling has sat out a turn, and shows no dice for it" {
+  tab = open_match([[toffee(4, 3), apple(2, 0), toffee(8, 2), apple(2, 0)]])
+  expect tab.texts(css(".left .last-turn .die")) == ["8", "+2"]
+  wait(2s)
+  expect tab.is_visible("Juno sat out with the ice pack, and feels fine again.")
+  expect tab.texts(css(".left .last-turn")) == ["Sat out a turn"]
+    and tab.count(css(".left .die")) == 0
+}
+
 test "the tooth comes out, and the other sibling starts the next race" {
   tab = open_match([
     [toffee(8, 0), apple(2, 0), toffee(8, 0), apple(2, 0), toffee(7, 0), apple(2, 0)],

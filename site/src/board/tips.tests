@@ -177,6 +177,23 @@ test "the coach warns if doubling risks a match that's already won, counting the
   }
 }
 
+test "the coach warns in an earlier race too, if the races to come can't undo the lead" {
+  (race_count, warning) = each((3, risk_warning), (5, ""))
+  tab = open_match([conceded_race(:left, :right, doublings: 2), redoubled], setup: Setup {
+    race_count,
+  })
+
+  expect tab.is_visible("Will Sam accept?")
+  expect ask_the_coach(tab) == "Your chance is 75%. I’d accept.{warning}"
+}
+
+test "the coach warns of a risk if the race is only nearly certain" {
+  tab = open_match(leading_by(2) + [[best, slow, best, slow]])
+  tab.click("Show the odds")
+  expect tab.texts(css(".chances strong")) == ["Juno >99%", "Sam <1%"]
+  expect ask_the_coach(tab) == "Your chance is >99%. I’d double now.{risk_warning}"
+}
+
 test "the coach doesn't warn of a risk if the race is certain" {
   certain = [toffee(8, 0), slow, toffee(8, 0), slow, toffee(7, 0), slow]
   expect ask_the_coach(open_match(leading_by(2) + [certain]))

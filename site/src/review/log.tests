@@ -1,9 +1,9 @@
 // "Every move": what it says, and its layout as Chromium draws it.
-import test_tabs { BoundingBox, BrowserTab, css }
+import test_tabs { BoundingBox, BrowserTab, css, wait }
 import ../coach/positions { last_roll_double, to_last_roll }
 import ../helpers { expect_apart, open_match, open_review, widest_names }
 import ../record { Setup }
-import ../rules/moves { apple, conceded_race, toffee, wiggle }
+import ../rules/moves { apple, conceded_race, short_race, toffee, wiggle }
 import ../rules/position { Move }
 
 with test_tabs
@@ -45,6 +45,19 @@ test "the log gives the chance of whoever makes each move" {
   tab = open_review([last_roll_double + [toffee(8, 0)]])
   tab.click("Every move")
   expect tab.texts(css(".log tbody tr > :nth-child(3)"))[6..] == ["67%", "33%", "67%"]
+}
+
+// The owner read these figures off the page.
+test "two clicks on Luck put the luckiest moves first" {
+  tab = open_review([short_race])
+  tab.click("Every move")
+  for _ in 0..2 {
+    tab.click(css(".log th button", text: "Luck"))
+    wait(1s)
+  }
+
+  expect tab.texts(css(".log tbody tr > :first-child"))[..3] == ["1", "3", "5"]
+  expect tab.texts(css(".log tbody tr > :nth-child(7)"))[..3] == ["+0.79", "+0.16", "+0.01"]
 }
 
 // The first has the longest move with the two longest comments, and the second the widest figures.

@@ -1,7 +1,7 @@
 // The top of the review: the report cards, and the coach's last word on the match.
 import test_tabs { css }
 import ../helpers { one_race, open_review, report_card, store_match, to_seven, to_three }
-import ../rules/moves { best, slow, toffee, wiggle, won_for_four }
+import ../rules/moves { apple, best, conceded, slow, toffee, wiggle, won_for_four }
 import ../rules/position { Move }
 
 with test_tabs
@@ -91,4 +91,31 @@ test "siblings who gave away over three buttons each aren't told that they chose
   expect tab.texts(css(".verdict p"))
     == ["Your mistakes canceled out, so the dice did the talking."]
   expect tab.texts(css(".report dl > :nth-child(3) dd")) == ["+3.26", "+3.26"]
+}
+
+// The owner read the figures in this test and the next two off the page.
+test "siblings who make the same mistakes are all square, with the same report card" {
+  tab = open_review([conceded, conceded])
+  expect tab.texts(css(".verdict :is(h2, p)"))
+    == ["All square so far", "Your mistakes canceled out, so the dice did the talking."]
+  for side in Side.all {
+    expect report_card(tab, side) == "−1.64 0.00 +1.64 0.00 0.00 0"
+  }
+}
+
+fn conceded_after(opening_roll: Move) -> List<Move> {
+  [opening_roll, best, toffee(1, 0)] + conceded
+}
+
+test "in a match to a target, a slip of under half a point leaves the siblings level" {
+  tab = open_review([conceded_after(apple(2, 0))], setup: to_three)
+  expect report_card(tab, :left) == "50.00 0.00 −0.23 0.00 0.00 −10.84 38.93%"
+  expect tab.texts(css(".verdict p")) == ["You chose equally well, so the dice did the talking."]
+}
+
+test "in a match to a target, a larger slip makes the other sibling the better player" {
+  tab = open_review([conceded_after(slow)], setup: to_three)
+  expect tab.texts(css(".report.left dd"))[2] == "−1.69"
+  expect tab.texts(css(".verdict p"))
+    == ["Sam made the better choices, and has the buttons to show for it."]
 }
