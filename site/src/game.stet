@@ -3,6 +3,7 @@
 import storage
 import ./coach/notes { Choice }
 import ./coach/odds { Odds }
+import ./coach/units { unit_of }
 import ./preferences
 import ./record { Record, Setup }
 import ./rules/dice
@@ -15,12 +16,13 @@ const settling_time = 600ms
 const thinking_time = 1500ms
 
 live saved = storage.slot("match", Record {})
-live replayed = series.replay(@setup.length(), @saved.value.races)
+live length = @setup.length()
+live replayed = series.replay(@length, @saved.value.races)
 
 // A limit or a target is only solved when a match has it, and not again for each move.
-live limit = @setup.length().limit()
+live limit = @length.limit()
 live button_odds = Odds(@limit)
-live target = @setup.target
+live target = @length.target()
 
 pub live odds = if @target is some(target) {
   @button_odds.with_target(target)
@@ -31,8 +33,9 @@ pub live odds = if @target is some(target) {
 pub live record = @saved.value
 pub live has_started = not @saved.value.races.is_empty() and @replayed is not none
 pub live setup = @saved.value.setup
-pub live played = @replayed else Series(@setup.length())
+pub live played = @replayed else Series(@length)
 pub live position = @played.position()
+pub live unit = unit_of(@position)
 
 // A choice is ignored while the last one settles, or a double click would choose for both siblings.
 pub live can_choose = @is_asking and not settle.running

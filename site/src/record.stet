@@ -15,7 +15,8 @@ pub data Setup {
   rival: Rival? = none,
   race_count: RaceCount = 3,
   limit: Limit = max_stake,
-  // If there's a target, it takes the place of the count of races and the limit.
+  // If there's a target, it takes the place of the count of races and the limit. These three are
+  // how the first screen sets a length and how it's saved. All else goes by `length()`.
   target: Target? = none,
 }
 

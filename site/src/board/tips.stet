@@ -104,7 +104,7 @@ fn chances_of(odds: Odds, position: Position, side: Side) -> Text {
 }
 
 view Chances() {
-  <p class="chances" class.both={game.position.score is not none}>
+  <p class="chances" class.both={game.unit == :points}>
     for side in Side.all {
       <strong class={side.name}>
         "{game.name(side)} {chances_of(game.odds, game.position, side)}"

@@ -5,6 +5,7 @@ import ../rules/race { Step }
 import ../rules/side { Side }
 import ./grade { Grade, Verdict }
 import ./odds { Odds, StakeWorth }
+import ./units { unit_of }
 
 // What a sibling decided, which is a move without the fall of its dice.
 pub type Choice = roll(Treat) | rest | double | accept | concede
@@ -75,7 +76,7 @@ pub spec fn Note.is_on_timing(self) -> Bool {
 pub fn Note.is_changed_by_score(self, odds: Odds) -> Bool {
   claim if @position.score is none { not result }
 
-  if @position.score is none { return false }
+  if unit_of(@position) == :buttons { return false }
   given = @doubling else return false
   for_buttons = grade_doubling(odds, @position.for_buttons(), @choice, false) else return false
   given.verdict.is_mistake != for_buttons.verdict.is_mistake

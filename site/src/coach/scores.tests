@@ -84,7 +84,7 @@ test "after every race, a report card's lines add up to the match chance" {
       for side in Side.all {
         (own, theirs) = (tallies[Int(side)], tallies[Int(side.other())])
         total = 50.0 + own.luck + grade.from_millionths(theirs.costs.total() - own.costs.total())
-        chance = tally.chance_after(odds, races[count - 1], side) else panic("no target")
+        chance = tally.chance_after(odds, races[count - 1], side)
         expect (total - chance).abs() < rounding
         expect (chance == 100.0) == (races[..count].sum(race => race.buttons_won(side)) >= target)
       }

@@ -6,6 +6,7 @@ import ../rules/side { Side }
 import ./grade { Grade, Verdict }
 import ./notes { Note }
 import ./odds { Odds }
+import ./units { unit_of }
 
 // A sibling's lead is their luck, less what their own choices cost, plus what the other's choices
 // cost. The luck is in buttons. In a match to a target, all of these are in percentage points, and
@@ -22,13 +23,12 @@ pub fn Costs.total(self) -> Int { @mistakes() + @close_calls }
 
 pub const even_start = 50.0
 
-// Returns a sibling's match chance after this finished race, in percentage points. That's none
-// unless the match has a target.
-pub fn chance_after(odds: Odds, race: Race, side: Side) -> F64? {
-  require race.is_over()
+// Returns a sibling's match chance after this finished race, in points.
+pub fn chance_after(odds: Odds, race: Race, side: Side) -> F64 {
+  require race.is_over() and unit_of(race.position) == :points
 
-  (score, winner) = (try race.position.score, race.position.turn)
-  next = score.after(winner, race.position.cube.stake)
+  winner = race.position.turn
+  next = race.position.score?.after(winner, race.position.cube.stake)
     else return if winner == side { 100.0 } else { 0.0 }
   odds.worth(Position.opening(next.first, score: next), side)
 }
@@ -37,7 +37,7 @@ pub fn chance_after(odds: Odds, race: Race, side: Side) -> F64? {
 pub proof fn ends_at_all_or_nothing(odds: Odds, played: Series, side: Side) {
   require played.length is :first_to(_) and played.is_over()
 
-  claim played.current.is_over()
+  claim played.current.is_over() and unit_of(played.position()) == :points
   claim if played.leader() returns leader
       and chance_after(odds, played.current, side) returns chance {
     chance == if leader == side { 100.0 } else { 0.0 }
@@ -145,7 +145,7 @@ fn count_calls(all_notes: [Note], side: Side) -> List<CallCount> {
 // already takes in who goes first in the later races, so there it only counts once.
 fn luck_of_openings(odds: Odds, races: [Race], side: Side) -> F64 {
   openings = races.filter_map(race => race.steps.first()?.before)
-  if openings.first() is some(opening) and opening.score is not none {
+  if openings.first() is some(opening) and unit_of(opening) == :points {
     return odds.worth(opening, side) - even_start
   }
 

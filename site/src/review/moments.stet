@@ -69,7 +69,10 @@ view Call(note: Note, verdict: Verdict) {
 
 fn figure(share: Int, position: Position) -> Text {
   worth = game.odds.worth_of_share(position, position.actor(), grade.from_millionths(share))
-  if position.score is none { words.average(worth) } else { words.match_percent(worth) }
+  match game.unit {
+    :buttons => words.average(worth)
+    :points => words.match_percent(worth)
+  }
 }
 
 data Option { key label: Text, share: Int, is_chosen: Bool }

@@ -2,6 +2,7 @@
 import ../coach/grade { Prospects, Verdict }
 import ../coach/notes { Note }
 import ../coach/tally { Costs }
+import ../coach/units { Unit }
 import ../record { Setup }
 import ../rules/side { Side }
 import ../words
@@ -44,24 +45,28 @@ pub fn explanation(verdict: Verdict, prospects: Prospects, chance: F64) -> Text 
   }
 }
 
-// A smaller gap than `even_play` doesn't make either sibling the better player, and one whose
-// mistakes cost more than `good_play` in an average race isn't praised. Both are in millionths of
-// the unit.
-table Unit | even_play: Int | good_play: Int {
-  button   | 50_000         | 250_000
-  point    | 500_000        | 2_000_000
+// A smaller gap than this, in millionths, doesn't make either sibling the better player.
+table even_play(unit: Unit) -> Int {
+  :buttons => 50_000
+  :points  => 500_000
+}
+
+// A sibling whose mistakes cost more millionths than this in an average race isn't praised.
+table good_play(unit: Unit) -> Int {
+  :buttons => 250_000
+  :points  => 2_000_000
 }
 
 pub fn overall(
   left: Costs,
   right: Costs,
+  unit: Unit,
   finished_races: Int,
   leader: Side?,
   setup: Setup,
 ) -> Text {
-  unit: Unit = if setup.target is none { :button } else { :point }
-  praise_limit = unit.good_play * finished_races
-  if (left.total() - right.total()).abs() < unit.even_play {
+  praise_limit = good_play(unit) * finished_races
+  if (left.total() - right.total()).abs() < even_play(unit) {
     return if max(left.mistakes(), right.mistakes()) <= praise_limit {
       "You chose equally well, so the dice did the talking."
     } else {

@@ -1,5 +1,3 @@
-import ../helpers { to_five }
-
 const worth_accepting = Prospects { waiting: 333_333, accepted: 666_667 }
 const worth_conceding = Prospects { waiting: 666_667, accepted: 1_333_333 }
 const likely_loss = Prospects { waiting: -333_333, accepted: -666_667 }
@@ -22,14 +20,14 @@ test "the coach's reason fits the position" {
 fn slips(millionths: Int) -> Costs { Costs { treat_mistakes: millionths } }
 
 test "a small gap doesn't make either sibling the better player" {
-  expect overall(slips(each(0, 40_000, 80_000)), slips(40_000), 1, :left, Setup {})
+  expect overall(slips(each(0, 40_000, 80_000)), slips(40_000), :buttons, 1, :left, Setup {})
     .starts_with("You chose equally well")
-  expect overall(slips(60_000), slips(0), 1, :right, Setup {})
+  expect overall(slips(60_000), slips(0), :buttons, 1, :right, Setup {})
     .starts_with("Sam made the better choices, and")
 }
 
 test "close calls count toward who made the better choices" {
-  expect overall(Costs { close_calls: 90_000 }, slips(20_000), 1, :right, Setup {})
+  expect overall(Costs { close_calls: 90_000 }, slips(20_000), :buttons, 1, :right, Setup {})
     .starts_with("Sam made the better choices, and")
 }
 
@@ -37,8 +35,9 @@ test "praise stops just past a quarter of a button of mistakes a race, in a loss
   (races, leader) = (each(1, 7), each(some(Side.right), none))
   at_limit = Costs { doubling_mistakes: 250_000 * races, close_calls: 90_000 }
   worse = slips(9_000_000)
-  expect overall(at_limit, worse, races, leader, Setup {}).ends_with("the buttons will come.")
-  expect overall(Costs { ..at_limit, treat_mistakes: 1 }, worse, races, leader, Setup {})
+  expect overall(at_limit, worse, :buttons, races, leader, Setup {})
+    .ends_with("the buttons will come.")
+  expect overall(Costs { ..at_limit, treat_mistakes: 1 }, worse, :buttons, races, leader, Setup {})
     == "Juno made the better choices, but the dice had other ideas."
 }
 
@@ -46,17 +45,18 @@ test "level siblings only chose equally well if each one's mistakes are within t
   races = each(1, 7)
   at_limit = Costs { doubling_mistakes: 250_000 * races, close_calls: 90_000 }
   over = Costs { ..at_limit, treat_mistakes: 1 }
-  expect overall(at_limit, at_limit, races, :left, Setup {})
+  expect overall(at_limit, at_limit, :buttons, races, :left, Setup {})
     == "You chose equally well, so the dice did the talking."
   for (left, right) in [(over, at_limit), (at_limit, over), (over, over)] {
-    expect overall(left, right, races, :left, Setup {})
+    expect overall(left, right, :buttons, races, :left, Setup {})
       == "Your mistakes canceled out, so the dice did the talking."
   }
 }
 
 test "in a match to a target, costs that differ by under half a point are level" {
-  expect overall(slips(499_999), slips(0), 1, :right, to_five).starts_with("You chose equally well")
-  expect overall(slips(500_000), slips(0), 1, :right, to_five)
+  expect overall(slips(499_999), slips(0), :points, 1, :right, Setup {})
+    .starts_with("You chose equally well")
+  expect overall(slips(500_000), slips(0), :points, 1, :right, Setup {})
     == "Sam made the better choices, and has the buttons to show for it."
 }
 
@@ -64,8 +64,12 @@ test "in a match to a target, praise stops just past 2 points of mistakes a race
   races = each(1, 13)
   (at_limit, over, worse) =
     (slips(2_000_000 * races), slips(2_000_000 * races + 1), slips(99_000_000))
-  expect overall(at_limit, worse, races, :right, to_five).ends_with("the buttons will come.")
-  expect overall(over, worse, races, :right, to_five).ends_with("the dice had other ideas.")
-  expect overall(at_limit, at_limit, races, :right, to_five).starts_with("You chose equally well")
-  expect overall(at_limit, over, races, :right, to_five).starts_with("Your mistakes canceled out")
+  expect overall(at_limit, worse, :points, races, :right, Setup {})
+    .ends_with("the buttons will come.")
+  expect overall(over, worse, :points, races, :right, Setup {})
+    .ends_with("the dice had other ideas.")
+  expect overall(at_limit, at_limit, :points, races, :right, Setup {})
+    .starts_with("You chose equally well")
+  expect overall(at_limit, over, :points, races, :right, Setup {})
+    .starts_with("Your mistakes canceled out")
 }

@@ -44,10 +44,9 @@ view RaceReview(race: Race) {
   <Chart turns={@all_turns} highlights={@highlights} ending={race.position}/>
   <Moments highlights={@highlights}/>
   <p class="muted">
-    if race.position.score is none {
-      "Each figure is the buttons that a choice wins on average, over every way that the dice could fall, if both play perfectly from there."
-    } else {
-      "Each option’s figure is the chance of winning the match, if both play perfectly from there. Costs and luck are in percentage points. The chart, and every other chance, is for this race alone."
+    match game.unit {
+      :buttons => "Each figure is the buttons that a choice wins on average, over every way that the dice could fall, if both play perfectly from there."
+      :points => "Each option’s figure is the chance of winning the match, if both play perfectly from there. Costs and luck are in percentage points. The chart, and every other chance, is for this race alone."
     }
   </p>
   <details>

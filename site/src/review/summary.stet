@@ -23,6 +23,7 @@ pub view Summary() {
           {remarks.overall(
             @left.costs,
             @right.costs,
+            game.unit,
             @races.size,
             game.played.leader(),
             game.setup,
@@ -33,7 +34,7 @@ pub view Summary() {
     </header>
     <ReportCard side={:left} own={@left} theirs={@right}/>
     <ReportCard side={:right} own={@right} theirs={@left}/>
-    if game.setup.target is not none {
+    if game.unit == :points {
       <p class="units">"These figures are percentage points of the chance to win the match."</p>
     }
   </section>
@@ -55,12 +56,6 @@ view PlayOn() {
 }
 
 view ReportCard(side: Side, own: Tally, theirs: Tally) {
-  live match_chance = if game.played.decided_races().last() is some(race) {
-    tally.chance_after(game.odds, race, side)
-  } else {
-    none
-  }
-
   <article class="report sheet {side.name}">
     <h3>{game.name(side)}</h3>
     <p class="calls">
@@ -70,7 +65,7 @@ view ReportCard(side: Side, own: Tally, theirs: Tally) {
       if own.calls.is_empty() { <span class="tag">"No doubles to offer or answer"</span> }
     </p>
     <dl>
-      if @match_chance is not none {
+      if game.unit == :points {
         <div><dt>"Even start"</dt><dd>{tally.even_start.to_fixed(2)}</dd></div>
       }
       <Entry label="Doubling mistakes" millionths={-own.costs.doubling_mistakes}/>
@@ -78,13 +73,24 @@ view ReportCard(side: Side, own: Tally, theirs: Tally) {
       <Entry label="{game.name(side.other())}’s mistakes" millionths={theirs.costs.mistakes()}/>
       <Entry label="Close calls" millionths={theirs.costs.close_calls - own.costs.close_calls}/>
       <div><dt>"Luck"</dt><dd>{words.average(own.luck)}</dd></div>
-      if @match_chance is some(points) {
-        <div class="total"><dt>"Match chance"</dt><dd>{words.match_percent(points)}</dd></div>
-      } else {
-        <div class="total"><dt>"Buttons"</dt><dd>{words.signed(game.played.lead(side))}</dd></div>
-      }
+      <Total side={side}/>
     </dl>
   </article>
+}
+
+view Total(side: Side) {
+  <div class="total">
+    match game.unit {
+      :buttons => {
+        <dt>"Buttons"</dt>
+        <dd>{words.signed(game.played.lead(side))}</dd>
+      }
+      :points => if game.played.decided_races().last() is some(race) {
+        <dt>"Match chance"</dt>
+        <dd>{words.match_percent(tally.chance_after(game.odds, race, side))}</dd>
+      }
+    }
+  </div>
 }
 
 view Entry(label: Str, millionths: Int) {

@@ -93,9 +93,11 @@ spec fn is_played_from(race: Race, moves: [Move]) -> Bool {
   race.steps.map(step => step.move) == moves and reached(opening_of(race), moves) == race.position
 }
 
-fn Length.opening_score(self) -> Score? {
-  if self is :first_to(target) { Score(target) } else { none }
+pub fn Length.target(self) -> Target? {
+  if self is :first_to(target) { target } else { none }
 }
+
+fn Length.opening_score(self) -> Score? { Score(try @target()) }
 
 pub fn Length.limit(self) -> Limit {
   if self is :races(_, limit) { limit } else { max_stake }
