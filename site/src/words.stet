@@ -11,14 +11,15 @@ pub table treat_name(treat: Treat) -> Str {
 }
 
 // A chance is only shown as 0% or 100% if it's certain, give or take a rounding error.
-pub fn percent(chance: F64) -> Text {
+pub fn chance_as_percent(chance: F64) -> Text {
   if chance <= 1e-9 { return "0%" }
   if chance < 0.005 { return "<1%" }
   if 0.995 <= chance < 1.0 - 1e-9 { return ">99%" }
   "{(chance * 100.0).to_fixed(0)}%"
 }
 
-expect [0.0, 0.001, 0.666, 0.999, 1.0].map(percent) == ["0%", "<1%", "67%", ">99%", "100%"]
+expect [0.0, 0.001, 0.666, 0.999, 1.0].map(chance_as_percent)
+  == ["0%", "<1%", "67%", ">99%", "100%"]
 
 pub fn signed(number: Int) -> Text {
   if number > 0 { "+{number}" } else if number < 0 { "−{-number}" } else { "0" }
@@ -32,15 +33,15 @@ pub fn roll_result(roll: Roll) -> Text {
 
 pub fn buttons(count: Int) -> Text { count.with_noun("button", "buttons") }
 
-// Words a match chance that's in percentage points. Rounding can carry a sure loss just below zero.
-pub fn match_percent(points: F64) -> Text { "{points.abs().to_fixed(2)}%" }
+// Rounding can carry a sure loss just below zero.
+pub fn points_as_percent(points: F64) -> Text { "{points.abs().to_fixed(2)}%" }
 
-expect [-1e-5, 57.349, 100.0].map(match_percent) == ["0.00%", "57.35%", "100.00%"]
+expect [-1e-5, 57.349, 100.0].map(points_as_percent) == ["0.00%", "57.35%", "100.00%"]
 
 // Words a number of buttons, or of percentage points, that's won or lost on average.
-pub fn average(amount: F64) -> Text {
-  digits = amount.abs().to_fixed(2)
-  if digits == "0.00" { digits } else if amount > 0.0 { "+{digits}" } else { "−{digits}" }
+pub fn average(worth: F64) -> Text {
+  digits = worth.abs().to_fixed(2)
+  if digits == "0.00" { digits } else if worth > 0.0 { "+{digits}" } else { "−{digits}" }
 }
 
 expect [-1.0, -0.001, 0.666].map(average) == ["−1.00", "0.00", "+0.67"]

@@ -10,7 +10,8 @@ test "a rounding error either way doesn't change how a chance reads" {
   for error in [-1e-10, -1e-16, -0.0, 1e-16, 1e-10] {
     for whole in 0..=100 {
       chance = if whole == 0 { error } else { F64(whole) / 100.0 + error }
-      expect percent(chance) == "{whole}%" and match_percent(100.0 * chance) == "{whole}.00%"
+      expect chance_as_percent(chance) == "{whole}%"
+        and points_as_percent(100.0 * chance) == "{whole}.00%"
     }
   }
 }
@@ -26,7 +27,9 @@ test "at every score, a hopeless race for the match reads 0% and 100%, even duri
         score = Score { left_needs, right_needs, first }
         offered = Position(Tooth {}, hanging, :left, cube, score: score).after(:double)
         for position in [offered, offered.after(:accept)] {
-          expect Side.all.filter_map(side => odds.match_chance(position, side)).map(percent)
+          expect Side.all
+              .filter_map(side => odds.match_chance(position, side))
+              .map(chance_as_percent)
             == ["0%", "100%"]
         }
       }

@@ -69,14 +69,14 @@ fn tip(odds: Odds, played: Series) -> Text {
     result.ends_with("That’s best for buttons, but risks a match that’s already yours.")
       == (played.is_safe_for(now.actor(), now.cube.stake)
         and not played.is_safe_for(now.actor(), stake_after(now, choice))
-        and words.percent(odds.chance(now, now.actor())) != "100%")
+        and words.chance_as_percent(odds.chance(now, now.actor())) != "100%")
   }
 
   position = played.position()
   (side, stake) = (position.actor(), position.cube.stake)
   is_gamble = played.is_safe_for(side, stake)
     and not played.is_safe_for(side, 2 * stake)
-    and words.percent(odds.chance(position, side)) != "100%"
+    and words.chance_as_percent(odds.chance(position, side)) != "100%"
   deed: Text = match Rival.otto.choose(odds, position) {
     :roll(treat) => "just go for the {words.treat_name(treat).lower_ascii()}"
     :double if is_gamble => "double now. {gamble_warning}"
@@ -98,9 +98,9 @@ spec fn stake_after(position: Position, choice: Choice) -> Int {
 }
 
 fn chances_of(odds: Odds, position: Position, side: Side) -> Text {
-  in_race = words.percent(odds.chance(position, side))
+  in_race = words.chance_as_percent(odds.chance(position, side))
   in_match = odds.match_chance(position, side) else return in_race
-  "{in_race} in this race, and {words.percent(in_match)} in the match"
+  "{in_race} in this race, and {words.chance_as_percent(in_match)} in the match"
 }
 
 view Chances() {

@@ -48,9 +48,11 @@ view Risks(tooth: Tooth, treat: Treat) {
   live ouch = tooth.ouch_chance(treat)
   live out = tooth.out_chance(treat)
 
-  if @out > 0.0 { <span class="tag good">"{words.percent(@out)} out"</span> }
+  if @out > 0.0 {
+    <span class="tag good">"{words.chance_as_percent(@out)} out"</span>
+  }
   if @ouch > 0.0 {
-    <span class="tag bad">"{words.percent(@ouch)} ouch"</span>
+    <span class="tag bad">"{words.chance_as_percent(@ouch)} ouch"</span>
   } else {
     <span class="tag">"Safe"</span>
   }

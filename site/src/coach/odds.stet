@@ -49,7 +49,7 @@ fn Odds.span(self, position: Position, side: Side) -> Span? {
 }
 
 // Returns how many buttons this sibling wins on average, if both play perfectly from here. In a
-// match to a target, every worth is a match chance instead, in percentage points.
+// match to a target, it's their match chance instead, in points. See units.stet.
 pub fn Odds.worth(self, position: Position, side: Side) -> F64 {
   @worth_of_share(position, side, @share(position, side))
 }

@@ -16,13 +16,13 @@ fn random_match(target: Target, seed: Int) -> List<Race> {
 }
 
 // Returns a sibling's match chance, in points, once this race's present stake has gone to `winner`.
-fn chance_if_won_by(odds: Odds, position: Position, winner: Side, side: Side) -> F64 {
+fn points_if_won_by(odds: Odds, position: Position, winner: Side, side: Side) -> F64 {
   next = position.score?.after(winner, position.cube.stake)
     else return if winner == side { 100.0 } else { 0.0 }
   odds.worth(Position.opening(next.first, score: next), side)
 }
 
-fn chance_with_treat(odds: Odds, position: Position, treat: Treat) -> F64 {
+fn points_with_treat(odds: Odds, position: Position, treat: Treat) -> F64 {
   dice.all_rolls(treat).sum(roll => odds.worth(position.after(:roll(roll)), position.turn)) / 36.0
 }
 
@@ -32,8 +32,8 @@ fn losses_of(odds: Odds, step: Step) -> (F64, F64) {
   best = odds.worth(before, side)
   :roll(roll) = step.move else return (best - odds.worth(step.after(), side), 0.0)
   waiting =
-    Treat.all.map(treat => chance_with_treat(odds, before, treat)).max() else panic("no treat")
-  (best - waiting, waiting - chance_with_treat(odds, before, roll.treat))
+    Treat.all.map(treat => points_with_treat(odds, before, treat)).max() else panic("no treat")
+  (best - waiting, waiting - points_with_treat(odds, before, roll.treat))
 }
 
 test "a choice costs the match chance that it gave away, and is a mistake past a two-hundredth of the gap" {
@@ -45,8 +45,8 @@ test "a choice costs the match chance that it gave away, and is a mistake past a
     for race in random_match(target, seed) {
       for i, note in notes.notes_on(odds, race.steps) {
         (position, side) = (note.position, note.actor())
-        gap = chance_if_won_by(odds, position, side, side)
-          - chance_if_won_by(odds, position, side.other(), side)
+        gap = points_if_won_by(odds, position, side, side)
+          - points_if_won_by(odds, position, side.other(), side)
         (doubling, treat) = losses_of(odds, race.steps[i])
         expect (note.doubling_cost() - doubling).abs() < 1e-4
           and (note.treat_cost() - treat).abs() < 1e-4
@@ -84,9 +84,9 @@ test "after every race, a report card's lines add up to the match chance" {
       for side in Side.all {
         (own, theirs) = (tallies[Int(side)], tallies[Int(side.other())])
         total = 50.0 + own.luck + grade.from_millionths(theirs.costs.total() - own.costs.total())
-        chance = tally.chance_after(odds, races[count - 1], side)
-        expect (total - chance).abs() < rounding
-        expect (chance == 100.0) == (races[..count].sum(race => race.buttons_won(side)) >= target)
+        points = tally.points_after(odds, races[count - 1], side)
+        expect (total - points).abs() < rounding
+        expect (points == 100.0) == (races[..count].sum(race => race.buttons_won(side)) >= target)
       }
     }
   }

@@ -21,10 +21,10 @@ pub data Costs { doubling_mistakes: Int = 0, treat_mistakes: Int = 0, close_call
 pub fn Costs.mistakes(self) -> Int { @doubling_mistakes + @treat_mistakes }
 pub fn Costs.total(self) -> Int { @mistakes() + @close_calls }
 
-pub const even_start = 50.0
+pub const even_start_points = 50.0
 
 // Returns a sibling's match chance after this finished race, in points.
-pub fn chance_after(odds: Odds, race: Race, side: Side) -> F64 {
+pub fn points_after(odds: Odds, race: Race, side: Side) -> F64 {
   require race.is_over() and unit_of(race.position) == :points
 
   winner = race.position.turn
@@ -39,8 +39,8 @@ pub proof fn ends_at_all_or_nothing(odds: Odds, played: Series, side: Side) {
 
   claim played.current.is_over() and unit_of(played.position()) == :points
   claim if played.leader() returns leader
-      and chance_after(odds, played.current, side) returns chance {
-    chance == if leader == side { 100.0 } else { 0.0 }
+      and points_after(odds, played.current, side) returns points {
+    points == if leader == side { 100.0 } else { 0.0 }
   }
 
   if played.length is :first_to(target) { series.a_target_has_a_winner(played, target) }
@@ -146,7 +146,7 @@ fn count_calls(all_notes: [Note], side: Side) -> List<CallCount> {
 fn luck_of_openings(odds: Odds, races: [Race], side: Side) -> F64 {
   openings = races.filter_map(race => race.steps.first()?.before)
   if openings.first() is some(opening) and unit_of(opening) == :points {
-    return odds.worth(opening, side) - even_start
+    return odds.worth(opening, side) - even_start_points
   }
 
   openings.sum(opening => odds.worth(opening, side))

@@ -71,7 +71,7 @@ pub view MoveLog(race: Race) {
   <data_table.Table table={@table} label="Every move" class="log">
     view cell(line, field) {
       match field {
-        "chance" => "{words.percent(line.chance)}"
+        "chance" => "{words.chance_as_percent(line.chance)}"
         "verdict" => <Comments line={line}/>
         "cost" => "{line.cost.to_fixed(2)}"
         "luck" => "{words.average(line.luck)}"

@@ -71,7 +71,7 @@ fn figure(share: Int, position: Position) -> Text {
   worth = game.odds.worth_of_share(position, position.actor(), grade.from_millionths(share))
   match game.unit {
     :buttons => words.average(worth)
-    :points => words.match_percent(worth)
+    :points => words.points_as_percent(worth)
   }
 }
 

@@ -25,7 +25,7 @@ pub fn title(note: Note, setup: Setup) -> Text {
 }
 
 pub fn explanation(verdict: Verdict, prospects: Prospects, chance: F64) -> Text {
-  odds = "With a winning chance of {words.percent(chance)}"
+  odds = "With a winning chance of {words.chance_as_percent(chance)}"
   match verdict {
     :early if chance < 0.5 => "{odds}, this only raised the price of a likely loss."
     :early => "{odds}, the lead wasn’t yet worth handing over the cube."

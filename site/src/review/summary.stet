@@ -66,7 +66,7 @@ view ReportCard(side: Side, own: Tally, theirs: Tally) {
     </p>
     <dl>
       if game.unit == :points {
-        <div><dt>"Even start"</dt><dd>{tally.even_start.to_fixed(2)}</dd></div>
+        <div><dt>"Even start"</dt><dd>{tally.even_start_points.to_fixed(2)}</dd></div>
       }
       <Entry label="Doubling mistakes" millionths={-own.costs.doubling_mistakes}/>
       <Entry label="Treat mistakes" millionths={-own.costs.treat_mistakes}/>
@@ -87,7 +87,7 @@ view Total(side: Side) {
       }
       :points => if game.played.decided_races().last() is some(race) {
         <dt>"Match chance"</dt>
-        <dd>{words.match_percent(tally.chance_after(game.odds, race, side))}</dd>
+        <dd>{words.points_as_percent(tally.points_after(game.odds, race, side))}</dd>
       }
     }
   </div>
