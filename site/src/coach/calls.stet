@@ -6,6 +6,7 @@ import ./notes { Note }
 import ./odds { Odds }
 import ./turns { Turn }
 
+// The coach's verdict on one offer, answer or missed double.
 pub data Call { note: Note, verdict: Verdict } where note.call() == verdict
 
 pub fn calls_in(found: [Note]) -> List<Call> {
@@ -44,48 +45,48 @@ pub fn last_exchange(odds: Odds, race: Race) -> List<Call> {
 }
 
 // A turn in which a double was offered or missed. Each has one card, and one marker in the chart.
-pub data Highlight { key column: Int, turn: Turn, timing: Verdict, calls: List<Call> }
+// It has nothing to do with Stet's own Moment, which is a time.
+pub data Moment { key column: Int, turn: Turn, timing: Verdict, calls: List<Call> }
 
-pub fn highlights_in(all_turns: [Turn]) -> List<Highlight> {
-  claim every highlight in result {
-    all_turns.get(highlight.column) == highlight.turn and is_whole(highlight)
+pub fn moments_in(all_turns: [Turn]) -> List<Moment> {
+  claim every moment in result {
+    all_turns.get(moment.column) == moment.turn and is_whole(moment)
   }
 
-  claim result.map(highlight => highlight.turn)
-    == all_turns.filter(turn => turn.timing() is not none)
+  claim result.map(moment => moment.turn) == all_turns.filter(turn => turn.timing() is not none)
   claim every i in 1..result.size { result[i - 1].column < result[i].column }
 
-  var highlights = List<Highlight>()
+  var moments = List<Moment>()
   for column, turn in all_turns {
     timing = turn.timing() else continue
-    highlights.push(Highlight { column, turn, timing, calls: calls_in(turn.notes) })
+    moments.push(Moment { column, turn, timing, calls: calls_in(turn.notes) })
   }
 
-  highlights
+  moments
 }
 
-spec fn is_whole(highlight: Highlight) -> Bool {
-  highlight.turn.timing() == highlight.timing
-    and highlight.calls.map(call => call.note)
-      == highlight.turn.notes.filter(note => note.call() is not none)
+spec fn is_whole(moment: Moment) -> Bool {
+  moment.turn.timing() == moment.timing
+    and moment.calls.map(call => call.note)
+      == moment.turn.notes.filter(note => note.call() is not none)
 }
 
 // The cards hold each of the race's calls once, in order.
-spec fn cards_are_complete(highlights: [Highlight], all_notes: [Note]) -> Bool {
-  highlights.flat_map(highlight => highlight.calls.map(call => call.note))
+spec fn cards_are_complete(moments: [Moment], all_notes: [Note]) -> Bool {
+  moments.flat_map(moment => moment.calls.map(call => call.note))
     == all_notes.filter(note => note.call() is not none)
 }
 
 // Each offer and each missed double has one marker, in order.
-spec fn markers_are_complete(highlights: [Highlight], all_notes: [Note]) -> Bool {
-  highlights.map(highlight => highlight.turn.notes.first())
+spec fn markers_are_complete(moments: [Moment], all_notes: [Note]) -> Bool {
+  moments.map(moment => moment.turn.notes.first())
     == all_notes.filter(note => note.is_on_timing()).map(note => some(note))
 }
 
 // The timing is that of the sibling whose turn it is, and each call was made in that very turn.
-spec fn is_rightly_labeled(highlight: Highlight) -> Bool {
-  turn = highlight.turn
-  turn.notes.first()?.actor() == turn.start.turn and every call in highlight.calls {
+spec fn is_rightly_labeled(moment: Moment) -> Bool {
+  turn = moment.turn
+  turn.notes.first()?.actor() == turn.start.turn and every call in moment.calls {
     call.note.position.turn == turn.start.turn and call.note.turn_number == turn.number
   }
 }
@@ -95,41 +96,40 @@ pub proof fn each_call_shows_once(odds: Odds, race: Race) {
 
   claim if notes.notes_on(odds, race.steps) returns all_notes
       and turns.turns_of(odds, race) returns all_turns
-      and highlights_in(all_turns) returns highlights {
-    cards_are_complete(highlights, all_notes)
-      and markers_are_complete(highlights, all_notes)
-      and every highlight in highlights { is_rightly_labeled(highlight) }
+      and moments_in(all_turns) returns moments {
+    cards_are_complete(moments, all_notes)
+      and markers_are_complete(moments, all_notes)
+      and every moment in moments { is_rightly_labeled(moment) }
   }
 
-  if turns.turns_of(odds, race) returns all_turns and highlights_in(all_turns) returns highlights {
-    nothing_is_left_out(all_turns, highlights)
-    prove every highlight in highlights { is_rightly_labeled(highlight) } by {
-      labels_follow_the_turn(highlight, race.first)
+  if turns.turns_of(odds, race) returns all_turns and moments_in(all_turns) returns moments {
+    nothing_is_left_out(all_turns, moments)
+    prove every moment in moments { is_rightly_labeled(moment) } by {
+      labels_follow_the_turn(moment, race.first)
     }
   }
 }
 
-proof fn labels_follow_the_turn(highlight: Highlight, first: Side) {
-  require is_whole(highlight) and turns.is_turn_at(highlight.turn, highlight.column, first)
-  claim is_rightly_labeled(highlight)
+proof fn labels_follow_the_turn(moment: Moment, first: Side) {
+  require is_whole(moment) and turns.is_turn_at(moment.turn, moment.column, first)
+  claim is_rightly_labeled(moment)
 }
 
-proof fn nothing_is_left_out(all_turns: [Turn], highlights: [Highlight]) {
+proof fn nothing_is_left_out(all_turns: [Turn], moments: [Moment]) {
   require every turn in all_turns { turns.has_one_timing(turn) }
-  require highlights.map(highlight => highlight.turn)
-    == all_turns.filter(turn => turn.timing() is not none)
-  require every highlight in highlights { is_whole(highlight) }
-  claim cards_are_complete(highlights, all_turns.flat_map(turn => turn.notes))
-  claim markers_are_complete(highlights, all_turns.flat_map(turn => turn.notes))
+  require moments.map(moment => moment.turn) == all_turns.filter(turn => turn.timing() is not none)
+  require every moment in moments { is_whole(moment) }
+  claim cards_are_complete(moments, all_turns.flat_map(turn => turn.notes))
+  claim markers_are_complete(moments, all_turns.flat_map(turn => turn.notes))
 
   if all_turns.last() is some(last) {
     rest = all_turns[..all_turns.size - 1]
     calls_of_one_turn(last)
     if last.timing() is none {
-      nothing_is_left_out(rest, highlights)
+      nothing_is_left_out(rest, moments)
     } else {
-      prove highlights.size > 0 and highlights[highlights.size - 1].turn == last
-      nothing_is_left_out(rest, highlights[..highlights.size - 1])
+      prove moments.size > 0 and moments[moments.size - 1].turn == last
+      nothing_is_left_out(rest, moments[..moments.size - 1])
     }
   }
 }

@@ -3,9 +3,9 @@ import ../rules/dice { Treat }
 import ../rules/position { Position }
 import ./odds { Odds, max_share }
 
-// Values are compared in millionths of the stake, so that a true tie isn't broken by rounding.
+// Shares are compared in whole millionths, so that a true tie isn't broken by rounding.
 pub const whole_stake = 1_000_000
-pub type Share = Int where -max_share * whole_stake <= it <= max_share * whole_stake
+pub type ShareInMillionths = Int where -max_share * whole_stake <= it <= max_share * whole_stake
 
 // A choice that gives up no more than a hundredth of the stake is too close to call a mistake.
 const slack = 10_000
@@ -25,39 +25,45 @@ pub table Verdict | label: Str             | is_mistake: Bool {
   bad_treat       | "Weak choice"          | true
 }
 
-// The cost is how much less the choice wins on average than the best one does.
+// The cost is how much less the choice wins on average than the best one does, in millionths of the
+// stake.
 pub data Grade { verdict: Verdict, cost: Int }
   where cost >= 0 and verdict.is_mistake == (cost > slack)
 
-fn compare(chosen: Share, other: Share, good: Verdict, bad: Verdict) -> Grade {
+fn compare(
+  chosen: ShareInMillionths,
+  other: ShareInMillionths,
+  good: Verdict,
+  bad: Verdict,
+) -> Grade {
   require bad.is_mistake and not good.is_mistake
 
   cost = max(other - chosen, 0)
   Grade { verdict: if cost > slack { bad } else { good }, cost }
 }
 
-fn in_millionths(share: F64) -> Share {
+fn in_millionths(share: F64) -> ShareInMillionths {
   require share.abs() <= F64(max_share)
   claim never panics
   claim (F64(result) - share * 1e6).abs() <= 0.501
 
-  (share * F64(whole_stake)).round().to_int() else panic("a position's worth is always a number")
+  (share * F64(whole_stake)).round().to_int() else panic("a share is always a number")
 }
 
 // Turns millionths of a stake, a button or a percentage point into whole ones.
 pub fn from_millionths(millionths: Int) -> F64 { F64(millionths) / 1e6 }
 
-fn treat_share(odds: Odds, position: Position, treat: Treat) -> Share {
+fn treat_millionths(odds: Odds, position: Position, treat: Treat) -> ShareInMillionths {
   require odds.covers(position) and position.can_roll()
   claim never panics
 
   in_millionths(odds.share_of_treat(position, treat))
 }
 
-spec fn best_share(odds: Odds, position: Position) -> Int {
+spec fn best_millionths(odds: Odds, position: Position) -> Int {
   max(
-    treat_share(odds, position, :wiggle),
-    max(treat_share(odds, position, :apple), treat_share(odds, position, :toffee)),
+    treat_millionths(odds, position, :wiggle),
+    max(treat_millionths(odds, position, :apple), treat_millionths(odds, position, :toffee)),
   )
 }
 
@@ -66,10 +72,10 @@ spec fn best_share(odds: Odds, position: Position) -> Int {
 pub fn best_treat(odds: Odds, position: Position) -> Treat {
   require odds.covers(position) and position.can_roll()
   claim never panics
-  claim treat_share(odds, position, result) == best_share(odds, position)
+  claim treat_millionths(odds, position, result) == best_millionths(odds, position)
 
-  shares = Treat.all.map(treat => treat_share(odds, position, treat))
-  tied = Treat.all.filter(treat => shares[Int(treat)] == shares.max())
+  millionths = Treat.all.map(treat => treat_millionths(odds, position, treat))
+  tied = Treat.all.filter(treat => millionths[Int(treat)] == millionths.max())
   best = tied.max_by(treat => {
     dice.all_rolls(treat).sum(roll => odds.chance(position.after(:roll(roll)), position.turn))
   })
@@ -80,16 +86,16 @@ pub fn best_treat(odds: Odds, position: Position) -> Treat {
 pub fn grade_treat(odds: Odds, position: Position, treat: Treat) -> Grade {
   require odds.covers(position) and position.can_roll()
   claim never panics
-  claim result.cost == best_share(odds, position) - treat_share(odds, position, treat)
+  claim result.cost == best_millionths(odds, position) - treat_millionths(odds, position, treat)
   claim result.verdict == if result.cost > 10_000 { Verdict.bad_treat } else { Verdict.good_treat }
 
-  best = treat_share(odds, position, best_treat(odds, position))
-  compare(treat_share(odds, position, treat), best, :good_treat, :bad_treat)
+  best = treat_millionths(odds, position, best_treat(odds, position))
+  compare(treat_millionths(odds, position, treat), best, :good_treat, :bad_treat)
 }
 
 // What a sibling who may double wins on average by waiting, and by a double that's accepted.
 // One that's conceded wins the whole stake.
-pub data Prospects { waiting: Share, accepted: Share }
+pub data Prospects { waiting: ShareInMillionths, accepted: ShareInMillionths }
 
 // Returns none unless a double could be offered here, or has just been.
 pub fn prospects(odds: Odds, position: Position) -> Prospects? {
@@ -107,7 +113,7 @@ pub fn prospects(odds: Odds, position: Position) -> Prospects? {
       score: position.score,
     )
     offered = turn_start.after(:double)
-    found.waiting == best_share(odds, turn_start)
+    found.waiting == best_millionths(odds, turn_start)
       and found.accepted == in_millionths(odds.share_if_accepted(offered))
       and if position.score is none {
         found.accepted == in_millionths(2.0 * odds.share(offered.after(:accept), position.turn))
@@ -117,13 +123,13 @@ pub fn prospects(odds: Odds, position: Position) -> Prospects? {
   start = position.before_offer()
   if not start.allows(:double) { return none }
   Prospects {
-    waiting: treat_share(odds, start, best_treat(odds, start)),
+    waiting: treat_millionths(odds, start, best_treat(odds, start)),
     accepted: in_millionths(odds.share_if_accepted(start.after(:double))),
   }
 }
 
 // An offer is judged against the best answer to it, and not the answer that it happened to get.
-pub fn Prospects.doubling(self) -> Share { min(@accepted, whole_stake) }
+pub fn Prospects.doubling(self) -> ShareInMillionths { min(@accepted, whole_stake) }
 
 // An offer is late if it's sound, but a double was already due at the sibling's previous roll.
 pub fn Prospects.grade_offer(self, was_due: Bool) -> Grade {

@@ -54,7 +54,7 @@ test "a treat is graded against the best one" {
 test "where every treat wins the whole stake, the best one is the best for the tooth" {
   odds = Odds()
   position = Position(Tooth { looseness: 16 }, Tooth { looseness: 1 }, :left)
-  expect Treat.all.all(treat => treat_share(odds, position, treat) == whole_stake)
+  expect Treat.all.all(treat => treat_millionths(odds, position, treat) == whole_stake)
   keeps_the_chance = Treat.all.filter(treat => {
     total = dice.all_rolls(treat).sum(roll => odds.chance(position.after(:roll(roll)), :left))
     is_near(total / 36.0, odds.chance(position, :left))

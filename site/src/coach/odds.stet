@@ -106,7 +106,7 @@ pub fn Odds.share_if_accepted(self, position: Position) -> F64 {
   @scores.outlook(score, position.turn).rise(position.cube.stake).apply(doubled)
 }
 
-fn Odds.movers_share(self, position: Position) -> solver.Value {
+fn Odds.movers_share(self, position: Position) -> solver.MoversShare {
   turn = position.turn
   solution = if position.score is some(score) {
     @scores.outlook(score, turn).solution

@@ -1,8 +1,8 @@
 // Solves a match to a target, one score at a time.
 //
 // Every race takes a sibling nearer to the target, so this too starts at the finish and works
-// backward. A race's values are still shares of its stake: 1 is as good as winning the present
-// stake, and -1 is as bad as losing it. So a hundredth of the stake is a two-hundredth of that gap.
+// backward. A race is still solved in shares of its stake: 1 is as good as winning the present
+// stake, and -1 is as bad as losing it. So a share of 0.01 is a two-hundredth of that gap.
 import ../rules/cube { Stake }
 import ../rules/position { Position }
 import ../rules/score { Score, Target, max_target }

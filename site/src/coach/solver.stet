@@ -38,11 +38,11 @@ fn grip_of(cube: Cube, side: Side) -> Int {
 }
 
 // The share of the stake that the sibling to move wins on average.
-pub type Value = F64 where -1.0 <= it <= 1.0
+pub type MoversShare = F64 where -1.0 <= it <= 1.0
 
-// One sibling's value for each pair of teeth, with the cube in one place.
-pub type Table { values: List<Value> }
-  claim @values.size == stage_count * stage_count
+// One sibling's share for each pair of teeth, with the cube in one place.
+pub type Table { shares: List<MoversShare> }
+  claim @shares.size == stage_count * stage_count
 
 fn index_of(mine: Int, theirs: Int) -> Int { mine * stage_count + theirs }
 
@@ -53,11 +53,11 @@ pub type Solution { tables: List<Frozen<Table>> }
 fn Solution.at_grip(self, grip: Int) -> edit Frozen<Table> { @tables[grip + max_grip] }
 
 // Returns the share of the stake that `side`, whose turn is starting, wins on average.
-pub fn Solution.share(self, mine: Tooth, theirs: Tooth, cube: Cube, side: Side) -> Value {
+pub fn Solution.share(self, mine: Tooth, theirs: Tooth, cube: Cube, side: Side) -> MoversShare {
   require not mine.is_out() and not theirs.is_out()
   claim never panics
 
-  @at_grip(grip_of(cube, side)).values[index_of(stage_of(mine), stage_of(theirs))]
+  @at_grip(grip_of(cube, side)).shares[index_of(stage_of(mine), stage_of(theirs))]
 }
 
 // Returns the chance that the tooth whose turn is starting comes out first, if nobody concedes.
@@ -67,7 +67,7 @@ pub fn Solution.first_out_chance(self, mine: Tooth, theirs: Tooth) -> F64 {
   claim never panics
   claim 0.0 <= result <= 1.0
 
-  (@at_grip(max_grip).values[index_of(stage_of(mine), stage_of(theirs))] + 1.0) / 2.0
+  (@at_grip(max_grip).shares[index_of(stage_of(mine), stage_of(theirs))] + 1.0) / 2.0
 }
 
 // Where a turn can leave a tooth: out, or at one of these stages, each with its chance.
@@ -101,7 +101,7 @@ pub fn all_options() -> List<List<Spread>> {
 // Turns a share of the doubled stake into a share of the stake before it.
 pub data Rise { base: F64, scale: F64 } where -4.0 <= base <= 4.0 and 0.0 < scale <= 5.0
 
-pub fn Rise.apply(self, value: Value) -> F64 { @base + @scale * value }
+pub fn Rise.apply(self, share: MoversShare) -> F64 { @base + @scale * share }
 
 // A double that a sibling may offer, with their table for when it has been accepted.
 data Offer { rise: Rise, accepted: Frozen<Table> }
@@ -163,24 +163,30 @@ fn solve_cube(
   one: Offer?,
   other: Offer?,
 ) -> (Frozen<Table>, Frozen<Table>) {
-  var ones = List<Value>.filled(stage_count * stage_count, 0.0), others = copy ones
+  var ones = List<MoversShare>.filled(stage_count * stage_count, 0.0), others = copy ones
   last = stage_count - 1
   for total in reverse 0..=2 * last {
     for mine in max(0, total - last)..=min(total, last) {
       theirs = total - mine
-      ones[index_of(mine, theirs)] = best_value(mine, theirs, spreads[mine], others, one)
-      others[index_of(mine, theirs)] = best_value(mine, theirs, spreads[mine], ones, other)
+      ones[index_of(mine, theirs)] = best_share(mine, theirs, spreads[mine], others, one)
+      others[index_of(mine, theirs)] = best_share(mine, theirs, spreads[mine], ones, other)
     }
   }
 
-  (Frozen.of(Table { values: ones }), Frozen.of(Table { values: others }))
+  (Frozen.of(Table { shares: ones }), Frozen.of(Table { shares: others }))
 }
 
-fn best_value(mine: Int, theirs: Int, spreads: [Spread], replies: [Value], offer: Offer?) -> Value {
+fn best_share(
+  mine: Int,
+  theirs: Int,
+  spreads: [Spread],
+  replies: [MoversShare],
+  offer: Offer?,
+) -> MoversShare {
   var best = -1.0
-  for spread in spreads { best = max(best, value_of(spread, theirs, replies)) }
+  for spread in spreads { best = max(best, share_of(spread, theirs, replies)) }
   if offer is some(double) and not tooth_at(mine).needs_ice() {
-    if_accepted = double.rise.apply(double.accepted.values[index_of(mine, theirs)])
+    if_accepted = double.rise.apply(double.accepted.shares[index_of(mine, theirs)])
     best = max(best, min(if_accepted, 1.0))
   }
 
@@ -188,9 +194,9 @@ fn best_value(mine: Int, theirs: Int, spreads: [Spread], replies: [Value], offer
   min(best, 1.0)
 }
 
-fn value_of(spread: Spread, theirs: Int, replies: [Value]) -> F64 {
+fn share_of(spread: Spread, theirs: Int, replies: [MoversShare]) -> F64 {
   row = index_of(theirs, 0)
-  var value = spread.out_chance
-  for (stage, chance) in spread.stages { value -= chance * replies[row + stage] }
-  value
+  var share = spread.out_chance
+  for (stage, chance) in spread.stages { share -= chance * replies[row + stage] }
+  share
 }

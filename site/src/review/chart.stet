@@ -1,7 +1,7 @@
 // The course of a race. A line follows the winning chances, and a strip for each sibling shows on
 // which turns a double was right. The words are HTML laid over the line, so that they keep their
 // size on a phone, where the chart scrolls sideways if its turns don't fit.
-import ../coach/calls { Highlight }
+import ../coach/calls { Moment }
 import ../coach/grade { Advice }
 import ../coach/turns { Turn }
 import ../game
@@ -9,7 +9,7 @@ import ../rules/position { Position }
 import ../rules/side { Side }
 import ./remarks
 
-pub view Chart(turns: [Turn], highlights: [Highlight], ending: Position) {
+pub view Chart(turns: [Turn], moments: [Moment], ending: Position) {
   live positions = turns.map(turn => turn.start) + [ending]
 
   <figure class="chart" style.--columns={@positions.size}>
@@ -20,7 +20,7 @@ pub view Chart(turns: [Turn], highlights: [Highlight], ending: Position) {
         for side in Side.all {
           <span class="edge {side.name}">"{game.name(side)} is sure to win"</span>
         }
-        <Markers highlights={highlights} columns={@positions.size}/>
+        <Markers moments={moments} columns={@positions.size}/>
       </div>
       <Strip turns={turns} side={:right}/>
     </div>
@@ -61,10 +61,10 @@ view Line(positions: [Position]) {
 }
 
 // Each marker has its turn's number, and a stem that leads to that turn in the sibling's strip.
-view Markers(highlights: [Highlight], columns: Int) {
-  for highlight in highlights {
-    (turn, verdict) = (highlight.turn, highlight.timing)
-    (x, y) = (across(highlight.column, columns).round_to(1), down(turn.start).round_to(1))
+view Markers(moments: [Moment], columns: Int) {
+  for moment in moments {
+    (turn, verdict) = (moment.turn, moment.timing)
+    (x, y) = (across(moment.column, columns).round_to(1), down(turn.start).round_to(1))
     <div
       class="stem {remarks.tone(verdict)} {turn.start.turn.name}"
       style.left="{x}%"
@@ -78,7 +78,7 @@ view Markers(highlights: [Highlight], columns: Int) {
     >
       <span class="pin" class.hollow={verdict == :missed}>{turn.number}</span>
       if verdict != :missed {
-        <div class="room" style.--room={room_at(highlight.column, highlights, columns)}>
+        <div class="room" style.--room={room_at(moment.column, moments, columns)}>
           <span class="tag">{verdict.label}</span>
         </div>
       }
@@ -88,9 +88,9 @@ view Markers(highlights: [Highlight], columns: Int) {
 
 // Returns how many columns wide a marker's label may be. It's centered on its own column, and may
 // reach to the chart's end, or halfway to another marker.
-fn room_at(column: Int, highlights: [Highlight], columns: Int) -> Int {
+fn room_at(column: Int, moments: [Moment], columns: Int) -> Int {
   var room = 2 * min(column, columns - 1 - column) + 1
-  for other in highlights {
+  for other in moments {
     if other.column != column { room = min(room, (other.column - column).abs()) }
   }
 

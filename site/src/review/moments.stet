@@ -1,6 +1,6 @@
 // A card for each turn in which a double was offered or missed.
-import ../coach/calls { Highlight }
-import ../coach/grade { Prospects, Verdict, whole_stake }
+import ../coach/calls { Call, Moment }
+import ../coach/grade { Prospects, ShareInMillionths, whole_stake }
 import ../coach/notes { Note }
 import ../game
 import ../rules/position { Position }
@@ -9,12 +9,12 @@ import ../rules/tooth { goal }
 import ../words
 import ./remarks
 
-pub view Moments(highlights: [Highlight]) {
-  if highlights.is_empty() {
+pub view MomentCards(moments: [Moment]) {
+  if moments.is_empty() {
     <p>"Nobody doubled in this race, and nobody needed to."</p>
   }
-  for highlight in highlights {
-    (turn, timing) = (highlight.turn, highlight.timing)
+  for moment in moments {
+    (turn, timing) = (moment.turn, moment.timing)
     <article class="moment">
       <div class="scene">
         <h3>
@@ -25,7 +25,7 @@ pub view Moments(highlights: [Highlight]) {
         </h3>
         <Snapshot position={turn.start}/>
       </div>
-      for i, call in highlight.calls key i { <Call note={call.note} verdict={call.verdict}/> }
+      for i, call in moment.calls key i { <CallCard call={call}/> }
     </article>
   }
 }
@@ -42,9 +42,10 @@ view Snapshot(position: Position) {
   }
 }
 
-view Call(note: Note, verdict: Verdict) {
-  live chance = game.odds.chance(note.position, note.actor())
+view CallCard(call: Call) {
+  live chance = game.odds.chance(call.note.position, call.note.actor())
 
+  (note, verdict) = (call.note, call.verdict)
   prospects = grade.prospects(game.odds, note.position) else return
 
   <div class="call {remarks.tone(verdict)}">
@@ -60,33 +61,38 @@ view Call(note: Note, verdict: Verdict) {
       for option in options(note, prospects) {
         <div class.chosen={option.is_chosen}>
           <dt>{option.label}</dt>
-          <dd>{figure(option.share, note.position)}</dd>
+          <dd>{figure(option.millionths, note.position)}</dd>
         </div>
       }
     </dl>
   </div>
 }
 
-fn figure(share: Int, position: Position) -> Text {
-  worth = game.odds.worth_of_share(position, position.actor(), grade.from_millionths(share))
+fn figure(millionths: ShareInMillionths, position: Position) -> Text {
+  share = grade.from_millionths(millionths)
+  worth = game.odds.worth_of_share(position, position.actor(), share)
   match game.unit {
     :buttons => words.average(worth)
     :points => words.points_as_percent(worth)
   }
 }
 
-data Option { key label: Text, share: Int, is_chosen: Bool }
+data Option { key label: Text, millionths: ShareInMillionths, is_chosen: Bool }
 
 fn options(note: Note, prospects: Prospects) -> List<Option> {
   if note.position.phase == :offered {
     return [
-      Option { label: "Accept", share: -prospects.accepted, is_chosen: note.choice == :accept },
-      Option { label: "Concede", share: -whole_stake, is_chosen: note.choice == :concede },
+      Option {
+        label: "Accept",
+        millionths: -prospects.accepted,
+        is_chosen: note.choice == :accept,
+      },
+      Option { label: "Concede", millionths: -whole_stake, is_chosen: note.choice == :concede },
     ]
   }
 
   [
-    Option { label: "Double", share: prospects.doubling(), is_chosen: note.choice == :double },
-    Option { label: "Wait", share: prospects.waiting, is_chosen: note.choice != :double },
+    Option { label: "Double", millionths: prospects.doubling(), is_chosen: note.choice == :double },
+    Option { label: "Wait", millionths: prospects.waiting, is_chosen: note.choice != :double },
   ]
 }

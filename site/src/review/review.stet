@@ -7,7 +7,7 @@ import ../rules/race { Race }
 import ../words
 import ./chart { Chart }
 import ./log { MoveLog }
-import ./moments { Moments }
+import ./moments { MomentCards }
 import ./summary { Summary }
 
 pub view Review() {
@@ -38,11 +38,11 @@ pub view Review() {
 
 view RaceReview(race: Race) {
   live all_turns = turns.turns_of(game.odds, race)
-  live highlights = calls.highlights_in(@all_turns)
+  live moments = calls.moments_in(@all_turns)
 
   <h2>{outcome(race)}</h2>
-  <Chart turns={@all_turns} highlights={@highlights} ending={race.position}/>
-  <Moments highlights={@highlights}/>
+  <Chart turns={@all_turns} moments={@moments} ending={race.position}/>
+  <MomentCards moments={@moments}/>
   <p class="muted">
     match game.unit {
       :buttons => "Each figure is the buttons that a choice wins on average, over every way that the dice could fall, if both play perfectly from there."

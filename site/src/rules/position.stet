@@ -1,4 +1,4 @@
-// One moment in a race, and the moves that can follow it.
+// How a race stands between two moves, and the moves that can follow.
 import json { Json }
 import ./cube { Cube, Limit, max_stake }
 import ./dice { Roll }
