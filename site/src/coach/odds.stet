@@ -69,7 +69,8 @@ pub fn Odds.stake_worth(self, position: Position) -> StakeWorth {
   (100.0 * span.half_gap() * 1e6).round().to_int() else panic("a chance is always a number")
 }
 
-// No double that's accepted is worth more stakes than this, either way.
+// No double that's accepted is worth more stakes than this, either way. It's the most that a Rise
+// can make of a whole stake: a base of 4, plus a scale of 5.
 pub const max_share = 9
 
 // Returns the same as `worth`, as a share of the stake.
@@ -125,11 +126,15 @@ pub fn Odds.worth_of_treat(self, position: Position, treat: Treat) -> F64 {
 pub fn Odds.share_of_treat(self, position: Position, treat: Treat) -> F64 {
   require @covers(position) and position.can_roll()
   claim never panics
+
+  // This is the average of 36 shares, none of them over 1. The extra 0.01 is room for rounding.
   claim result.abs() <= 1.01
 
   rolls = dice.all_rolls(treat)
   var total = 0.0
   for i, roll in rolls {
+    // The proof lets each roll add 0.001 for rounding. A sum's rounding error grows with its size,
+    // so it needs a fixed bound too, and 37 is the next whole number above 36 × 1.001.
     invariant -37.0 <= total <= 37.0 and total.abs() <= 1.001 * F64(i)
 
     total += @share(position.after(:roll(roll)), position.turn)

@@ -91,3 +91,14 @@ test "after every race, a report card's lines add up to the match chance" {
     }
   }
 }
+
+// These figures are this solver's own. They're here since they explain the bounds on Rise.
+test "the steepest rise is from a stake of 4, for a sibling who needs 7 against 1" {
+  set_time_limit(120s)
+  solved = solve(solver.solve(64), 7)
+  steepest = solved.outlook(Score { left_needs: 7, right_needs: 1, first: :left }, :left).rise(4)
+  expect (steepest.base.to_fixed(3), steepest.scale.to_fixed(3)) == ("3.002", "4.002")
+  for rise in solved.outlooks.filter_map(outlook => outlook).flat_map(outlook => outlook.rises) {
+    expect rise.base.abs() < 3.002 and rise.scale < 4.002
+  }
+}

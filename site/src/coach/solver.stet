@@ -98,7 +98,12 @@ pub fn all_options() -> List<List<Spread>> {
   List.filled_by(stage_count, stage => options(tooth_at(stage)))
 }
 
-// Turns a share of the doubled stake into a share of the stake before it.
+// Turns a share of the doubled stake into a share of the stake before it. For buttons, that's just
+// twice as much. At a score, a double can change a win more than a loss, so there's a base too.
+//
+// The bounds aren't a rule of the game. They're there so that a share has a range, which the proofs
+// need, and they're the next whole numbers above the steepest rise in a match to 7. That has a base
+// of 3.002 and a scale of 4.002 (see scores.tests). A longer match might need wider ones.
 pub data Rise { base: F64, scale: F64 } where -4.0 <= base <= 4.0 and 0.0 < scale <= 5.0
 
 pub fn Rise.apply(self, share: MoversShare) -> F64 { @base + @scale * share }
