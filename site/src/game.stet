@@ -8,6 +8,7 @@ import ./preferences
 import ./record { Record, Setup }
 import ./rules/dice
 import ./rules/race { Step }
+import ./rules/replay { replay }
 import ./rules/series { Series }
 import ./rules/side { Side }
 import ./sound
@@ -17,7 +18,7 @@ const thinking_time = 1500ms
 
 live saved = storage.slot("match", Record {})
 live length = @setup.length()
-live replayed = series.replay(@length, @saved.value.races)
+live replayed = replay(@length, @saved.value.races)
 
 // A limit or a target is only solved when a match has it, and not again for each move.
 live limit = @length.limit()

@@ -4,6 +4,7 @@ import unicode
 import ./coach/rivals { Rival }
 import ./rules/cube { Limit, max_stake }
 import ./rules/position { Move, Position }
+import ./rules/replay { replay }
 import ./rules/score { Target }
 import ./rules/series { Length, RaceCount }
 import ./rules/side { Side }
@@ -58,8 +59,8 @@ pub fn Record.with_move(self, move: Move) -> Record {
   claim result.setup == @setup and result.races.size == @races.size
   claim result.races[..@races.size - 1] == @races[..@races.size - 1]
   claim result.races[@races.size - 1] == @races[@races.size - 1] + [move]
-  claim if series.replay(@setup.length(), @races) is some(was) and was.position().allows(move) {
-    series.replay(@setup.length(), result.races) is some(now)
+  claim if replay(@setup.length(), @races) is some(was) and was.position().allows(move) {
+    replay(@setup.length(), result.races) is some(now)
       and now.position() == was.position().after(move)
   }
 
@@ -70,8 +71,8 @@ pub fn Record.with_move(self, move: Move) -> Record {
 
 pub fn Record.with_next_race(self) -> Record {
   claim result.setup == @setup and result.races == @races + [[]]
-  claim if series.replay(@setup.length(), @races) is some(was) and was.has_next_race() {
-    series.replay(@setup.length(), result.races) is some(now)
+  claim if replay(@setup.length(), @races) is some(was) and was.has_next_race() {
+    replay(@setup.length(), result.races) is some(now)
       and now.position() == Position.opening(
         was.current.first.other(),
         score: was.next_score(),

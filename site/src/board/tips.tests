@@ -11,6 +11,7 @@ import ../rules/moves {
   apple, best, conceded_race, redouble, slow, through_the_quiet_race, toffee, wiggle,
 }
 import ../rules/position { Move }
+import ../rules/replay { replay }
 
 with test_tabs
 
@@ -215,7 +216,7 @@ test "a sibling who has a safe match, and follows tips that have no warning, win
   for _ in 0..400 {
     var races: List<List<Move>> = [[]], was_safe = false, was_warned = false
     loop {
-      played = series.replay(:races(race_count, limit), races) else panic("refused")
+      played = replay(:races(race_count, limit), races) else panic("refused")
       position = played.position()
       if played.is_over() {
         has_won = played.leader() == :left

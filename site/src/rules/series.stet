@@ -29,7 +29,7 @@ pub type Series {
   claim every race in @finished { race.position.cube.limit == @length.limit() }
   claim @current.position.cube.limit == @length.limit()
 
-spec fn first_in(index: Int) -> Side {
+pub spec fn first_in(index: Int) -> Side {
   if index % 2 == 0 { :left } else { :right }
 }
 
@@ -52,52 +52,11 @@ spec fn is_score_after(given: Score?, length: Length, earlier: [Race]) -> Bool {
         and every count in 0..earlier.size { not is_anyone_one_short(target, earlier[..count]) })
 }
 
-// Returns where these moves lead from the opening, or none if any of them isn't allowed.
-pub spec fn reached(opening: Position, moves: [Move]) -> Position? {
-  last = moves.last() else return opening
-  before = try reached(opening, moves[..moves.size - 1])
-  if before.allows(last) { before.after(last) } else { none }
-}
-
-// Returns how the race after these opens. That's none if any of them breaks a rule or is
-// unfinished, or if they leave no race to play.
-pub spec fn opening_after(length: Length, earlier: [List<Move>]) -> Position? {
-  latest = earlier.last()
-    else return Position.opening(:left, score: length.opening_score(), limit: length.limit())
-  end = try reached(try opening_after(length, earlier[..earlier.size - 1]), latest)
-  winner = try end.winner()
-  first = first_in(earlier.size)
-  match length {
-    :races(count, limit) => if earlier.size < count {
-      Position.opening(first, limit: limit)
-    } else {
-      none
-    }
-    :first_to(_) =>
-      Position.opening(first, score: try (try end.score).after(winner, end.cube.stake))
-  }
-}
-
-// There aren't too many races, every move is allowed, and only the last race can be unfinished.
-pub spec fn is_legal(length: Length, races: [List<Move>]) -> Bool {
-  latest = races.last() else return true
-  opening_after(length, races[..races.size - 1]) is some(opening)
-    and reached(opening, latest) is not none
-}
-
-spec fn opening_of(race: Race) -> Position {
-  Position.opening(race.first, score: race.position.score, limit: race.position.cube.limit)
-}
-
-spec fn is_played_from(race: Race, moves: [Move]) -> Bool {
-  race.steps.map(step => step.move) == moves and reached(opening_of(race), moves) == race.position
-}
-
 pub fn Length.target(self) -> Target? {
   if self is :first_to(target) { target } else { none }
 }
 
-fn Length.opening_score(self) -> Score? { Score(try @target()) }
+pub fn Length.opening_score(self) -> Score? { Score(try @target()) }
 
 pub fn Length.limit(self) -> Limit {
   if self is :races(_, limit) { limit } else { max_stake }
@@ -111,63 +70,15 @@ pub fn Series.new(length: Length) -> Series {
   }
 }
 
-// Plays out each race's moves in turn. Returns none if any of them breaks a rule.
-pub fn replay(length: Length, races: [List<Move>]) -> Series? {
-  // A legal match is always taken back, with just the moves that were saved.
-  claim (result is not none) == is_legal(length, races)
-  claim if races.is_empty() { result == Series(length) }
-  claim if result is some(series) and races.last() is some(latest) {
-    series.length == length
-      and series.finished.size == races.size - 1
-      and opening_after(length, races[..races.size - 1]) == opening_of(series.current)
-      and is_played_from(series.current, latest)
-      and every index, race in series.finished { is_played_from(race, races[index]) }
-  }
+// This and `start_next_race` return false, and change nothing, if the step isn't allowed now.
+pub fn Series.play(edit self, move: Move) -> Bool { @current.play(move) }
 
-  var series = Series(length)
-  for index, moves in races {
-    invariant series.length == length and series.finished.size == max(index - 1, 0)
-
-    // The races that have been put away are the saved ones, move for move.
-    invariant every i, race in series.finished { is_played_from(race, races[i]) }
-    invariant if index == 0 {
-      series.current.steps.is_empty()
-    } else {
-      is_played_from(series.current, races[index - 1])
-    }
-
-    invariant opening_after(length, races[..max(index - 1, 0)]) == opening_of(series.current)
-
-    proof no_race_after_the_last(length, races, index)
-    proof no_race_after_the_last(length, races, index + 1)
-    if index > 0 and not series.start_next_race() { return none }
-    for at, move in moves {
-      invariant is_played_from(series.current, moves[..at])
-      invariant opening_after(length, races[..index]) == opening_of(series.current)
-
-      proof illegal_stays_illegal(opening_of(series.current), moves, at + 1)
-      if not series.current.play(move) { return none }
-    }
-  }
-
-  series
-}
-
-proof fn illegal_stays_illegal(opening: Position, moves: [Move], count: Size) {
-  require count <= moves.size
-  claim if reached(opening, moves[..count]) is none { reached(opening, moves) is none }
-
-  if count < moves.size {
-    illegal_stays_illegal(opening, moves[..moves.size - 1], count)
-  }
-}
-
-proof fn no_race_after_the_last(length: Length, races: [List<Move>], count: Size) {
-  claim if count < races.size and opening_after(length, races[..count]) is none {
-    not is_legal(length, races)
-  }
-
-  if count < races.size - 1 { no_race_after_the_last(length, races, count + 1) }
+pub fn Series.start_next_race(edit self) -> Bool {
+  if not @has_next_race() { return false }
+  proof if @length is :first_to(target) { one_short_stays(target, @finished) }
+  first: Side = if @race_number() % 2 == 0 { :left } else { :right }
+  @finished.push(replace(edit @current, Race(first, score: @next_score(), limit: @length.limit())))
+  true
 }
 
 // Nobody ever loses buttons, so a sibling who was once one short still is until the match ends.
@@ -178,14 +89,6 @@ proof fn one_short_stays(target: Int, races: [Race]) {
   }
 
   if not races.is_empty() { one_short_stays(target, races[..races.size - 1]) }
-}
-
-fn Series.start_next_race(edit self) -> Bool {
-  if not @has_next_race() { return false }
-  proof if @length is :first_to(target) { one_short_stays(target, @finished) }
-  first: Side = if @race_number() % 2 == 0 { :left } else { :right }
-  @finished.push(replace(edit @current, Race(first, score: @next_score(), limit: @length.limit())))
-  true
 }
 
 // Returns the score that the current race leaves if it's won as it stands, unless that ends the

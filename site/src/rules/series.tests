@@ -1,8 +1,7 @@
 import random
 import ./dice { Roll, Treat }
-import ./moves {
-  apple, conceded, conceded_race, longest_match, through_the_quiet_race, won_for_four,
-}
+import ./moves { apple, conceded, longest_match, through_the_quiet_race, won_for_four }
+import ./replay { replay }
 
 test "each race starts afresh, with the other sibling first" {
   for count, first in [Side.left, Side.right, Side.left] {
@@ -26,20 +25,6 @@ test "a match can be level" {
   expect series.is_over() and series.leader() is none
 }
 
-test "a record that breaks a rule is refused" {
-  expect replay(:races(1, 64), [conceded, []]) is none
-  expect replay(:races(3, 64), [[apple(2, 0)], []]) is none
-  expect replay(:races(3, 64), [[:double, :accept, :double]]) is none
-}
-
-test "a record with an offer over its limit is refused, in whichever race" {
-  earlier = List.filled(each(0, 1, 2), conceded)
-  to_eight = conceded_race(Side.all[earlier.size % 2], :left, doublings: 2)
-  races = earlier + [to_eight[..to_eight.size - 1].list()]
-  expect replay(:races(3, 8), races)?.position().phase == :offered
-  expect replay(:races(3, 7), races) is none and replay(:races(3, 4), races) is none
-}
-
 fn to_target(target: Target, races: List<List<Move>>) -> Series {
   replay(:first_to(target), races) else panic("refused")
 }
@@ -61,17 +46,13 @@ test "a match to a target ends once it's reached or passed" {
   series = to_target(3, [won_for_four])
   expect series.is_over() and not series.has_next_race() and series.lead(:left) == 4
   expect to_target(5, [won_for_four]).has_next_race()
-  expect replay(:first_to(3), [won_for_four, []]) is none
 }
 
-test "the longest match has one quiet race, and can't have a double in it or a race after it" {
-  races = longest_match()
-  series = to_target(7, races)
+test "the longest match has one quiet race" {
+  series = to_target(7, longest_match())
   expect series.is_over() and (series.buttons_won(:left), series.buttons_won(:right)) == (7, 6)
   expect series.decided_races().map(race => race.position.score?.is_quiet == true)
     == List.filled_by(13, i => i + 1 == 12)
-  expect replay(:first_to(7), races[..11] + [[Move.double, Move.accept] + races[11]]) is none
-  expect replay(:first_to(7), races + [[]]) is none
 }
 
 // This keeps the score, the cube and the quiet race in plain variables, as README.md words them.
@@ -88,13 +69,13 @@ test "random matches to a target follow a plain model" {
         may_double =
           not is_quiet and (holder else mover) == mover and won[Int(mover)] + stake < target
         expect position.allows(:double) == (position.can_roll() and may_double)
-        if rng.below(4) == 0 and series.current.play(:double) {
+        if rng.below(4) == 0 and series.play(:double) {
           is_accepted = rng.below(3) > 0
-          expect series.current.play(if is_accepted { :accept } else { :concede })
+          expect series.play(if is_accepted { :accept } else { :concede })
           if is_accepted { (stake, holder) = (2 * stake, mover.other()) }
-        } else if not series.current.play(:rest) {
+        } else if not series.play(:rest) {
           treat = Treat.all[rng.below(3)]
-          expect series.current.play(:roll(Roll {
+          expect series.play(:roll(Roll {
             treat,
             progress_face: rng.below(6),
             soreness_face: rng.below(6),
