@@ -1,4 +1,5 @@
 // How the page words numbers, treats and the score.
+import ./coach/units { is_certain }
 import ./record { Setup }
 import ./rules/cube { max_stake }
 import ./rules/dice { Roll, Treat }
@@ -12,10 +13,14 @@ pub table treat_name(treat: Treat) -> Str {
 
 // A chance is only shown as 0% or 100% if it's certain, give or take a rounding error.
 pub fn chance_as_percent(chance: F64) -> Text {
+  require chance.is_finite()
+  claim never panics
+  claim (result == "100%") == is_certain(chance)
+
   if chance <= 1e-9 { return "0%" }
-  if chance < 0.005 { return "<1%" }
-  if 0.995 <= chance < 1.0 - 1e-9 { return ">99%" }
-  "{(chance * 100.0).to_fixed(0)}%"
+  if is_certain(chance) { return "100%" }
+  whole = (chance * 100.0).round().to_int() else panic("a chance is always a number")
+  if whole < 1 { "<1%" } else if whole > 99 { ">99%" } else { "{whole}%" }
 }
 
 expect [0.0, 0.001, 0.666, 0.999, 1.0].map(chance_as_percent)

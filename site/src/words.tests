@@ -36,3 +36,11 @@ test "at every score, a hopeless race for the match reads 0% and 100%, even duri
     }
   }
 }
+
+test "a chance only reads 100% within a billionth of 1" {
+  for chance in [0.5, 0.99, 0.9949999, 0.995, 0.999, 1.0 - 2e-9] {
+    expect chance_as_percent(chance) != "100%"
+  }
+
+  for chance in [1.0 - 1e-9, 1.0 - 1e-16, 1.0] { expect chance_as_percent(chance) == "100%" }
+}

@@ -2,9 +2,9 @@
 import ../game
 import ./answers { Answers }
 import ./sibling { Sibling }
+import ./sideline { Sideline }
 import ./stake { Stake }
 import ./story
-import ./tips { Tips }
 import ./track { Track }
 import ./treats { Treats }
 
@@ -25,5 +25,5 @@ pub view Board() {
     <div class="answers"><Answers/></div>
   </div>
   <Treats/>
-  <Tips/>
+  <Sideline/>
 }

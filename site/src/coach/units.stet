@@ -15,6 +15,9 @@ pub fn unit_of(position: Position) -> Unit {
   if position.score is none { :buttons } else { :points }
 }
 
+// The solver's rounding can leave a sure win just short of 1.
+pub fn is_certain(chance: F64) -> Bool { chance >= 1.0 - 1e-9 }
+
 // A match keeps to one unit, so the page can word all of its figures by the present position's.
 pub proof fn one_unit_for_a_match(played: Series) {
   spec unit = if played.length is :first_to(_) { Unit.points } else { Unit.buttons }

@@ -33,7 +33,7 @@ pub spec fn first_in(index: Int) -> Side {
   if index % 2 == 0 { :left } else { :right }
 }
 
-spec fn won_in(races: [Race], side: Side) -> Int { races.sum(race => race.buttons_won(side)) }
+pub spec fn won_in(races: [Race], side: Side) -> Int { races.sum(race => race.buttons_won(side)) }
 
 spec fn is_anyone_one_short(target: Int, races: [Race]) -> Bool {
   won_in(races, :left) == target - 1 or won_in(races, :right) == target - 1
@@ -171,77 +171,4 @@ pub proof fn one_quiet_race_at_most(series: Series, earlier: Size, later: Size) 
   require earlier < later < races.size
 
   claim not (races[earlier].position.is_quiet() and races[later].position.is_quiet())
-}
-
-// Returns true if conceding the pending offer would lose a match that accepting it could still
-// save.
-pub fn Series.hangs_on_accepting(self) -> Bool {
-  position = @position()
-  (lead, stake) = (@lead(position.actor()), position.cube.stake)
-  is_last_race = @length is :races(count, _) and @race_number() == count
-  position.phase == :offered and is_last_race and -2 * stake <= lead < stake
-}
-
-// Says the same by how the match would really end: once if the offer is conceded, and once if the
-// sibling who has to answer it wins the race for twice the stake.
-pub proof fn hangs_by_its_endings(now: Series, conceded: Series, won: Series) {
-  spec side = now.position().actor()
-
-  require now.position().phase == :offered
-  require conceded.length == now.length and conceded.finished == now.finished
-  require conceded.position() == now.position().after(:concede)
-  require won.finished == now.finished and won.position().winner() == side
-  require won.position().cube.stake == 2 * now.position().cube.stake
-
-  claim now.hangs_on_accepting()
-    == (conceded.is_over() and conceded.leader() == side.other() and won.leader() != side.other())
-
-  prove conceded.lead(side) == now.lead(side) - now.position().cube.stake
-  prove won.lead(side) == now.lead(side) + 2 * now.position().cube.stake
-  prove conceded.is_over() == (now.length is :races(count, _) and now.race_number() == count)
-}
-
-// Returns true if this sibling can lose the present race for this stake, and each later race for
-// one button, and still win the match. It's never true in a match to a target.
-pub fn Series.is_safe_for(self, side: Side, stake: Int) -> Bool {
-  @length is :races(count, _) and @lead(side) > stake + count - @race_number()
-}
-
-// Says the same by how the match would really end, for a sibling who never doubles and always
-// concedes. No stake rises without them, so at worst they lose each race at the stake that it has.
-pub proof fn safe_by_its_endings(now: Series, end: Series, side: Side) {
-  spec races = end.finished + [end.current]
-  spec at = now.finished.size
-
-  require now.length is :races(_, _) and not now.current.is_over()
-  require end.length == now.length and end.is_over()
-  require at < races.size and races[..at] == now.finished
-  require every i in at + 1..races.size { races[i].position.cube.stake == 1 }
-
-  spec is_safe = now.is_safe_for(side, races[at].position.cube.stake)
-  claim if is_safe { end.leader() == side }
-  claim if every i in at..races.size { races[i].position.winner() == side.other() } {
-    is_safe == (end.leader() == side)
-  }
-
-  lose_a_button_each(races, at + 1, side)
-  prove end.lead(side) == lead_in(races, side)
-  prove lead_in(races[..at + 1], side)
-    == now.lead(side) + races[at].buttons_won(side) - races[at].buttons_won(side.other())
-}
-
-spec fn lead_in(races: [Race], side: Side) -> Int {
-  won_in(races, side) - won_in(races, side.other())
-}
-
-proof fn lose_a_button_each(races: [Race], from: Size, side: Side) {
-  require from <= races.size and every i in from..races.size { races[i].position.cube.stake == 1 }
-
-  spec worst = lead_in(races[..from], side) - (races.size - from)
-  claim lead_in(races, side) >= worst
-  claim if every i in from..races.size { races[i].position.winner() == side.other() } {
-    lead_in(races, side) == worst
-  }
-
-  if from < races.size { lose_a_button_each(races[..races.size - 1], from, side) }
 }
