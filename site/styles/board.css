@@ -63,24 +63,3 @@
 .chances { display: flex; flex-wrap: wrap; gap: 0 14px }
 .chances.both { flex-direction: column; font-size: .9rem }
 .chances strong { color: var(--side) }
-
-@media (max-width: 860px) {
-  .stage { grid-template-columns: minmax(0, 1fr) 30% minmax(0, 1fr) }
-  .sibling, .sibling.right { flex-direction: column-reverse; align-items: center; gap: 6px; padding: 8px 6px 0 }
-  .sibling .face { flex: none; width: clamp(96px, 22vw, 170px) }
-  .sibling .facts { flex: none; gap: 0; width: clamp(96px, 100%, 136px); text-align: center }
-  .sibling h2 { font-size: min(1.1rem, 17.6px) }
-  .winnings { font-size: .8rem }
-  .soreness { margin: 0 4px 6px; font-size: .75rem }
-  .pips span { height: 11px }
-  .last-turn { --die: 30px; justify-content: center; font-size: .8rem }
-  .track { gap: 10px 18px; padding: 10px }
-}
-
-@media (max-width: max(640px, 40rem)) {
-  .prompt { flex-direction: column; gap: 4px; min-height: 112px; text-align: center }
-  .prompt h2 { font-size: 1.15rem }
-  .prompt p { font-size: .85rem; line-height: 1.2 }
-  .answers { min-height: 46px }
-  .answers button.chunky { flex: 0 1 auto; padding: 8px 14px; font-size: 1rem; white-space: normal }
-}

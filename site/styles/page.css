@@ -70,6 +70,9 @@ button.chunky:active { translate: 0 3px; box-shadow: 0 1px 0 var(--ink) }
   white-space: nowrap;
 }
 
+/* The colors of the coach's verdicts, as remarks.tone names them. */
+.early { --tone: #6b46b8; --tone-tint: #ebe2fd }
+.late { --tone: #8a5d00; --tone-tint: #fff0c2 }
 .good { --tone: var(--good); --tone-tint: var(--good-tint) }
 .bad { --tone: #b81f45; --tone-tint: var(--sore-tint) }
 
@@ -78,12 +81,6 @@ dialog.help { width: min(640px, 100vw - 20px); max-width: none }
 .help header { display: flex; align-items: center; justify-content: space-between }
 .help h3 { margin-block: 14px 2px }
 .help .shortcuts { margin-top: 6px }
-
-/* A screen is only under 20rem wide if the font is large. A touch screen has larger buttons. */
-@media (max-width: 19.9rem), (pointer: coarse) and (max-width: 21.5rem) {
-  .masthead h1 { flex-basis: 100% }
-  dialog { padding: 16px }
-}
 
 /* An animation is skipped to its end, and not removed, since its last frame may be the news. */
 @media (prefers-reduced-motion: reduce) {

@@ -1,7 +1,4 @@
 /* The coach's review. */
-.early { --tone: #6b46b8; --tone-tint: #ebe2fd }
-.late { --tone: #8a5d00; --tone-tint: #fff0c2 }
-
 .summary {
   display: grid;
   grid-template-columns: 1fr 1fr;
@@ -63,35 +60,3 @@
 .log .numeric { white-space: nowrap }
 .log [data-label="Sibling"] { overflow-wrap: anywhere }
 .log .tag { display: inline-block; margin-inline-end: 4px }
-
-/* At this width the table turns its rows into cards. Only a card's figures need their labels. */
-@media (max-width: 48rem) {
-  .log tbody tr {
-    display: grid;
-    grid-template: "number sibling sibling sibling" "number move move move" "number coach coach coach" "number chance cost luck" / 2em 1fr 1fr 1fr;
-    align-items: start;
-    gap: 0;
-    padding-block: 5px;
-  }
-
-  .log tbody td { margin: 0; padding: 0; font-size: .875rem; line-height: 1.25rem }
-  .log tbody td::before { content: none }
-  .log tbody td + .numeric::before { all: unset; content: attr(data-label) / ""; margin-inline-end: 5px; color: var(--soft-ink) }
-  .log [data-label="No."] { grid-area: number }
-  .log [data-label="Sibling"] { grid-area: sibling; font-weight: 700 }
-  .log [data-label="Move"] { grid-area: move }
-  .log [data-label="Coach"] { grid-area: coach }
-  .log [data-label="Chance"] { grid-area: chance }
-  .log [data-label="Cost"] { grid-area: cost }
-  .log [data-label="Luck"] { grid-area: luck }
-  .log .tag { padding: 0 7px; font-size: .78rem; vertical-align: top }
-}
-
-/* With a large font on a phone, a move's figures each take a line. */
-@media (max-width: 19.9rem) {
-  .log tbody tr { grid-template: "number sibling" "number move" "number coach" "number chance" "number cost" "number luck" / 2em 1fr }
-}
-
-@media (max-width: max(800px, 50rem)) {
-  .summary, .moment { display: flex; flex-direction: column; gap: 10px }
-}

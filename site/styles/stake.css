@@ -28,9 +28,3 @@
 .cube text { fill: var(--ink); stroke: none; font-size: 22px; font-weight: 700; text-anchor: middle }
 
 @keyframes beckon { to { opacity: .45 } }
-
-@media (max-width: 640px) {
-  .stake { gap: 4px; padding: 4px }
-  .stake .amount { font-size: min(.95rem, 5vw) }
-  .race-number, .holder { font-size: .75rem; line-height: 1.2 }
-}

@@ -41,27 +41,3 @@ button.treat[aria-disabled="true"] { translate: 0 3px; box-shadow: 0 1px 0 var(-
 .die.progress { color: var(--good); background: var(--good-tint) }
 .die.sore { color: #b81f45; background: var(--sore-tint) }
 .die.ouch { border-color: var(--sore); color: #fff; background: var(--sore) }
-
-/* The width in rem brings this layout in sooner if the font is large. */
-@media (max-width: max(800px, 50rem)) {
-  .treats { grid-template-columns: minmax(0, 1fr); gap: 9px }
-  button.treat { --die: clamp(22px, 5vw, 1.375rem); grid-template-columns: 34px minmax(0, 1fr) auto; gap: 3px 6px; padding: 7px 9px }
-  .treat strong { font-size: .95rem }
-  .risks { grid-area: 2 / 2; flex-wrap: wrap; min-height: 0 }
-  .risks .tag { padding: 1px 6px; font-size: .72rem }
-  .faces { grid-column: 3; gap: 2px }
-  .faces small { width: max(58px, 3.625rem) }
-  .risks + .faces { grid-row: 1 }
-}
-
-@media (max-width: 480px) {
-  .faces small { width: 2.625rem; font-size: .75rem }
-}
-
-/* The narrowest phones have no room for the dice beside a treat's name, so they go below it. */
-@media (max-width: max(359px, 22.4rem)) {
-  .treat .treat-picture { grid-row: span 3 }
-  .risks { grid-area: 1 / 3; flex-direction: column; align-items: end; gap: 2px }
-  .faces { grid-column: 2 / -1 }
-  .risks + .faces { grid-row: 2 }
-}

@@ -50,9 +50,3 @@ button.rival[aria-pressed="true"] { border-color: var(--ink); background: var(--
 .length .segmented { flex-wrap: wrap }
 .length small { color: var(--soft-ink); font-size: .85rem }
 .details .chunky { margin-inline-start: auto }
-
-@media (max-width: 640px) {
-  .rivals { grid-template-columns: repeat(2, minmax(0, 1fr)) }
-  .details label, .details .chunky { flex-grow: 1 }
-  .length button { padding-inline: 8px }
-}
